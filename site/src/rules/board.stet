@@ -1,0 +1,66 @@
+// Everything about a round that happens in plain sight. A board holds nobody's cards.
+import ./cards { tune_length }
+import ./seats { PerSeat, Seat }
+
+// How a player lets go of the crank. A gasp is pure theater, and changes nothing in the box.
+pub type Manner = calm | gasp
+
+// A turn that ended safely. It played `notes` notes, of which the last was number `after`.
+pub data Stop { seat: Seat, notes: Int, after: Int, manner: Manner }
+
+pub type Board {
+  pub readonly turn: Seat,
+  pub readonly played: Int = 0,
+  // How many notes the current turn has played.
+  pub readonly run: Int = 0,
+  pub readonly stops: List<Stop> = [],
+  // What each player has earned this round.
+  pub readonly pots: PerSeat<Int> = PerSeat { you: 0, left: 0, right: 0 },
+}
+  // Every turn plays at least one note, and every note that's been played belongs to a turn.
+  claim every stop in @stops { stop.notes >= 1 }
+  claim @played == @stops.sum(stop => stop.notes) + @run
+  claim 0 <= @run <= @played <= tune_length
+  claim every seat: Seat { @pots.at(seat) >= 0 }
+
+pub fn Board.new(first: Seat) -> Board { Board { turn: first } }
+
+// The stakes go up each time that the crank has been all the way round the table. Without that, the
+// first player would have no reason to leave any of the tune for later.
+pub fn Board.stakes(self) -> Int { 1 + @stops.size / 3 }
+
+// What a note pays if this turn gets that far, where the next note is 1 ahead.
+pub fn Board.pay(self, ahead: Int) -> Int { (@run + ahead) * @stakes() }
+
+// What the next few notes pay in all.
+pub fn Board.pay_for(self, notes: Int) -> Int {
+  var coins = 0
+  for ahead in 1..=notes { coins += @pay(ahead) }
+  coins
+}
+
+pub fn Board.can_stop(self) -> Bool { @run >= 1 }
+
+pub fn Board.play_note(edit self) {
+  require @played < tune_length
+  claim @played == old @played + 1 and @turn == old @turn and @stops == old @stops
+  claim every seat: Seat {
+    @pots.at(seat) == old @pots.at(seat) + (if seat == @turn { old @pay(1) } else { 0 })
+  }
+
+  // Each note of a turn pays something, and the next one pays more.
+  claim 0 < old @pay(1) < @pay(1)
+
+  @pots.at(@turn) += @pay(1)
+  @played += 1
+  @run += 1
+}
+
+pub fn Board.pass_crank(edit self, manner: Manner) {
+  require @can_stop()
+  claim @turn == old @turn.next() and @played == old @played and @pots == old @pots
+
+  @stops.push(Stop { seat: @turn, notes: @run, after: @played, manner })
+  @turn = @turn.next()
+  @run = 0
+}

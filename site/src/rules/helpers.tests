@@ -1,0 +1,22 @@
+import ./board { Manner }
+import ./cards { Cards, Hand, Stretch }
+import ./round { Round }
+import ./seats { PerSeat }
+
+// Your cards are 8, 17 and 30. The left seat has 12, 15 and 24, and the right has 10, 20 and 32.
+pub fn round_with(you: Stretch, left: Stretch, right: Stretch) -> Round {
+  hands = PerSeat {
+    you: Hand { cards: Cards { early: 8, middle: 17, late: 30 }, armed: you },
+    left: Hand { cards: Cards { early: 12, middle: 15, late: 24 }, armed: left },
+    right: Hand { cards: Cards { early: 10, middle: 20, late: 32 }, armed: right },
+  }
+
+  Round(hands, :you)
+}
+
+// Plays a turn for whoever has the crank. The pop may cut it short.
+pub fn take_turn(edit round: Round, notes: Int, manner: Manner = :calm) {
+  seat = round.board.turn
+  for _ in 0..notes { _ = round.crank(seat) }
+  _ = round.stop(seat, manner)
+}

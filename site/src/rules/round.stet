@@ -1,0 +1,82 @@
+// One tune, from its first note to the pop. The hands stay private to this file until then.
+import ./board { Board, Manner }
+import ./cards { Hand, Note }
+import ./seats { PerSeat, Seat, per_seat }
+
+// What a player wins when somebody else plays their trigger.
+pub const bounty = 15
+
+pub type Round { hands: PerSeat<Hand>, pub readonly board: Board, pub readonly has_popped: Bool }
+  // The box pops exactly on the earliest armed note: no armed note is ever passed, and the box is
+  // open just when the last note played is an armed one.
+  claim every seat: Seat { @board.played <= @hands.at(seat).trigger() }
+  claim @has_popped == (any seat: Seat { @board.played == @hands.at(seat).trigger() })
+  // Triggers never move after the tune starts.
+  claim every method { identical(@hands, old @hands) }
+
+// How a round ended, with everything that was secret.
+pub data Outcome {
+  hands: PerSeat<Hand>,
+  board: Board,
+  // Who played the armed note, and who had armed it. They can be the same player.
+  victim: Seat,
+  trapper: Seat,
+  winnings: PerSeat<Int>,
+}
+
+pub fn Round.new(hands: PerSeat<Hand>, first: Seat) -> Round {
+  Round { hands, board: Board(first), has_popped: false }
+}
+
+pub fn Round.hand_of(self, seat: Seat) -> Hand { @hands.at(seat) }
+
+// Plays the next note, or returns false if it isn't this player's to play.
+pub fn Round.crank(edit self, seat: Seat) -> Bool {
+  claim result == (seat == old @board.turn and not old @has_popped)
+  claim if result { @board.played == old @board.played + 1 } else { identical(self, old self) }
+  claim @board.turn == old @board.turn
+
+  if seat != @board.turn or @has_popped { return false }
+  @board.play_note()
+  @has_popped = owner_of(@hands, @board.played) is not none
+  true
+}
+
+// Passes the crank on, or returns false if this player may not.
+pub fn Round.stop(edit self, seat: Seat, manner: Manner) -> Bool {
+  claim result == (seat == old @board.turn and old @board.run >= 1 and not old @has_popped)
+  claim if result { @board.turn == seat.next() } else { identical(self, old self) }
+
+  if seat != @board.turn or not @board.can_stop() or @has_popped { return false }
+  @board.pass_crank(manner)
+  true
+}
+
+pub fn Round.outcome(self) -> Outcome? {
+  claim (result is not none) == @has_popped
+  claim if result is some(outcome) {
+    outcome.victim == @board.turn
+      and @hands.at(outcome.trapper).trigger() == @board.played
+      and outcome.winnings.at(outcome.victim) == 0
+  }
+
+  // Nobody else loses a coin, and only the trapper gets more than they earned.
+  claim if result is some(outcome) {
+    every seat: Seat {
+      seat == outcome.victim
+        or outcome.winnings.at(seat)
+          == @board.pots.at(seat) + (if seat == outcome.trapper { bounty } else { 0 })
+    }
+  }
+
+  trapper = try owner_of(@hands, @board.played)
+  victim = @board.turn
+  var winnings = @board.pots
+  winnings.at(trapper) += bounty
+  winnings.at(victim) = 0
+  Outcome { hands: @hands, board: @board, victim, trapper, winnings }
+}
+
+fn owner_of(hands: PerSeat<Hand>, note: Int) -> Seat? {
+  Seat.all.first_where(seat => hands.at(seat).trigger() == note)
+}

@@ -10,12 +10,13 @@ pub const safe_notes = 5
 // A note's place in the tune, counted from 1.
 pub type Note = Int where 1 <= it <= tune_length
 
-// The rest of the tune is cut into three stretches, and each player gets one card from each. That
-// way everyone has a real choice between a quick trap and room to crank.
-pub table Stretch | first: Note | last: Note | label: Str {
-  early           | 6           | 14         | "Early"
-  middle          | 15          | 23         | "Middle"
-  late            | 24          | 32         | "Late"
+// The rest of the tune is cut into three stretches, and each player gets one card from each. An
+// early trigger can end the round before the others have earned anything, so a later card comes
+// with a bonus, for a player who survives the round.
+pub table Stretch | first: Note | last: Note | bonus: Int | label: Str {
+  early           | 6           | 14         | 0          | "Early"
+  middle          | 15          | 23         | 15         | "Middle"
+  late            | 24          | 32         | 25         | "Late"
 }
 
 pub data Cards { early: Note, middle: Note, late: Note }

@@ -1,10 +1,7 @@
 // One tune, from its first note to the pop. The hands stay private to this file until then.
 import ./board { Board, Manner }
-import ./cards { Hand, Note }
+import ./cards { Hand }
 import ./seats { PerSeat, Seat, per_seat }
-
-// What a player wins when somebody else plays their trigger.
-pub const bounty = 15
 
 pub type Round { hands: PerSeat<Hand>, pub readonly board: Board, pub readonly has_popped: Bool }
   // The box pops exactly on the earliest armed note: no armed note is ever passed, and the box is
@@ -60,19 +57,17 @@ pub fn Round.outcome(self) -> Outcome? {
       and outcome.winnings.at(outcome.victim) == 0
   }
 
-  // Nobody else loses a coin, and only the trapper gets more than they earned.
+  // Nobody else loses a coin. They keep what they earned, and get their card's bonus.
   claim if result is some(outcome) {
     every seat: Seat {
       seat == outcome.victim
-        or outcome.winnings.at(seat)
-          == @board.pots.at(seat) + (if seat == outcome.trapper { bounty } else { 0 })
+        or outcome.winnings.at(seat) == @board.pots.at(seat) + @hands.at(seat).armed.bonus
     }
   }
 
   trapper = try owner_of(@hands, @board.played)
   victim = @board.turn
-  var winnings = @board.pots
-  winnings.at(trapper) += bounty
+  var winnings = per_seat(seat => @board.pots.at(seat) + @hands.at(seat).armed.bonus)
   winnings.at(victim) = 0
   Outcome { hands: @hands, board: @board, victim, trapper, winnings }
 }

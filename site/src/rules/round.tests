@@ -18,20 +18,20 @@ test "the box pops on the earliest trigger, and not on a card that wasn't armed"
   expect round.board.played == [[8, 17, 30][you], [12, 15, 24][left], [10, 20, 32][right]].min()
 }
 
-test "the victim loses the whole round's earnings, and the trapper gets the bounty" {
+test "the victim loses the whole round's earnings, and the others get their cards' bonuses" {
   var round = round_with(:middle, :middle, :late)
   for notes in [4, 2, 5] { take_turn(edit round, notes) }
   expect round.outcome() is none
   take_turn(edit round, 9)
   outcome = round.outcome() else panic("note 15 was armed")
   expect (outcome.victim, outcome.trapper) == (Seat.you, Seat.left)
-  expect outcome.winnings == PerSeat { you: 0, left: 3 + 15, right: 15 }
+  expect outcome.winnings == PerSeat { you: 0, left: 3 + 15, right: 15 + 25 }
 }
 
-test "playing your own trigger earns no bounty" {
+test "your own trigger pops the box on you too" {
   var round = round_with(:early, :late, :late)
   for notes in [2, 2, 3, 1] { take_turn(edit round, notes) }
-  expect round.outcome()?.winnings == PerSeat { you: 0, left: 3, right: 6 }
+  expect round.outcome()?.winnings == PerSeat { you: 0, left: 3 + 25, right: 6 + 25 }
 }
 
 test "nobody can stop before playing a note, or move out of turn" {

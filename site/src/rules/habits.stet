@@ -29,7 +29,7 @@ pub fn was_true_warning(stop: Stop, outcome: Outcome) -> Bool {
 pub fn has_run_out(stop: Stop, board: Board) -> Bool { board.played >= stop.after + warning_reach }
 
 // Counts the stops of finished rounds, and the false alarms of the one that's being played.
-pub fn observe(finished: [Outcome], current: Board?) -> Habits {
+pub fn observe(finished: [Outcome], current: read Board?) -> Habits {
   var habits = per_seat(_ => Habit {})
   for outcome in finished {
     for stop in outcome.board.stops { count(edit habits, stop, was_true_warning(stop, outcome)) }

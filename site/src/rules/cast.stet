@@ -1,0 +1,16 @@
+// The toys that you can play against.
+import ./tactics { Temperament }
+
+pub table Toy | title: Str    | reputation: Str {
+  rabbit      | "Marzipan"    | "Scares easily, and can hardly tell a lie."
+  fox         | "Baron Fox"   | "Gasps for sport. Worry when he goes quiet."
+  robot       | "Captain Tin" | "Cranks first and thinks later."
+  owl         | "Dr. Hoot"    | "Counts the odds, and bluffs just enough."
+}
+
+pub table Toy.temperament(self) -> Temperament {
+  :rabbit => Temperament { daring: 0.6, candor: 0.95, bluffing: 0.03, haste: 0.1 }
+  :fox    => Temperament { daring: 0.75, candor: 0.3, bluffing: 0.55, haste: 0.25 }
+  :robot  => Temperament { daring: 1.0, candor: 0.6, bluffing: 0.08, haste: 0.15 }
+  :owl    => Temperament { daring: 0.85, candor: 0.75, bluffing: 0.2, haste: 0.15 }
+}

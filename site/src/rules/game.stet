@@ -1,0 +1,158 @@
+// A whole game: six rounds, with a new deal for each.
+import random { Rng }
+import ./board { Board, Manner }
+import ./cards { Cards, Hand, Stretch }
+import ./cast { Toy }
+import ./danger { Sight }
+import ./habits { Habits }
+import ./round { Outcome, Round }
+import ./seats { PerSeat, Seat, per_seat }
+import ./tactics { Plan, Whim }
+
+// With six, everyone goes first twice.
+pub const round_count = 6
+
+pub data Rivals { left: Toy, right: Toy }
+
+pub fn Rivals.at(self, seat: Seat) -> Toy? {
+  match seat {
+    :you => none
+    :left => @left
+    :right => @right
+  }
+}
+
+pub type Game {
+  seed: Int,
+  pub readonly rivals: Rivals,
+  // The rounds before this one.
+  past: List<Outcome> = [],
+  dealt: PerSeat<Cards>,
+  // This is none until you've armed a card.
+  pub readonly round: Round? = none,
+}
+  claim @past.size < round_count
+  claim if @round is some(round) {
+    every seat: Seat { round.hand_of(seat).cards == @dealt.at(seat) }
+  }
+  // Once the tune has started, nothing swaps the hands or throws the round away before the pop.
+  claim every method {
+    if old @round is some(was) {
+      was.has_popped
+        or (@round is some(now) and (every seat: Seat { now.hand_of(seat) == was.hand_of(seat) }))
+    }
+  }
+
+// What a seed's random numbers are for. Each use has its own stream, so that the same seed brings
+// the same cards and tunes however the game is played.
+type Use = dealing | arming | composing | whims
+
+fn dice(seed: Int, round_index: Int, use: Use, turn: Int = 0) -> Rng {
+  random.stream(seed, (turn * round_count + round_index) * Use.all.size + Int(use))
+}
+
+fn deal_for(seed: Int, round_index: Int) -> PerSeat<Cards> {
+  var rng = dice(seed, round_index, :dealing)
+  cards.deal(edit rng)
+}
+
+pub fn Game.new(seed: Int, rivals: Rivals) -> Game {
+  Game { seed, rivals, dealt: deal_for(seed, 0) }
+}
+
+pub fn Game.round_number(self) -> Int { @past.size + 1 }
+pub fn Game.your_cards(self) -> Cards { @dealt.you }
+pub fn Game.first_player(self) -> Seat { Seat.all[@past.size % Seat.all.size] }
+pub fn Game.tune_dice(self) -> Rng { dice(@seed, @past.size, :composing) }
+
+// Arms your card and has the rivals arm theirs, unless the tune has already started.
+pub fn Game.arm(edit self, yours: Stretch) {
+  claim if old @round is none {
+    @round is some(round) and round.hand_of(:you) == Hand { cards: @your_cards(), armed: yours }
+  }
+
+  if @round is not none { return }
+  var rng = dice(@seed, @past.size, :arming)
+  left = tactics.choose_card(@rivals.left.temperament(), edit rng)
+  right = tactics.choose_card(@rivals.right.temperament(), edit rng)
+  armed = PerSeat { you: yours, left, right }
+  hands = per_seat(seat => Hand { cards: @dealt.at(seat), armed: armed.at(seat) })
+  @round = Round(hands, @first_player())
+}
+
+pub fn Game.crank(edit self, seat: Seat) -> Bool {
+  if edit @round is some(round) { round.crank(seat) } else { false }
+}
+
+pub fn Game.stop(edit self, seat: Seat, manner: Manner) -> Bool {
+  if edit @round is some(round) { round.stop(seat, manner) } else { false }
+}
+
+pub fn Game.outcome(self) -> Outcome? { (try @round).outcome() }
+
+// Deals again, if the box has popped and there are rounds left.
+pub fn Game.next_round(edit self) {
+  claim every seat: Seat { @score(seat) == old @score(seat) }
+
+  outcome = @outcome() else return
+  if @round_number() == round_count { return }
+  @past.push(outcome)
+  @dealt = deal_for(@seed, @past.size)
+  @round = none
+}
+
+// Every round that has popped, including this one.
+pub fn Game.outcomes(self) -> List<Outcome> {
+  if @outcome() is some(outcome) { @past + [outcome] } else { @past }
+}
+
+pub fn Game.is_over(self) -> Bool { @round_number() == round_count and @outcome() is not none }
+
+pub fn Game.score(self, seat: Seat) -> Int {
+  @past.sum(outcome => outcome.winnings.at(seat)) + (@outcome()?.winnings.at(seat) else 0)
+}
+
+// The players with the top score. There's more than one in a tie.
+pub fn Game.leaders(self) -> List<Seat> {
+  Seat.all.filter(seat => Seat.all.all(other => @score(seat) >= @score(other)))
+}
+
+pub fn Game.habits(self) -> Habits {
+  if @round is some(round) and not round.has_popped { return habits.observe(@past, round.board) }
+  habits.observe(@outcomes(), none)
+}
+
+// What a player knew, or knows, when this round's board looked like this.
+pub fn Game.sight(self, seat: Seat, board: Board) -> Sight? {
+  hand = (try @round).hand_of(seat)
+  Sight { seat, hand, board, habits: habits.observe(@past, board) }
+}
+
+pub fn Game.whim(self, board: Board) -> Whim {
+  var rng = dice(@seed, @past.size, :whims, turn: board.stops.size)
+  tactics.draw_whim(edit rng)
+}
+
+// What the rival who has the crank means to do with it. It's none if that's you, or nobody.
+pub fn Game.rival_plan(self) -> Plan? {
+  round = try @round
+  if round.has_popped { return none }
+  toy = try @rivals.at(round.board.turn)
+  tactics.plan_turn(
+    try @sight(round.board.turn, round.board),
+    toy.temperament(),
+    @whim(round.board),
+  )
+}
+
+// Rivals can't peek. Take two games that look the same from a rival's seat, and give the other
+// players any cards and triggers at all: the rival sees the same, and makes the same plan.
+pub proof fn rivals_cannot_peek(a: Game, b: Game, in_a: Round, in_b: Round) {
+  require a.round == some(in_a) and b.round == some(in_b)
+  require not in_a.has_popped and not in_b.has_popped
+  require a.seed == b.seed and a.rivals == b.rivals and identical(a.past, b.past)
+  require identical(in_a.board, in_b.board)
+  require in_a.hand_of(in_a.board.turn) == in_b.hand_of(in_a.board.turn)
+  claim a.sight(in_a.board.turn, in_a.board) == b.sight(in_a.board.turn, in_b.board)
+  claim a.rival_plan() == b.rival_plan()
+}

@@ -1,0 +1,84 @@
+import ./cast { Toy }
+
+const usual_rivals = Rivals { left: :rabbit, right: :fox }
+
+// Plays until the pop. You crank up to `reach` notes a turn, but stay short of your own trigger.
+fn play_round(edit game: Game, armed: Stretch, reach: Int) {
+  game.arm(armed)
+  while game.outcome() is none {
+    board = game.round?.board else panic("a card was armed")
+    room = game.your_cards().at(armed) - board.played - 1
+    plan = game.rival_plan() else Plan { notes: room.clamp(1, reach), manner: :calm }
+    for _ in 0..plan.notes { _ = game.crank(board.turn) }
+    _ = game.stop(board.turn, plan.manner)
+  }
+}
+
+fn play_game(seed: Int, rivals: Rivals, armed: Stretch, reach: Int) -> Game {
+  var game = Game(seed, rivals)
+  for _ in 0..round_count {
+    game.next_round()
+    play_round(edit game, armed, reach)
+  }
+
+  game
+}
+
+type Reach = Int where 1 <= it <= 32
+
+test "a game has six rounds, and its scores match a recount from the turns" (
+  seed: Int,
+  rivals: Rivals,
+  armed: Stretch,
+  reach: Reach,
+) {
+  var game = play_game(seed, rivals, armed, reach)
+  game.next_round()
+  expect game.is_over() and game.outcomes().size == 6
+  for seat in Seat.all {
+    var total = 0
+    for outcome in game.outcomes() {
+      if outcome.victim == seat { continue }
+      total += outcome.hands.at(seat).armed.bonus
+      for turn, stop in outcome.board.stops {
+        if stop.seat == seat { total += (1 + turn / 3) * stop.notes * (stop.notes + 1) / 2 }
+      }
+    }
+
+    expect game.score(seat) == total
+  }
+}
+
+test "the players take it in turn to go first" {
+  var game = Game(1, usual_rivals)
+  for first in [Seat.you, :left, :right, :you, :left, :right] {
+    expect not game.is_over()
+    game.next_round()
+    game.arm(:late)
+    expect game.round?.board.turn == first
+    play_round(edit game, :late, 3)
+  }
+}
+
+test "a second card can't be armed, and a round can't be skipped" {
+  var game = Game(1, usual_rivals)
+  expect not game.crank(:you)
+  game.arm(:early)
+  game.arm(:late)
+  game.next_round()
+  expect game.round_number() == 1 and game.round?.hand_of(:you).armed == Stretch.early
+}
+
+test "a seed brings the same cards however the game is played, and new ones each round" {
+  hands = [play_game(5, usual_rivals, :early, 1), play_game(5, usual_rivals, :late, 9)].map(
+    game => game.outcomes().map(outcome => outcome.hands.left)
+  )
+  expect hands[0] == hands[1] and Set.of(hands[0]).size == 6
+}
+
+test "no mindless way of playing wins most games" {
+  set_time_limit(120s)
+  (armed, reach) = (each(Stretch.early, :middle, :late), each(1, 32))
+  games = List.filled_by(40, seed => play_game(seed, usual_rivals, armed, reach))
+  expect games.count(game => game.leaders().has(:you)) <= 20
+}

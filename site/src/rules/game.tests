@@ -1,5 +1,3 @@
-import ./cast { Toy }
-
 const usual_rivals = Rivals { left: :rabbit, right: :fox }
 
 // Plays until the pop. You crank up to `reach` notes a turn, but stay short of your own trigger.

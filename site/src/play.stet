@@ -1,0 +1,59 @@
+// The game that's on the table, and the moves that the page can make in it.
+import router
+import ./music/tune { Tune, compose }
+import ./rules/board { Board, Manner }
+import ./rules/cards { Stretch }
+import ./rules/game { Game, Rivals }
+import ./rules/seats { Seat }
+import ./rules/tactics { Plan }
+
+// The length of an eighth note when a rival cranks, and how long they take to start and to stop.
+const eighth = 190ms
+const thinking_time = 1100ms
+const hesitation = 350ms
+
+pub var current = Game(first_seed(), Rivals { left: :rabbit, right: :fox })
+
+pub live melody = tune_for(@current)
+pub live in_view: Board = @current.round?.board else Board(@current.first_player())
+pub live outcome = @current.outcome()
+pub live is_arming = @current.round is none
+pub live turn: Seat? = if @is_arming or @outcome is not none { none } else { @in_view.turn }
+pub live is_your_turn = @turn == Seat.you
+
+// An address such as /?seed=7 always opens with the same tunes and cards.
+fn first_seed() -> Int { router.query("seed")?.to_int() else fresh_seed() }
+
+fn fresh_seed() -> Int { Random.below(1_000_000_000) }
+
+fn tune_for(game: Game) -> Tune {
+  var rng = game.tune_dice()
+  compose(edit rng)
+}
+
+pub fn name_of(seat: Seat) -> Text { @current.rivals.at(seat)?.title else "You" }
+
+pub fn arm(card: Stretch) { @current.arm(card) }
+
+pub fn crank(seat: Seat) { _ = @current.crank(seat) }
+
+pub fn stop(seat: Seat, manner: Manner) { _ = @current.stop(seat, manner) }
+
+pub fn next_round() { @current.next_round() }
+
+task take_rivals_turns {
+  run while @turn is some(seat) and seat != :you
+
+  while @current.rival_plan() is some(plan) { await act_out(@in_view.turn, plan) }
+}
+
+fn act_out(seat: Seat, plan: Plan) {
+  await sleep(thinking_time)
+  for _ in 0..plan.notes {
+    crank(seat)
+    await sleep(eighth * @melody.pin(@in_view.played).eighths)
+  }
+
+  await sleep(hesitation)
+  stop(seat, plan.manner)
+}

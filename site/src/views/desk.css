@@ -1,0 +1,36 @@
+.desk { display: grid; justify-items: center; gap: 0.75rem; padding-block: 0.75rem; }
+
+.prompt { font-size: 1.05rem; text-align: center; }
+.prompt strong { color: var(--gold); }
+
+.cards, .moves { display: grid; gap: 0.9rem; width: min(100%, 42rem); }
+.cards { grid-template-columns: repeat(3, minmax(0, 10rem)); justify-content: center; }
+.moves { grid-template-columns: 1.35fr 1fr 1fr; }
+
+.trigger-card {
+  display: grid;
+  justify-items: center;
+  gap: 0;
+  height: auto;
+  padding: 0.8rem 0.5rem;
+  border-radius: 12px;
+  background: var(--cream);
+  box-shadow: inset 0 0 0 4px var(--cream), inset 0 0 0 6px var(--crimson), 0 6px 14px #0008;
+  color: var(--ink);
+  text-align: center;
+  white-space: normal;
+  transition: translate 150ms;
+  animation: deal 450ms backwards;
+}
+.trigger-card:nth-child(1) { rotate: -2.5deg; }
+.trigger-card:nth-child(2) { animation-delay: 90ms; }
+.trigger-card:nth-child(3) { rotate: 2.5deg; animation-delay: 180ms; }
+.trigger-card:is(:hover, :focus-visible) { translate: 0 -6px; }
+.trigger-card span { font-size: 0.7rem; letter-spacing: 0.15em; text-transform: uppercase; }
+.trigger-card b { font: 700 2.6rem/1.1 var(--font-heading); color: var(--crimson); }
+.trigger-card small { font-size: 0.8rem; font-weight: 600; color: inherit; }
+
+.moves button { display: grid; justify-items: center; gap: 0.1rem; font-size: 1.4rem; }
+.moves small { font: 500 0.82rem/1.3 var(--font-sans); color: inherit; }
+
+@keyframes deal { from { opacity: 0; translate: 0 1.5rem; } }

@@ -1,0 +1,104 @@
+// Your controls, which change as a round goes on.
+import ../play
+import ../rules/cards { Stretch }
+
+pub view Desk() {
+  <div class="desk">
+    if play.is_arming {
+      <Arming/>
+    } else if play.outcome is some(outcome) {
+      <p role="status">"{play.name_of(outcome.victim)} popped the box."</p>
+      <button class="brass" on.click={play.next_round()}>"Next round"</button>
+    } else {
+      <Cranking/>
+    }
+  </div>
+}
+
+view Arming() {
+  live first = play.current.first_player()
+  live order = if @first == :you { "You go first." } else { "{play.name_of(@first)} goes first." }
+
+  <p class="prompt" role="status">
+    <strong>"Secretly arm one note."</strong>
+    " Whoever plays it pops the box, even you. {@order}"
+  </p>
+  <div class="cards">
+    for stretch in Stretch.all { <Card stretch={stretch}/> }
+  </div>
+}
+
+view Card(stretch: Stretch) {
+  live note = play.current.your_cards().at(stretch)
+  live reward = if stretch.bonus == 0 {
+    "Quick trap, no bonus"
+  } else {
+    "+{stretch.bonus} if you survive"
+  }
+
+  <button
+    class="trigger-card plain"
+    aria-label="Arm note {@note}"
+    aria-description={@reward}
+    on.click={play.arm(stretch)}
+  >
+    <span>"Note"</span>
+    <b>{@note}</b>
+    <small>{@reward}</small>
+  </button>
+}
+
+view Cranking() {
+  live board = play.in_view
+  live may_stop = play.is_your_turn and @board.can_stop()
+
+  <p class="prompt" role="status">{prompt()}</p>
+  <div class="moves">
+    <button
+      class="brass crank"
+      aria-label="Crank"
+      autofocus={play.is_your_turn}
+      disabled={not play.is_your_turn}
+      on.click={play.crank(:you)}
+    >
+      "Crank"
+      <small>
+        if play.is_your_turn {
+          "Note {@board.played + 1} pays {@board.pay(1)}"
+        } else {
+          "Wait your turn"
+        }
+      </small>
+    </button>
+    <button
+      class="felt"
+      aria-label="Stop"
+      disabled={not @may_stop}
+      on.click={play.stop(:you, :calm)}
+    >
+      "Stop"
+      <small>"Keep a straight face"</small>
+    </button>
+    <button
+      class="felt"
+      aria-label="Gasp"
+      disabled={not @may_stop}
+      on.click={play.stop(:you, :gasp)}
+    >
+      "Gasp!"
+      <small>"Stop, and scare them"</small>
+    </button>
+  </div>
+}
+
+fn prompt() -> Text {
+  board = play.in_view
+  if not play.is_your_turn { return "{play.name_of(board.turn)} has the crank." }
+  is_trigger_next = play.current.round?.hand_of(:you).trigger() == board.played + 1
+  match (is_trigger_next, board.can_stop()) {
+    (true, true) => "Your own trigger is next. Stop now!"
+    (true, false) => "Your own trigger is next, and you have to play it."
+    (false, true) => "One more? Each extra note pays more."
+    (false, false) => "Your turn. You have to play at least one note."
+  }
+}

@@ -2,6 +2,7 @@
 import ./play
 import ./rules/game { round_count }
 import ./views/desk { Desk }
+import ./views/paper_roll { PaperRoll }
 import ./views/plate { Plate }
 
 view Page() {
@@ -14,6 +15,7 @@ view Page() {
       <Plate seat={:left}/>
       <Plate seat={:right}/>
     </div>
+    <PaperRoll/>
     <div class="front">
       <Plate seat={:you}/>
       <Desk/>

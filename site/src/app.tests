@@ -17,7 +17,7 @@ test "a turn has at least one note, and each pays more than the last" {
   tab.click("Arm note 25")
   expect tab.is_disabled("Stop") and tab.is_disabled("Gasp")
   crank(tab, 3)
-  expect pots(tab) == "0 0 6" and tab.is_visible("Note 4 pays 4")
+  expect pots(tab) == "0 0 6" and tab.is_visible("Note 4 pays 4 · 0% risk")
   expect tab.is_enabled("Stop") and tab.is_enabled("Gasp")
 }
 
@@ -31,7 +31,7 @@ test "the rivals take their turns, and the crank comes back at double stakes" {
   wait_for_your_turn(tab)
 
   // Each of them plays five notes.
-  expect pots(tab) == "15 15 6" and tab.is_visible("Note 14 pays 2")
+  expect pots(tab) == "15 15 6" and tab.has_text("Crank", "Note 14 pays 2 ·")
   expect tab.is_focused("Crank") and tab.is_disabled("Stop")
 }
 

@@ -4,6 +4,7 @@ import ./music/tune { Tune, compose }
 import ./rules/board { Board, Manner }
 import ./rules/cards { Stretch }
 import ./rules/game { Game, Rivals }
+import ./rules/roll
 import ./rules/seats { Seat }
 import ./rules/tactics { Plan }
 
@@ -16,6 +17,7 @@ pub var current = Game(first_seed(), Rivals { left: :rabbit, right: :fox })
 
 pub live melody = tune_for(@current)
 pub live in_view: Board = @current.round?.board else Board(@current.first_player())
+pub live slots = roll.slots(@current, @in_view)
 pub live outcome = @current.outcome()
 pub live is_arming = @current.round is none
 pub live turn: Seat? = if @is_arming or @outcome is not none { none } else { @in_view.turn }
@@ -32,6 +34,11 @@ fn tune_for(game: Game) -> Tune {
 }
 
 pub fn name_of(seat: Seat) -> Text { @current.rivals.at(seat)?.title else "You" }
+
+// The same, for the middle of a sentence.
+pub fn object_name(seat: Seat) -> Text {
+  if seat == :you { "you" } else { name_of(seat) }
+}
 
 pub fn arm(card: Stretch) { @current.arm(card) }
 

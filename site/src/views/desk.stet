@@ -1,6 +1,7 @@
 // Your controls, which change as a round goes on.
 import ../play
 import ../rules/cards { Stretch }
+import ../rules/roll { percent }
 
 pub view Desk() {
   <div class="desk">
@@ -63,11 +64,7 @@ view Cranking() {
     >
       "Crank"
       <small>
-        if play.is_your_turn {
-          "Note {@board.played + 1} pays {@board.pay(1)}"
-        } else {
-          "Wait your turn"
-        }
+        if play.is_your_turn { {offer()} } else { "Wait your turn" }
       </small>
     </button>
     <button
@@ -89,6 +86,12 @@ view Cranking() {
       <small>"Stop, and scare them"</small>
     </button>
   </div>
+}
+
+fn offer() -> Text {
+  next = play.slots[play.in_view.played]
+  risk = next.risk else panic("the next note always has a risk")
+  "Note {next.note} pays {play.in_view.pay(1)} · {percent(risk)}% risk"
 }
 
 fn prompt() -> Text {

@@ -1,0 +1,65 @@
+// What the paper roll shows you about each note. Until the pop, that comes from your sight alone.
+import ./board { Board, Manner }
+import ./cards { Note, tune_length }
+import ./danger
+import ./game { Game }
+import ./seats { Seat }
+
+pub type Mark = blank | choice | spare | armed(Seat)
+
+pub data Slot {
+  key note: Note,
+  mark: Mark,
+  player: Seat?,
+  // How the turn ended, if it ended on this note.
+  stop: Manner?,
+  // Your hunch, for a note that's still to come.
+  risk: F64?,
+}
+
+pub fn slots(game: Game, board: Board) -> List<Slot> {
+  sight = if game.outcome() is none { game.sight(:you, board) } else { none }
+  List.filled_by(tune_length, index => {
+    note = index + 1
+    Slot {
+      note,
+      mark: mark_on(game, note),
+      player: player_of(board, note),
+      stop: board.stops.first_where(stop => stop.after == note)?.manner,
+      risk: if sight is some(seen) and board.played < note <= seen.hand.trigger() {
+        danger.risk(seen, note)
+      } else {
+        none
+      },
+    }
+  })
+}
+
+fn mark_on(game: Game, note: Note) -> Mark {
+  // Nothing is marked but your own cards while the box is shut.
+  claim if game.outcome() is none {
+    (result != :blank) == game.your_cards().has(note) and result is not :armed(:left | :right)
+  }
+
+  if game.outcome() is some(outcome) {
+    for seat in Seat.all {
+      if outcome.hands.at(seat).trigger() == note { return :armed(seat) }
+    }
+  }
+
+  if not game.your_cards().has(note) { return :blank }
+  round = game.round else return :choice
+  if round.hand_of(:you).trigger() == note { :armed(:you) } else { :spare }
+}
+
+fn player_of(board: Board, note: Note) -> Seat? {
+  if note > board.played { return none }
+  board.stops.first_where(stop => note <= stop.after)?.seat else board.turn
+}
+
+// A chance in whole percent. It only says 0 or 100 for a certainty.
+pub fn percent(chance: F64) -> Int {
+  if chance == 0.0 { return 0 }
+  if chance == 1.0 { return 100 }
+  (chance * 100.0).round().to_int_clamped(1, 99)
+}

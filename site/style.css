@@ -15,12 +15,13 @@
 }
 
 body { margin: 0; background: var(--night); color: var(--cream); }
+h2, h3 { font-family: var(--font-heading); }
 h1, h2, h3, p, ol, ul, dl, dd { margin: 0; }
 
 /* Everything that belongs to a player is drawn in their color. */
-.seat-you { --seat: #4fd8c4; }
-.seat-left { --seat: #ff9fbd; }
-.seat-right { --seat: #a9b4ff; }
+.seat-you { --seat: #5fd4e8; }
+.seat-left { --seat: #dba6ff; }
+.seat-right { --seat: #bfe06a; }
 
 button.brass, button.felt {
   height: auto;

@@ -3,6 +3,8 @@
   grid-template: auto minmax(17rem, 1fr) auto auto / minmax(0, 1fr);
   min-height: 100dvh;
   overflow-x: clip;
+  background: var(--night);
+  color: var(--cream);
 }
 
 header {
@@ -17,7 +19,43 @@ header {
 h1 { font-size: 1.25rem; color: var(--gold); }
 .round { margin-inline-start: auto; font-weight: 600; white-space: nowrap; }
 
-.stage { display: flex; align-items: end; justify-content: space-around; }
+/* From front to back: the spotlight, the floor and the striped wall of the tent. */
+.stage {
+  position: relative;
+  container-type: size;
+  margin-bottom: -0.6rem;
+  background:
+    radial-gradient(ellipse 26% 85% at 50% 72%, #ffcf7a55, #ff9d5c18 60%, transparent),
+    linear-gradient(transparent 84%, #2a1220 84%, #4d2426 84.6%, #2c1422 96%, var(--night)),
+    radial-gradient(ellipse 70% 110% at 50% 70%, transparent 30%, var(--night)),
+    repeating-linear-gradient(90deg, #3a1b4a 0 3.5rem, #301640 0 7rem) center;
+}
+
+/* The scalloped valance, and the curtains on each side. */
+.stage::before, .stage::after { content: ""; position: absolute; pointer-events: none; }
+.stage::after {
+  inset: 0 0 auto;
+  height: 1.5rem;
+  background:
+    radial-gradient(2rem 1.4rem at top, #5e1224 88%, var(--gold) 91% 97%, transparent)
+    center / 4rem 100%;
+}
+.stage::before {
+  inset: 0 0 4%;
+  background: repeating-linear-gradient(90deg, #4a0c1c 0, #a3233a 1.1rem, #4a0c1c 2.2rem);
+  mask: radial-gradient(ellipse 48% 135% at 50% 100%, transparent 99.7%, black);
+  opacity: 0.85;
+}
+
+.players {
+  position: absolute;
+  inset: 0 0 1.2rem;
+  display: grid;
+  grid-template-columns: minmax(0, 17rem) auto minmax(0, 17rem);
+  place-content: end center;
+  place-items: end center;
+  gap: 0 2cqw;
+}
 
 .front {
   display: grid;

@@ -2,6 +2,7 @@
 import ./play
 import ./rules/game { round_count }
 import ./views/desk { Desk }
+import ./views/music_box { MusicBox }
 import ./views/paper_roll { PaperRoll }
 import ./views/plate { Plate }
 
@@ -12,8 +13,11 @@ view Page() {
       <p class="round">"Round {play.current.round_number()} of {round_count}"</p>
     </header>
     <div class="stage">
-      <Plate seat={:left}/>
-      <Plate seat={:right}/>
+      <div class="players">
+        <Plate seat={:left}/>
+        <MusicBox/>
+        <Plate seat={:right}/>
+      </div>
     </div>
     <PaperRoll/>
     <div class="front">

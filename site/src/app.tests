@@ -56,3 +56,15 @@ test "you're warned before your own trigger, and the next player has to play it"
   wait(5s)
   expect scores(tab) == "0 15 66"
 }
+
+test "Jack springs out on the armed note, and goes back in for the next round" {
+  tab = open_game()
+  tab.click("Arm note 25")
+  crank(tab, 16)
+  expect tab.is_visible(role(:img, "The box is shut")) and tab.count(css(".jack")) == 0
+  crank(tab, 1)
+  expect tab.is_visible(role(:img, "Jack has sprung from the box")) and tab.count(css(".jack")) == 1
+  wait(3s)
+  tab.click("Next round")
+  expect tab.count(css(".jack")) == 0
+}

@@ -40,6 +40,8 @@ ol { display: grid; grid-template-columns: repeat(32, minmax(0, 1fr)); padding: 
 .played .staff { background-color: color-mix(in srgb, var(--seat) 45%, transparent); }
 .slot.stop .staff { box-shadow: inset -3px 0 var(--ink); }
 .next .staff { z-index: 1; border-radius: 3px; outline: 2px solid var(--ink); }
+/* The tune can never get past an armed note. */
+.slot:has(.armed) ~ .slot > :not(.flag) { opacity: 0.4; }
 .popped .staff { background: var(--crimson); }
 
 .heat { position: absolute; inset: 0; background: #e0331f; transition: opacity 500ms; }

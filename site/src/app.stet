@@ -5,6 +5,7 @@ import ./views/desk { Desk }
 import ./views/music_box { MusicBox }
 import ./views/paper_roll { PaperRoll }
 import ./views/plate { Plate }
+import ./views/rival { Rival }
 
 view Page() {
   <main class="theater dark">
@@ -14,9 +15,9 @@ view Page() {
     </header>
     <div class="stage">
       <div class="players">
-        <Plate seat={:left}/>
+        <Rival seat={:left} toy={play.current.rivals.left}/>
         <MusicBox/>
-        <Plate seat={:right}/>
+        <Rival seat={:right} toy={play.current.rivals.right}/>
       </div>
     </div>
     <PaperRoll/>

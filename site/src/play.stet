@@ -18,6 +18,7 @@ pub var current = Game(first_seed(), Rivals { left: :rabbit, right: :fox })
 pub live melody = tune_for(@current)
 pub live in_view: Board = @current.round?.board else Board(@current.first_player())
 pub live slots = roll.slots(@current, @in_view)
+pub live known_habits = @current.habits()
 pub live outcome = @current.outcome()
 pub live is_arming = @current.round is none
 pub live turn: Seat? = if @is_arming or @outcome is not none { none } else { @in_view.turn }

@@ -25,6 +25,9 @@ pub fn honesty(habit: Habit, manner: Manner) -> F64 {
     / (F64(tally.stops) + assumed_stops)
 }
 
+// Whether this player's next gasp is taken seriously. It's what a rival's face shows.
+pub fn is_believed(habit: Habit) -> Bool { honesty(habit, :gasp) >= 0.4 }
+
 // How many times likelier a stop makes the notes just after it. A known bluffer's stop is ignored,
 // and is never taken as a sign of safety.
 fn alarm(habit: Habit, manner: Manner) -> F64 {

@@ -59,7 +59,7 @@ h1 { font-size: 1.25rem; color: var(--gold); }
 
 .front {
   display: grid;
-  grid-template-columns: 13.5rem minmax(0, 1fr);
+  grid-template-columns: 15rem minmax(0, 1fr) 15rem;
   align-items: center;
   gap: 1.5rem;
   width: min(100% - 2rem, 76rem);

@@ -1,6 +1,8 @@
 // Crank If You Dare: a bluffing game on a jack-in-the-box.
+import widgets/tooltips
 import ./play
 import ./rules/game { round_count }
+import ./views/credibility { Credibility }
 import ./views/desk { Desk }
 import ./views/music_box { MusicBox }
 import ./views/paper_roll { PaperRoll }
@@ -24,6 +26,8 @@ view Page() {
     <div class="front">
       <Plate seat={:you}/>
       <Desk/>
+      <Credibility/>
     </div>
+    <tooltips.Tooltips/>
   </main>
 }

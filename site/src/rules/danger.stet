@@ -15,7 +15,7 @@ const assumed_stops = 3.0
 
 table assumed_honesty(manner: Manner) -> F64 {
   :calm => 0.25
-  :gasp => 0.7
+  :gasp => 2.0 / 3.0
 }
 
 // How often this kind of stop is expected to be a true warning.
@@ -26,7 +26,7 @@ pub fn honesty(habit: Habit, manner: Manner) -> F64 {
 }
 
 // Whether this player's next gasp is taken seriously. It's what a rival's face shows.
-pub fn is_believed(habit: Habit) -> Bool { honesty(habit, :gasp) >= 0.4 }
+pub fn is_believed(habit: Habit) -> Bool { honesty(habit, :gasp) >= 0.35 }
 
 // How many times likelier a stop makes the notes just after it. A known bluffer's stop is ignored,
 // and is never taken as a sign of safety.

@@ -39,9 +39,9 @@ test "a stop makes the next four notes look worse, and a gasp worse still" {
   expect risk(gasp, 15) == risk(plain, 15)
 
   // Of the 20 unknown notes, a calm stop weighs those that it hints at by 17/9, and a gasp by
-  // 119/9.
+  // 34/3.
   expect is_close(risk(calm, 11), 1.0 - (11.0 / 12.0) * (195.0 / 212.0))
-  expect is_close(risk(gasp, 11), 1.0 - (11.0 / 12.0) * (501.0 / 620.0))
+  expect is_close(risk(gasp, 11), 1.0 - (11.0 / 12.0) * (75.0 / 92.0))
 }
 
 test "true gasps earn belief, and crying wolf loses it" {

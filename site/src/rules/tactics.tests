@@ -22,7 +22,7 @@ test "a gasp scares a rival into a shorter turn, unless you're known for crying 
   var gasp = sight_after_your(:gasp)
 
   // Dr. Hoot will bear a risk of 0.85 * 28 / 53 here, which is 45%. After a calm stop, five notes
-  // come to just over that. After a gasp, two notes come to 42% and three to 60%.
+  // come to just over that. After a gasp, two notes come to 40% and three to 58%.
   expect notes_dared(:owl, sight_after_your(:calm)) == 4 and notes_dared(:owl, gasp) == 2
   gasp.habits.you.gasp = Tally { stops: 8 }
   expect notes_dared(:owl, gasp) == 5

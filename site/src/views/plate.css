@@ -1,8 +1,8 @@
 .plate {
   position: relative;
   box-sizing: border-box;
-  width: min(100%, 13.5rem);
-  padding: 0.55rem 0.8rem 0.65rem;
+  width: min(100%, 15rem);
+  padding: 0.45rem 0.5rem 0.35rem;
   border: 2px solid color-mix(in srgb, var(--seat) 35%, var(--velvet));
   border-radius: 14px;
   background: var(--velvet);
@@ -19,5 +19,19 @@ dt { font-size: 0.75rem; color: var(--haze); white-space: nowrap; }
 .coins dd { font: 700 1.6rem/1.15 var(--font-heading); }
 .pot { color: var(--gold); animation: bump 300ms; }
 .pot.lost { color: #ff7a7a; }
+
+.habits {
+  display: grid;
+  grid-template-columns: 1fr 1fr;
+  margin-top: 0.35rem;
+  padding: 0.3rem 0 0;
+  border-top: 1px solid #fff2;
+  font-size: 0.75rem;
+  color: var(--haze);
+  list-style: none;
+  cursor: help;
+}
+.habits li { margin: 0; }
+.habits b { color: var(--cream); white-space: nowrap; }
 
 @keyframes bump { 30% { scale: 1.35; } }

@@ -1,5 +1,6 @@
-// A player's name plate, with their coins.
+// A player's name plate, with their coins and their stopping habits.
 import ../play
+import ../rules/habits { Tally }
 import ../rules/seats { Seat }
 
 pub view Plate(seat: Seat) {
@@ -22,5 +23,22 @@ pub view Plate(seat: Seat) {
         <dd class="score">{play.current.score(seat)}</dd>
       </div>
     </dl>
+    <ul
+      class="habits"
+      aria-label="True warnings"
+      data-tip="A gasp or a stop is true if the player’s own trigger was in the next four notes."
+    >
+      <Record label="Gasps" tally={play.known_habits.at(seat).gasp}/>
+      <Record label="Stops" tally={play.known_habits.at(seat).calm}/>
+    </ul>
   </section>
+}
+
+view Record(label: Str, tally: Tally) {
+  <li>
+    "{label} "
+    <b>
+      if tally.stops == 0 { "untested" } else { "{tally.true_warnings}/{tally.stops} true" }
+    </b>
+  </li>
 }

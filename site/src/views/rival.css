@@ -3,7 +3,7 @@
 .seat-right { --gaze: -3px; --lag: -1.7s; }
 
 /* The portrait gets the height that the plate and a remark leave. */
-.figure { position: relative; width: clamp(4.5rem, (100cqh - 12.5rem) * 0.85, 14rem); }
+.figure { position: relative; width: clamp(4.5rem, (100cqh - 13.5rem) * 0.85, 14rem); }
 
 .remark {
   position: absolute;

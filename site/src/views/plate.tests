@@ -1,0 +1,33 @@
+import test_tabs { BrowserTab, css, wait }
+import ../page_helpers { crank, open_game, wait_for_your_turn }
+
+with test_tabs
+
+fn your_record(tab: BrowserTab) -> List<Text> {
+  tab.texts(css(".plate.seat-you .habits li")) + tab.texts(css(".credibility b"))
+}
+
+test "a bluff costs you belief once its notes have been played" {
+  tab = open_game()
+  tab.click("Arm note 25")
+  crank(tab, 1)
+  tab.click("Gasp")
+  expect your_record(tab) == ["Gasps untested", "Stops untested", "67%"]
+  wait_for_your_turn(tab)
+
+  // Belief starts as 2 true gasps in 3, and is now 2 in 4.
+  expect your_record(tab) == ["Gasps 0/1 true", "Stops untested", "50%"]
+}
+
+test "a true gasp earns belief at the pop" {
+  tab = open_game()
+  tab.click("Arm note 12")
+  crank(tab, 11)
+  tab.click("Gasp")
+  expect your_record(tab)[0] == "Gasps untested"
+  wait(5s)
+
+  // It's now 3 in 4.
+  expect your_record(tab) == ["Gasps 1/1 true", "Stops untested", "75%"]
+  expect tab.texts(css(".plate.seat-left .habits li")) == ["Gasps untested", "Stops untested"]
+}

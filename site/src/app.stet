@@ -2,7 +2,6 @@
 import widgets/tooltips
 import ./play
 import ./rules/game { round_count }
-import ./views/credibility { Credibility }
 import ./views/desk { Desk }
 import ./views/music_box { MusicBox }
 import ./views/paper_roll { PaperRoll }
@@ -26,7 +25,6 @@ view Page() {
     <div class="front">
       <Plate seat={:you}/>
       <Desk/>
-      <Credibility/>
     </div>
     <tooltips.Tooltips/>
   </main>

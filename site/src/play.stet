@@ -13,7 +13,11 @@ const eighth = 190ms
 const thinking_time = 1100ms
 const hesitation = 350ms
 
+// Jack has the stage for this long. It also keeps one press too many from skipping the recap.
+const jacks_moment = 1500ms
+
 pub var current = Game(first_seed(), Rivals { left: :rabbit, right: :fox })
+pub var shows_recap = false
 
 pub live melody = tune_for(@current)
 pub live in_view: Board = @current.round?.board else Board(@current.first_player())
@@ -47,7 +51,17 @@ pub fn crank(seat: Seat) { _ = @current.crank(seat) }
 
 pub fn stop(seat: Seat, manner: Manner) { _ = @current.stop(seat, manner) }
 
-pub fn next_round() { @current.next_round() }
+pub fn next_round() {
+  @current.next_round()
+  @shows_recap = false
+}
+
+task recap_after_pop {
+  run while @outcome is not none
+
+  await sleep(jacks_moment)
+  @shows_recap = true
+}
 
 task take_rivals_turns {
   run while @turn is some(seat) and seat != :you

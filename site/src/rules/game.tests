@@ -1,16 +1,6 @@
-const usual_rivals = Rivals { left: :rabbit, right: :fox }
+import ./helpers { play_round }
 
-// Plays until the pop. You crank up to `reach` notes a turn, but stay short of your own trigger.
-fn play_round(edit game: Game, armed: Stretch, reach: Int) {
-  game.arm(armed)
-  while game.outcome() is none {
-    board = game.round?.board else panic("a card was armed")
-    room = game.your_cards().at(armed) - board.played - 1
-    plan = game.rival_plan() else Plan { notes: room.clamp(1, reach), manner: :calm }
-    for _ in 0..plan.notes { _ = game.crank(board.turn) }
-    _ = game.stop(board.turn, plan.manner)
-  }
-}
+const usual_rivals = Rivals { left: :rabbit, right: :fox }
 
 fn play_game(seed: Int, rivals: Rivals, armed: Stretch, reach: Int) -> Game {
   var game = Game(seed, rivals)

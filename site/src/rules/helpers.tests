@@ -1,7 +1,9 @@
 import ./board { Manner }
 import ./cards { Cards, Hand, Stretch }
+import ./game { Game }
 import ./round { Round }
 import ./seats { PerSeat }
+import ./tactics { Plan }
 
 // Your cards are 8, 17 and 30. The left seat has 12, 15 and 24, and the right has 10, 20 and 32.
 pub fn round_with(you: Stretch, left: Stretch, right: Stretch) -> Round {
@@ -19,4 +21,16 @@ pub fn take_turn(edit round: Round, notes: Int, manner: Manner = :calm) {
   seat = round.board.turn
   for _ in 0..notes { _ = round.crank(seat) }
   _ = round.stop(seat, manner)
+}
+
+// Plays until the pop. You crank up to `reach` notes a turn, but stay short of your own trigger.
+pub fn play_round(edit game: Game, armed: Stretch, reach: Int, manner: Manner = :calm) {
+  game.arm(armed)
+  while game.outcome() is none {
+    board = game.round?.board else panic("a card was armed")
+    room = game.your_cards().at(armed) - board.played - 1
+    plan = game.rival_plan() else Plan { notes: room.clamp(1, reach), manner }
+    for _ in 0..plan.notes { _ = game.crank(board.turn) }
+    _ = game.stop(board.turn, plan.manner)
+  }
 }

@@ -1,4 +1,5 @@
 .desk { display: grid; justify-items: center; gap: 0.75rem; padding-block: 0.75rem; }
+.aside { display: grid; gap: 0.8rem; }
 
 .prompt { font-size: 1.05rem; text-align: center; }
 .prompt strong { color: var(--gold); }

@@ -2,16 +2,23 @@
 import ../play
 import ../rules/cards { Stretch }
 import ../rules/roll { percent }
+import ./credibility { Credibility }
+import ./recap { Recap }
 
 pub view Desk() {
   <div class="desk">
     if play.is_arming {
       <Arming/>
-    } else if play.outcome is some(outcome) {
-      <p role="status">"{play.name_of(outcome.victim)} popped the box."</p>
-      <button class="brass" on.click={play.next_round()}>"Next round"</button>
+    } else if play.shows_recap and play.outcome is some(outcome) {
+      <Recap outcome={outcome}/>
     } else {
       <Cranking/>
+    }
+  </div>
+  <div class="aside">
+    <Credibility/>
+    if play.shows_recap {
+      <button class="brass" autofocus on.click={play.next_round()}>"Next round"</button>
     }
   </div>
 }
@@ -41,7 +48,8 @@ view Card(stretch: Stretch) {
     class="trigger-card plain"
     aria-label="Arm note {@note}"
     aria-description={@reward}
-    on.click={play.arm(stretch)}
+    // The second half of a double click was meant for the button that was here before.
+    on.click={if event.click_count < 2 { play.arm(stretch) }}
   >
     <span>"Note"</span>
     <b>{@note}</b>
@@ -96,6 +104,7 @@ fn offer() -> Text {
 
 fn prompt() -> Text {
   board = play.in_view
+  if play.outcome is not none { return "Pop!" }
   if not play.is_your_turn { return "{play.name_of(board.turn)} has the crank." }
   is_trigger_next = play.current.round?.hand_of(:you).trigger() == board.played + 1
   match (is_trigger_next, board.can_stop()) {

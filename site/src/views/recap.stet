@@ -1,0 +1,60 @@
+// What came to light when the box popped.
+import ../play
+import ../rules/fright { coins_scared_off }
+import ../rules/habits { was_true_warning }
+import ../rules/round { Outcome }
+import ../rules/seats { Seat }
+
+pub view Recap(outcome: Outcome) {
+  <div class="recap">
+    <p class="headline" role="status">{headline(outcome)}</p>
+    <ul>
+      for seat in Seat.all {
+        <li class="seat-{seat.name}">
+          <b>"{play.name_of(seat)} armed {outcome.hands.at(seat).trigger()}"</b>
+          <span>{takings(seat, outcome)}</span>
+          <small>{gasps(seat, outcome)}</small>
+        </li>
+      }
+    </ul>
+    if frights(outcome) is some(sentence) { <p class="frights">{sentence}</p> }
+  </div>
+}
+
+fn headline(outcome: Outcome) -> Text {
+  whose = if outcome.trapper == :you {
+    if outcome.victim == :you { "your own" } else { "your" }
+  } else {
+    if outcome.trapper == outcome.victim {
+      "their own"
+    } else {
+      "{play.name_of(outcome.trapper)}’s"
+    }
+  }
+
+  "Pop! {play.name_of(outcome.victim)} played note {outcome.board.played}, {whose} trigger."
+}
+
+fn takings(seat: Seat, outcome: Outcome) -> Text {
+  (pot, bonus) = (outcome.board.pots.at(seat), outcome.hands.at(seat).armed.bonus)
+  verb = if seat == outcome.victim { "Lost" } else { "Banked" }
+  if bonus == 0 { "{verb} {pot}" } else { "{verb} {pot} + {bonus} bonus" }
+}
+
+fn gasps(seat: Seat, outcome: Outcome) -> Text {
+  all = outcome.board.stops.filter(stop => stop.seat == seat and stop.manner == :gasp)
+  honest = all.count(stop => was_true_warning(stop, outcome))
+  var parts = List<Text>()
+  if honest > 0 { parts.push(honest.with_noun("true gasp", "true gasps")) }
+  if honest < all.size { parts.push((all.size - honest).with_noun("bluff", "bluffs")) }
+  if parts.is_empty() { "No gasps" } else { parts.join(", ") }
+}
+
+fn frights(outcome: Outcome) -> Text? {
+  coins = coins_scared_off(play.current, outcome)
+  scared = Seat.all.filter(seat => coins.at(seat) > 0).map(seat => {
+    "{play.name_of(seat)} out of {coins.at(seat).with_noun("coin", "coins")}"
+  })
+
+  if scared.is_empty() { none } else { "Your gasping scared {scared.join(", and ")}." }
+}

@@ -1,0 +1,61 @@
+import test_tabs { css, wait }
+import ../page_helpers { crank, open_game, pots, wait_for_your_turn }
+
+with test_tabs
+
+test "the recap shows every trigger, and what each player banked or lost" {
+  tab = open_game()
+  tab.click("Arm note 19")
+  crank(tab, 3)
+  tab.click("Stop")
+  wait_for_your_turn(tab)
+  crank(tab, 4)
+  wait(3s)
+  expect tab.texts(css(".headline")) == ["Pop! You played note 17, Baron Fox’s trigger."]
+  expect tab.texts(css(".recap li")) == [
+    "You armed 19 Lost 26 + 15 bonus No gasps",
+    "Marzipan armed 30 Banked 15 + 25 bonus No gasps",
+    "Baron Fox armed 17 Banked 15 + 15 bonus No gasps",
+  ]
+  expect tab.count(css(".frights")) == 0
+}
+
+test "the recap says when the trigger was yours" {
+  (notes, headline, yours) = each(
+    (11, "Pop! Marzipan played note 12, your trigger.", "You armed 12 Banked 66 1 true gasp"),
+    (12, "Pop! You played note 12, your own trigger.", "You armed 12 Lost 78 No gasps"),
+  )
+  tab = open_game()
+  tab.click("Arm note 12")
+  crank(tab, notes)
+  if notes < 12 { tab.click("Gasp") }
+  wait(5s)
+  expect tab.texts(css(".headline")) == [headline] and tab.texts(css(".recap .seat-you")) == [yours]
+}
+
+test "a false gasp scares the rivals out of coins, and the recap counts them" {
+  tab = open_game()
+  tab.click("Arm note 25")
+  crank(tab, 3)
+  tab.click("Gasp")
+  wait_for_your_turn(tab)
+
+  // Marzipan plays three notes. The test above has her play five after a calm stop.
+  expect pots(tab) == "6 21 6"
+  while tab.is_enabled("Crank") { crank(tab, 1) }
+  wait(3s)
+  expect tab.texts(css(".recap .seat-you small")) == ["1 bluff"]
+
+  // With no hint at all she'd have dared six, a 31% risk, for 21 coins in place of 6.
+  expect tab.texts(css(".frights")) == ["Your gasping scared Marzipan out of 15 coins."]
+}
+
+test "hurried presses neither skip the recap nor arm a card" {
+  tab = open_game()
+  tab.click("Arm note 12")
+  for _ in 0..15 { tab.press("enter") }
+  wait(3s)
+  expect tab.is_visible("Round 1 of 6") and tab.is_focused("Next round")
+  tab.double_click("Next round")
+  expect tab.is_visible("Round 2 of 6") and tab.count(css(".trigger-card")) == 3
+}

@@ -7,18 +7,6 @@
   color: var(--cream);
 }
 
-header {
-  z-index: 2;
-  display: flex;
-  align-items: center;
-  gap: 1rem;
-  min-height: 3rem;
-  padding: 0 1.25rem;
-  background: #5e1224;
-}
-h1 { font-size: 1.25rem; color: var(--gold); }
-.round { margin-inline-start: auto; font-weight: 600; white-space: nowrap; }
-
 /* From front to back: the spotlight, the floor and the striped wall of the tent. */
 .stage {
   position: relative;

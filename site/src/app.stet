@@ -1,19 +1,19 @@
 // Crank If You Dare: a bluffing game on a jack-in-the-box.
 import widgets/tooltips
+import ./music/synthesizer { Speaker, Synthesizer }
 import ./play
-import ./rules/game { round_count }
 import ./views/desk { Desk }
 import ./views/music_box { MusicBox }
 import ./views/paper_roll { PaperRoll }
 import ./views/plate { Plate }
 import ./views/rival { Rival }
+import ./views/top_bar { TopBar }
+
+with Speaker = Synthesizer {}
 
 view Page() {
   <main class="theater dark">
-    <header>
-      <h1>"Crank If You Dare"</h1>
-      <p class="round">"Round {play.current.round_number()} of {round_count}"</p>
-    </header>
+    <TopBar/>
     <div class="stage">
       <div class="players">
         <Rival seat={:left} toy={play.current.rivals.left}/>

@@ -1,7 +1,7 @@
 import test_tabs { css, role, wait }
-import ./page_helpers { crank, open_game, pots, scores, wait_for_your_turn }
+import ./page_helpers { Earplugs, crank, open_game, pots, scores, wait_for_your_turn }
 
-with test_tabs
+with test_tabs, Speaker = Earplugs {}
 
 test "you're dealt three cards, and can't crank until one is armed" {
   tab = open_game()

@@ -1,4 +1,13 @@
 import test_tabs { BrowserTab, becomes_true, css, open_tab }
+import ./music/cues { Cue }
+import ./music/synthesizer { Speaker }
+
+// A silent speaker. Without it, every page test would need Chromium for its Web Audio.
+pub data Earplugs {}
+
+pub Earplugs is Speaker {
+  fn play(self, _cue: Cue) {}
+}
 
 // In the first round of this game you go first, with the cards 12, 19 and 25. Marzipan has 11, 18
 // and 30, and arms 30. Baron Fox has 7, 17 and 32, and arms 17.

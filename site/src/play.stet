@@ -1,5 +1,6 @@
 // The game that's on the table, and the moves that the page can make in it.
 import router
+import ./audio
 import ./music/tune { Tune, compose }
 import ./rules/board { Board, Manner }
 import ./rules/cards { Stretch }
@@ -45,11 +46,23 @@ pub fn object_name(seat: Seat) -> Text {
   if seat == :you { "you" } else { name_of(seat) }
 }
 
-pub fn arm(card: Stretch) { @current.arm(card) }
+pub fn arm(card: Stretch) {
+  if not @is_arming { return }
+  @current.arm(card)
+  audio.play(:latch)
+}
 
-pub fn crank(seat: Seat) { _ = @current.crank(seat) }
+pub fn crank(seat: Seat) {
+  if not @current.crank(seat) { return }
+  audio.pluck(@melody, @in_view.played)
+  if @outcome is not none { audio.play(:pop) }
+}
 
-pub fn stop(seat: Seat, manner: Manner) { _ = @current.stop(seat, manner) }
+pub fn stop(seat: Seat, manner: Manner) {
+  if @current.stop(seat, manner) {
+    audio.play(if manner == :gasp { :gasp } else { :handover })
+  }
+}
 
 pub fn next_round() {
   @current.next_round()
@@ -61,6 +74,7 @@ task recap_after_pop {
 
   await sleep(jacks_moment)
   @shows_recap = true
+  if @outcome?.victim != Seat.you { audio.play(:coins) }
 }
 
 task take_rivals_turns {

@@ -35,7 +35,7 @@ view NoteSlot(slot: Slot) {
     aria-label={describe(slot)}
   >
     <span class="staff">
-      if slot.risk is some(risk) { <span class="heat" style.opacity="{heat(risk)}%"></span> }
+      if slot.risk is some(risk) { <span class="heat" style.opacity={heat(risk)}></span> }
       <span
         class="pin"
         class.short={@pin.eighths == 1}
@@ -54,7 +54,7 @@ view NoteSlot(slot: Slot) {
 }
 
 // Most risks are small, so the shading saturates well before a certainty.
-fn heat(risk: F64) -> Int { min(100, percent(risk) * 2) }
+fn heat(risk: F64) -> F64 { min(1.0, F64(percent(risk)) / 50.0) }
 
 fn describe(slot: Slot) -> Text {
   var parts: List<Text> = ["Note {slot.note}"]

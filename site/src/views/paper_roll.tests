@@ -1,7 +1,8 @@
 import test_tabs { BrowserTab, css, wait }
-import ../page_helpers { crank, open_game, wait_for_your_turn }
+import ../music/synthesizer { Speaker }
+import ../page_helpers { Earplugs, crank, open_game, wait_for_your_turn }
 
-with test_tabs
+with test_tabs, Speaker = Earplugs {}
 
 fn notes_with(tab: BrowserTab, selector: Str) -> Text {
   tab.texts(css("{selector} .place")).join(" ")
@@ -45,7 +46,7 @@ test "your hunch comes from your own cards, and gives no secret away" {
 
   // Note 17 is armed, but to you it's one of 14 unknown notes: 1 - (13/14)^2 is 14%.
   expect tab.is_visible("Note 17 pays 17 · 14% risk")
-  expect tab.attribute(css("#note-17 .heat"), "style") == "opacity: 28%;"
+  expect tab.attribute(css("#note-17 .heat"), "style") == "opacity: 0.28;"
   expect tab.name_of(css("#note-19")) == "Note 19, your spare card, 0% risk"
   expect tab.name_of(css("#note-25")) == "Note 25, armed by you, 100% risk"
   expect tab.name_of(css("#note-26")) == "Note 26"

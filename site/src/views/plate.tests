@@ -1,7 +1,8 @@
 import test_tabs { BrowserTab, css, wait }
-import ../page_helpers { crank, open_game, wait_for_your_turn }
+import ../music/synthesizer { Speaker }
+import ../page_helpers { Earplugs, crank, open_game, wait_for_your_turn }
 
-with test_tabs
+with test_tabs, Speaker = Earplugs {}
 
 fn your_record(tab: BrowserTab) -> List<Text> {
   tab.texts(css(".plate.seat-you .habits li")) + tab.texts(css(".credibility b"))

@@ -1,7 +1,8 @@
 import test_tabs { css, wait }
-import ../page_helpers { crank, open_game, pots, wait_for_your_turn }
+import ../music/synthesizer { Speaker }
+import ../page_helpers { Earplugs, crank, open_game, pots, wait_for_your_turn }
 
-with test_tabs
+with test_tabs, Speaker = Earplugs {}
 
 test "the recap shows every trigger, and what each player banked or lost" {
   tab = open_game()

@@ -1,7 +1,8 @@
 import test_tabs { css, wait }
-import ../page_helpers { crank, open_game }
+import ../music/synthesizer { Speaker }
+import ../page_helpers { Earplugs, crank, open_game }
 
-with test_tabs
+with test_tabs, Speaker = Earplugs {}
 
 test "the rivals react to your gasp, and to the pop" {
   tab = open_game()

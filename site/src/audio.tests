@@ -1,0 +1,37 @@
+import test_tabs { wait }
+import ./music/tune { compose }
+import ./page_helpers { Earplugs, crank, open_game }
+import ./rules/game { Game, Rivals }
+
+with test_tabs, Speaker = Earplugs {}
+
+fn heard() -> List<Cue> { Speaker.play.calls.map(call => call.args.cue) }
+
+fn pitches_heard() -> List<Int> {
+  heard().filter_map(cue => if cue is :pluck(pitch, _) { pitch } else { none })
+}
+
+test "the tune is heard in order, whoever cranks, up to the armed note and then the pop" {
+  tab = open_game()
+  tab.click("Arm note 12")
+  crank(tab, 11)
+  tab.click("Gasp")
+  wait(5s)
+  var dice = Game(3, Rivals { left: :rabbit, right: :fox }).tune_dice()
+  tune = compose(edit dice)
+  expect pitches_heard() == tune.pins[..12].map(pin => tune.pitch(pin.step))
+  expect heard().filter(cue => cue is not :pluck(_, _)) == [Cue.latch, :gasp, :pop, :coins]
+  expect heard()[14] == :pop
+}
+
+test "Mute silences the game, even after a reload" {
+  tab = open_game()
+  tab.click("Mute")
+  tab.reload()
+  tab.click("Arm note 12")
+  crank(tab, 2)
+  expect heard().is_empty()
+  tab.click("Mute")
+  crank(tab, 1)
+  expect pitches_heard().size == 1
+}

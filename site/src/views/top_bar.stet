@@ -1,0 +1,20 @@
+import icons { Icon }
+import ../audio
+import ../play
+import ../rules/game { round_count }
+
+pub view TopBar() {
+  <header>
+    <h1>"Crank If You Dare"</h1>
+    <p class="round">"Round {play.current.round_number()} of {round_count}"</p>
+    <button
+      class="ghost icon"
+      aria-label="Mute"
+      aria-pressed={audio.is_muted}
+      data-tip="Mute"
+      on.click={audio.toggle()}
+    >
+      <Icon name={if audio.is_muted { icons.volume_x } else { icons.volume_2 }}/>
+    </button>
+  </header>
+}

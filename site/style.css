@@ -10,6 +10,7 @@
   --cream: #fbf0d9;
   --haze: #cbb6d4;
   --ink: #2b1626;
+  --paper-roll: linear-gradient(90deg, #dcc79c, var(--cream) 1.2rem calc(100% - 1.2rem), #dcc79c);
   --font-heading: "Bookman Old Style", Rockwell, Georgia, "DejaVu Serif", serif;
   --radius: 12px;
 }

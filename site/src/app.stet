@@ -3,6 +3,7 @@ import widgets/tooltips
 import ./music/synthesizer { Speaker, Synthesizer }
 import ./play
 import ./views/desk { Desk }
+import ./views/lobby { Lobby, Marquee }
 import ./views/music_box { MusicBox }
 import ./views/paper_roll { PaperRoll }
 import ./views/plate { Plate }
@@ -15,17 +16,22 @@ view Page() {
   <main class="theater dark">
     <TopBar/>
     <div class="stage">
+      if play.is_in_lobby { <Marquee/> }
       <div class="players">
         <Rival seat={:left} toy={play.current.rivals.left}/>
         <MusicBox/>
         <Rival seat={:right} toy={play.current.rivals.right}/>
       </div>
     </div>
-    <PaperRoll/>
-    <div class="front">
-      <Plate seat={:you}/>
-      <Desk/>
-    </div>
+    if play.is_in_lobby {
+      <Lobby/>
+    } else {
+      <PaperRoll/>
+      <div class="front">
+        <Plate seat={:you}/>
+        <Desk/>
+      </div>
+    }
     <tooltips.Tooltips/>
   </main>
 }

@@ -11,7 +11,11 @@ pub Earplugs is Speaker {
 
 // In the first round of this game you go first, with the cards 12, 19 and 25. Marzipan has 11, 18
 // and 30, and arms 30. Baron Fox has 7, 17 and 32, and arms 17.
-pub fn open_game() -> BrowserTab { open_tab("/?seed=3") }
+pub fn open_game() -> BrowserTab {
+  tab = open_tab("/?seed=3")
+  tab.click("Start the game")
+  tab
+}
 
 pub fn crank(tab: BrowserTab, notes: Int) {
   for _ in 0..notes { tab.click("Crank") }

@@ -17,7 +17,9 @@ const hesitation = 350ms
 // Jack has the stage for this long. It also keeps one press too many from skipping the recap.
 const jacks_moment = 1500ms
 
-pub var current = Game(first_seed(), Rivals { left: :rabbit, right: :fox })
+pub var is_in_lobby = true
+var seed = first_seed()
+pub var current = Game(@seed, Rivals { left: :rabbit, right: :fox })
 pub var shows_recap = false
 
 pub live melody = tune_for(@current)
@@ -25,8 +27,14 @@ pub live in_view: Board = @current.round?.board else Board(@current.first_player
 pub live slots = roll.slots(@current, @in_view)
 pub live known_habits = @current.habits()
 pub live outcome = @current.outcome()
-pub live is_arming = @current.round is none
-pub live turn: Seat? = if @is_arming or @outcome is not none { none } else { @in_view.turn }
+pub live is_arming = not @is_in_lobby and @current.round is none
+
+pub live turn: Seat? = if @current.round is none or @outcome is not none {
+  none
+} else {
+  @in_view.turn
+}
+
 pub live is_your_turn = @turn == Seat.you
 
 // An address such as /?seed=7 always opens with the same tunes and cards.
@@ -45,6 +53,10 @@ pub fn name_of(seat: Seat) -> Text { @current.rivals.at(seat)?.title else "You" 
 pub fn object_name(seat: Seat) -> Text {
   if seat == :you { "you" } else { name_of(seat) }
 }
+
+pub fn swap_rival(seat: Seat) { @current = Game(@seed, @current.rivals.swapped(seat)) }
+
+pub fn begin() { @is_in_lobby = false }
 
 pub fn arm(card: Stretch) {
   if not @is_arming { return }

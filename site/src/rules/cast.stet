@@ -14,3 +14,10 @@ pub table Toy.temperament(self) -> Temperament {
   :robot  => Temperament { daring: 1.0, candor: 0.6, bluffing: 0.08, haste: 0.15 }
   :owl    => Temperament { daring: 0.85, candor: 0.75, bluffing: 0.2, haste: 0.15 }
 }
+
+pub fn Toy.next_except(self, taken: Toy) -> Toy {
+  claim result != self and result != taken
+
+  next = Toy.all[(Int(self) + 1) % Toy.all.size]
+  if next != taken { next } else { Toy.all[(Int(self) + 2) % Toy.all.size] }
+}

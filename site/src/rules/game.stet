@@ -22,6 +22,15 @@ pub fn Rivals.at(self, seat: Seat) -> Toy? {
   }
 }
 
+// Brings the next toy to a seat, passing over the one that's in the other seat.
+pub fn Rivals.swapped(self, seat: Seat) -> Rivals {
+  match seat {
+    :you => self
+    :left => Rivals { ..self, left: @left.next_except(@right) }
+    :right => Rivals { ..self, right: @right.next_except(@left) }
+  }
+}
+
 pub type Game {
   seed: Int,
   pub readonly rivals: Rivals,

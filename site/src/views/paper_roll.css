@@ -5,7 +5,7 @@
   margin-inline: auto;
   padding: 0.5rem 1rem 0.4rem;
   border-radius: 10px;
-  background: linear-gradient(90deg, #dcc79c, var(--cream) 1.2rem calc(100% - 1.2rem), #dcc79c);
+  background: var(--paper-roll);
   box-shadow: 0 8px 24px #0009;
   color: var(--ink);
 }

@@ -34,4 +34,7 @@ dt { font-size: 0.75rem; color: var(--haze); white-space: nowrap; }
 .habits li { margin: 0; }
 .habits b { color: var(--cream); white-space: nowrap; }
 
+.introduction p { min-height: 2.6em; font-size: 0.85rem; line-height: 1.3; color: var(--haze); }
+.introduction button { color: var(--gold); }
+
 @keyframes bump { 30% { scale: 1.35; } }

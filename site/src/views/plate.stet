@@ -1,5 +1,7 @@
 // A player's name plate, with their coins and their stopping habits.
+import icons { Icon }
 import ../play
+import ../rules/cast { Toy }
 import ../rules/habits { Tally }
 import ../rules/seats { Seat }
 
@@ -41,4 +43,16 @@ view Record(label: Str, tally: Tally) {
       if tally.stops == 0 { "untested" } else { "{tally.true_warnings}/{tally.stops} true" }
     </b>
   </li>
+}
+
+// This takes the plate's place until the game starts.
+pub view Introduction(seat: Seat, toy: Toy) {
+  <section class="plate introduction" aria-label="Your {seat.name} rival">
+    <h2>{toy.title}</h2>
+    <p>{toy.reputation}</p>
+    <button class="ghost small" aria-label="Swap {toy.title}" on.click={play.swap_rival(seat)}>
+      <Icon name={icons.refresh_cw}/>
+      "Swap rival"
+    </button>
+  </section>
 }

@@ -4,6 +4,7 @@
 
 /* The portrait gets the height that the plate and a remark leave. */
 .figure { position: relative; width: clamp(4.5rem, (100cqh - 13.5rem) * 0.85, 14rem); }
+.waiting .figure { width: clamp(4.5rem, (74cqh - 9.5rem) * 0.85, 14rem); }
 
 .remark {
   position: absolute;

@@ -2,6 +2,7 @@ header {
   z-index: 2;
   display: flex;
   align-items: center;
+  justify-content: end;
   gap: 0.4rem;
   min-height: 3rem;
   padding: 0 1.25rem;

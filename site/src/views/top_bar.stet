@@ -5,8 +5,10 @@ import ../rules/game { round_count }
 
 pub view TopBar() {
   <header>
-    <h1>"Crank If You Dare"</h1>
-    <p class="round">"Round {play.current.round_number()} of {round_count}"</p>
+    if not play.is_in_lobby {
+      <h1>"Crank If You Dare"</h1>
+      <p class="round">"Round {play.current.round_number()} of {round_count}"</p>
+    }
     <button
       class="ghost icon"
       aria-label="Mute"

@@ -1,0 +1,21 @@
+import test_tabs { css, open_tab }
+
+with test_tabs
+
+test "a rival can be swapped for any toy that isn't already at the table" {
+  tab = open_tab("/")
+  names = css(".plate h2")
+  expect tab.texts(names) == ["Marzipan", "Baron Fox"]
+  tab.click("Swap Marzipan")
+  expect tab.texts(names) == ["Captain Tin", "Baron Fox"]
+  tab.click("Swap Baron Fox")
+  expect tab.texts(names) == ["Captain Tin", "Dr. Hoot"]
+  tab.click("Start the game")
+  expect tab.texts(names) == ["Captain Tin", "Dr. Hoot", "You"] and tab.is_visible("Round 1 of 6")
+}
+
+test "a seed that makes no sense is ignored, and any whole number will do" {
+  tab = open_tab("/?seed={each("", "jack", "-9223372036854775808", "99999999999999999999")}")
+  tab.click("Start the game")
+  expect tab.count(css(".trigger-card")) == 3
+}

@@ -24,6 +24,9 @@ h1, h2, h3, p, ol, ul, dl, dd { margin: 0; }
 .seat-left { --seat: #dba6ff; }
 .seat-right { --seat: #bfe06a; }
 
+dialog { border: 2px solid var(--gold); background: var(--velvet); color: var(--cream); }
+dialog::backdrop { background: #0c0412b8; }
+
 button.brass, button.felt {
   height: auto;
   padding: 0.65rem 1.3rem;

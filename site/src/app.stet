@@ -3,6 +3,7 @@ import widgets/tooltips
 import ./music/synthesizer { Speaker, Synthesizer }
 import ./play
 import ./views/desk { Desk }
+import ./views/finale { Finale }
 import ./views/lobby { Lobby, Marquee }
 import ./views/music_box { MusicBox }
 import ./views/paper_roll { PaperRoll }
@@ -32,6 +33,7 @@ view Page() {
         <Desk/>
       </div>
     }
+    if play.shows_finale { <Finale on.close={play.close_finale()}/> }
     <tooltips.Tooltips/>
   </main>
 }

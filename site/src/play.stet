@@ -1,6 +1,7 @@
 // The game that's on the table, and the moves that the page can make in it.
 import router
 import ./audio
+import ./career
 import ./music/tune { Tune, compose }
 import ./rules/board { Board, Manner }
 import ./rules/cards { Stretch }
@@ -21,6 +22,7 @@ pub var is_in_lobby = true
 var seed = first_seed()
 pub var current = Game(@seed, Rivals { left: :rabbit, right: :fox })
 pub var shows_recap = false
+pub var shows_finale = false
 
 pub live melody = tune_for(@current)
 pub live in_view: Board = @current.round?.board else Board(@current.first_player())
@@ -35,6 +37,7 @@ pub live turn: Seat? = if @current.round is none or @outcome is not none {
   @in_view.turn
 }
 
+live is_leading = @current.leaders().has(:you)
 pub live is_your_turn = @turn == Seat.you
 
 // An address such as /?seed=7 always opens with the same tunes and cards.
@@ -68,6 +71,7 @@ pub fn crank(seat: Seat) {
   if not @current.crank(seat) { return }
   audio.pluck(@melody, @in_view.played)
   if @outcome is not none { audio.play(:pop) }
+  if @current.is_over() { career.add_game(@current.score(:you), @is_leading) }
 }
 
 pub fn stop(seat: Seat, manner: Manner) {
@@ -79,6 +83,21 @@ pub fn stop(seat: Seat, manner: Manner) {
 pub fn next_round() {
   @current.next_round()
   @shows_recap = false
+}
+
+pub fn open_finale() {
+  @shows_finale = true
+  audio.play(if @is_leading { :fanfare } else { :lament })
+}
+
+pub fn close_finale() { @shows_finale = false }
+
+pub fn start_over(in_lobby: Bool) {
+  @seed = fresh_seed()
+  @current = Game(@seed, @current.rivals)
+  @is_in_lobby = in_lobby
+  @shows_recap = false
+  @shows_finale = false
 }
 
 task recap_after_pop {

@@ -17,7 +17,9 @@ pub view Desk() {
   </div>
   <div class="aside">
     <Credibility/>
-    if play.shows_recap {
+    if play.shows_recap and play.current.is_over() {
+      <button class="brass" autofocus on.click={play.open_finale()}>"See who won"</button>
+    } else if play.shows_recap {
       <button class="brass" autofocus on.click={play.next_round()}>"Next round"</button>
     }
   </div>

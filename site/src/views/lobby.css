@@ -35,3 +35,4 @@ h2 { display: flex; align-items: center; gap: 0.5rem; font-size: 1.1rem; color: 
 li p { margin-top: 0.25rem; font-size: 0.95rem; line-height: 1.45; }
 
 .lobby button { padding: 0.9rem 3rem; font-size: 1.4rem; }
+.career { margin-top: -0.4rem; font-size: 0.9rem; text-align: center; color: var(--haze); }

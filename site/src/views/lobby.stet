@@ -1,5 +1,6 @@
 // What you see before a game: the title over the stage, and the rules under it.
 import icons { Icon }
+import ../career
 import ../play
 
 pub view Marquee() {
@@ -23,6 +24,7 @@ pub view Lobby() {
       </Step>
     </ol>
     <button class="brass" autofocus on.click={play.begin()}>"Start the game"</button>
+    if career.summary is some(summary) { <p class="career">{summary}</p> }
   </section>
 }
 

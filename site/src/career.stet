@@ -1,0 +1,24 @@
+// Your results so far, which this browser remembers.
+import json { Json }
+import storage
+
+data Career { games: u32 = 0, wins: u32 = 0, best_score: Int = 0 }
+Career is Json
+
+live saved = storage.slot("crank.career", Career {}, shows_notice: false)
+
+pub live summary: Text? = describe(@saved.value)
+
+fn describe(career: Career) -> Text? {
+  if career.games == 0 { return none }
+  games = Int(career.games).with_noun("game", "games")
+  "You’ve won {career.wins} of {games}, and your best score is {career.best_score}."
+}
+
+pub fn add_game(score: Int, has_won: Bool) {
+  @saved.change(career => {
+    career.games += 1
+    if has_won { career.wins += 1 }
+    career.best_score = max(career.best_score, score)
+  })
+}

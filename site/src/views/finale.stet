@@ -1,0 +1,81 @@
+// The end of a game: who won, and the score sheet.
+import fields
+import icons { Icon }
+import extra/data_table
+import widgets/dialog
+import ../career
+import ../play
+import ../rules/game { Game }
+import ../rules/seats { Seat, per_seat }
+import ./portrait { Portrait }
+
+data Line { round: Text, you: Text, left: Text, right: Text }
+Line is fields.Fields
+
+pub view Finale(on.close) {
+  live leaders = play.current.leaders()
+
+  <dialog.Dialog class="finale" aria-label="Final scores" on.close={on.close()}>
+    <div class="winners">
+      for seat in @leaders {
+        <div class="seat-{seat.name}">
+          if play.current.rivals.at(seat) is some(toy) {
+            <Portrait toy={toy} mood={:gloating}/>
+          } else {
+            <Icon name={icons.trophy}/>
+          }
+        </div>
+      }
+    </div>
+    <h2>{verdict(@leaders.map(seat => play.name_of(seat)))}</h2>
+    <ScoreSheet/>
+    <p>{career.summary else ""}</p>
+    <div class="again">
+      <button class="brass" autofocus on.click={play.start_over(in_lobby: false)}>
+        "Play again"
+      </button>
+      <button class="felt" on.click={play.start_over(in_lobby: true)}>"Change rivals"</button>
+    </div>
+  </dialog.Dialog>
+}
+
+fn verdict(names: [Text]) -> Text {
+  match names {
+    ["You"] => "You win!"
+    [winner] => "{winner} wins"
+    [one, other] => "{one} and {other} share the win"
+    else => "A three-way tie!"
+  }
+}
+
+view ScoreSheet() {
+  live columns = [data_table.column("round", "Round", sortable: false, width: 56)] + Seat.all.map(
+    seat => data_table.column(
+      seat.name,
+      play.name_of(seat),
+      sortable: false,
+      width: 80,
+      numeric: true,
+    )
+  )
+  live sheet = data_table.table(lines(play.current), line => line.round, @columns, is_paged: false)
+
+  <data_table.Table table={@sheet} label="Coins by round" cards={false}/>
+}
+
+fn lines(game: Game) -> List<Line> {
+  var all = List<Line>()
+  for i, outcome in game.outcomes() {
+    all.push(line("{i + 1}", seat => if seat == outcome.victim {
+      "Pop!"
+    } else {
+      "{outcome.winnings.at(seat)}"
+    }))
+  }
+
+  all + [line("Total", seat => "{game.score(seat)}")]
+}
+
+fn line(round: Str, cell: fn(Seat) -> Text) -> Line {
+  Line { round, you: cell(:you), left: cell(:left), right: cell(:right) }
+}

@@ -1,9 +1,11 @@
 // Crank If You Dare: a bluffing game on a jack-in-the-box.
 import widgets/tooltips
+import ./keys
 import ./music/synthesizer { Speaker, Synthesizer }
 import ./play
 import ./views/desk { Desk }
 import ./views/finale { Finale }
+import ./views/help { Help }
 import ./views/lobby { Lobby, Marquee }
 import ./views/music_box { MusicBox }
 import ./views/paper_roll { PaperRoll }
@@ -14,7 +16,7 @@ import ./views/top_bar { TopBar }
 with Speaker = Synthesizer {}
 
 view Page() {
-  <main class="theater dark">
+  <main class="theater dark" on.keydown={keys.press(event)}>
     <TopBar/>
     <div class="stage">
       if play.is_in_lobby { <Marquee/> }
@@ -34,6 +36,7 @@ view Page() {
       </div>
     }
     if play.shows_finale { <Finale on.close={play.close_finale()}/> }
+    <Help/>
     <tooltips.Tooltips/>
   </main>
 }

@@ -34,4 +34,20 @@
 .moves button { display: grid; justify-items: center; gap: 0.1rem; font-size: 1.4rem; }
 .moves small { font: 500 0.82rem/1.3 var(--font-sans); color: inherit; }
 
+@media (hover: hover) {
+  .moves button { position: relative; }
+  .moves button::after {
+    content: attr(aria-keyshortcuts);
+    position: absolute;
+    top: 0.4rem;
+    right: 0.4rem;
+    width: 1rem;
+    border: 1px solid;
+    border-radius: 4px;
+    font: 600 0.65rem/1rem var(--font-sans);
+    text-transform: uppercase;
+    opacity: 0.55;
+  }
+}
+
 @keyframes deal { from { opacity: 0; translate: 0 1.5rem; } }

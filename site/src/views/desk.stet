@@ -68,6 +68,7 @@ view Cranking() {
     <button
       class="brass crank"
       aria-label="Crank"
+      aria-keyshortcuts="c"
       autofocus={play.is_your_turn}
       disabled={not play.is_your_turn}
       on.click={play.crank(:you)}
@@ -80,6 +81,7 @@ view Cranking() {
     <button
       class="felt"
       aria-label="Stop"
+      aria-keyshortcuts="s"
       disabled={not @may_stop}
       on.click={play.stop(:you, :calm)}
     >
@@ -89,6 +91,7 @@ view Cranking() {
     <button
       class="felt"
       aria-label="Gasp"
+      aria-keyshortcuts="g"
       disabled={not @may_stop}
       on.click={play.stop(:you, :gasp)}
     >

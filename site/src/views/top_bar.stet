@@ -2,6 +2,7 @@ import icons { Icon }
 import ../audio
 import ../play
 import ../rules/game { round_count }
+import ./help
 
 pub view TopBar() {
   <header>
@@ -17,6 +18,14 @@ pub view TopBar() {
       on.click={audio.toggle()}
     >
       <Icon name={if audio.is_muted { icons.volume_x } else { icons.volume_2 }}/>
+    </button>
+    <button
+      class="ghost icon"
+      aria-label="How to play"
+      data-tip="How to play"
+      on.click={help.open()}
+    >
+      <Icon name={icons.circle_help}/>
     </button>
   </header>
 }

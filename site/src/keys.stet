@@ -1,0 +1,40 @@
+// The keyboard's shortcuts. A move that isn't allowed just now is refused by the rules.
+import widgets/shortcuts { Command }
+import ./audio
+import ./play
+import ./rules/cards { Stretch }
+import ./views/help
+
+pub type Action = arm(Stretch) | crank | stop | gasp | mute | help
+
+pub const commands: List<Command<Action>> = [
+  Command { id: :arm(:early), label: "Arm your early card", keys: "1" },
+  Command { id: :arm(:middle), label: "Arm your middle card", keys: "2" },
+  Command { id: :arm(:late), label: "Arm your late card", keys: "3" },
+  Command { id: :crank, label: "Crank one note", keys: "c" },
+  Command { id: :stop, label: "Stop", keys: "s" },
+  Command { id: :gasp, label: "Stop with a gasp", keys: "g" },
+  Command { id: :mute, label: "Mute", keys: "m" },
+  Command { id: :help, label: "How to play", keys: "?" },
+]
+
+var listener = shortcuts.Listener()
+
+pub fn press(event: KeyEvent) {
+  // A held key would run through the tune faster than anyone could let go, so each note takes a
+  // press of its own. That goes for Enter on a button too.
+  if event.repeat {
+    if event.key == "Enter" { event.prevent_default() }
+    return
+  }
+
+  chosen = @listener.press(event, commands) else return
+  match chosen {
+    :arm(card) => play.arm(card)
+    :crank => play.crank(:you)
+    :stop => play.stop(:you, :calm)
+    :gasp => play.stop(:you, :gasp)
+    :mute => audio.toggle()
+    :help => help.open()
+  }
+}

@@ -1,0 +1,46 @@
+// The rules in full.
+import widgets/dialog
+import widgets/shortcuts
+import ../keys
+import ../rules/cards { Stretch, safe_notes }
+import ../rules/game { round_count }
+
+var is_open = false
+
+pub fn open() { @is_open = true }
+
+pub view Help() {
+  if @is_open {
+    <dialog.Dialog class="help" aria-label="How to play" on.close={@is_open = false}>
+      <header>
+        <h2>"How to play"</h2>
+        <button class="felt" on.click={@is_open = false}>"Close"</button>
+      </header>
+      <p>"Bank the most coins in {round_count} rounds. The box composes a new tune for each."</p>
+      <h3>"Arm a note"</h3>
+      <p>
+        "Everyone is dealt three notes, and secretly arms one. No note is dealt twice, so your two "
+        "spares are safe, and so are the first {safe_notes} notes. The middle card pays "
+        "{Stretch.middle.bonus} coins if you survive the round, and the late card {Stretch.late.bonus}."
+      </p>
+      <h3>"Crank"</h3>
+      <p>
+        "Press Crank, or wind the handle clockwise. You must play at least one note. A turn’s notes "
+        "pay 1, 2, 3 and so on, times the stakes, which rise by one after every three turns."
+      </p>
+      <h3>"Pop"</h3>
+      <p>
+        "The earliest armed note pops the box. Whoever played it loses all that they earned this "
+        "round, even if the trigger was their own. The other two bank theirs."
+      </p>
+      <h3>"Bluff"</h3>
+      <p>
+        "A stop hints that your trigger is in the next four notes, and a gasp shouts it. Your rivals "
+        "can’t see your cards, but they count how often your warnings were true, and so can you. "
+        "The red on the roll is your hunch: the same estimate that they make, from your own cards."
+      </p>
+      <h3>"Keys"</h3>
+      <shortcuts.Sheet commands={keys.commands}/>
+    </dialog.Dialog>
+  }
+}

@@ -4,7 +4,7 @@ import ./audio
 import ./career
 import ./music/tune { Tune, compose }
 import ./rules/board { Board, Manner }
-import ./rules/cards { Stretch }
+import ./rules/cards { Note, Stretch }
 import ./rules/game { Game, Rivals }
 import ./rules/roll
 import ./rules/seats { Seat }
@@ -49,6 +49,8 @@ fn tune_for(game: Game) -> Tune {
   var rng = game.tune_dice()
   compose(edit rng)
 }
+
+pub fn time_for(note: Note) -> Duration { eighth * @melody.pin(note).eighths }
 
 pub fn name_of(seat: Seat) -> Text { @current.rivals.at(seat)?.title else "You" }
 
@@ -118,7 +120,7 @@ fn act_out(seat: Seat, plan: Plan) {
   await sleep(thinking_time)
   for _ in 0..plan.notes {
     crank(seat)
-    await sleep(eighth * @melody.pin(@in_view.played).eighths)
+    await sleep(time_for(@in_view.played))
   }
 
   await sleep(hesitation)

@@ -1,5 +1,7 @@
 // Your controls, which change as a round goes on.
+import icons { Icon }
 import ../play
+import ../preview
 import ../rules/cards { Stretch }
 import ../rules/roll { percent }
 import ./credibility { Credibility }
@@ -17,12 +19,21 @@ pub view Desk() {
   </div>
   <div class="aside">
     <Credibility/>
-    if play.shows_recap and play.current.is_over() {
-      <button class="brass" autofocus on.click={play.open_finale()}>"See who won"</button>
-    } else if play.shows_recap {
-      <button class="brass" autofocus on.click={play.next_round()}>"Next round"</button>
-    }
+    <SideButton/>
   </div>
+}
+
+view SideButton() {
+  if play.is_arming {
+    <button class="felt" on.click={preview.toggle()}>
+      <Icon name={icons.music}/>
+      if preview.is_playing { "Hush" } else { "Hear the tune" }
+    </button>
+  } else if play.shows_recap and play.current.is_over() {
+    <button class="brass" autofocus on.click={play.open_finale()}>"See who won"</button>
+  } else if play.shows_recap {
+    <button class="brass" autofocus on.click={play.next_round()}>"Next round"</button>
+  }
 }
 
 view Arming() {

@@ -2,6 +2,7 @@
 import icons { Icon }
 import ../music/tune { top_step }
 import ../play
+import ../preview
 import ../rules/roll { Slot, percent }
 
 pub view PaperRoll() {
@@ -29,7 +30,7 @@ view NoteSlot(slot: Slot) {
     id="note-{slot.note}"
     class={if slot.player is some(seat) { "slot played seat-{seat.name}" } else { "slot" }}
     class.next={play.turn is not none and slot.note == play.in_view.played + 1}
-    class.ringing={@is_latest}
+    class.ringing={@is_latest or preview.note == slot.note}
     class.popped={@is_latest and play.outcome is not none}
     class.stop={slot.stop is not none}
     aria-label={describe(slot)}

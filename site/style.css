@@ -48,6 +48,10 @@ button:is(.brass, .felt):active:enabled { translate: 0 3px; box-shadow: 0 1px 0 
 button:is(.brass, .felt):disabled { opacity: 0.38; }
 button:focus-visible { outline: 2px solid var(--cream); outline-offset: 3px; }
 
+@media (min-width: 1700px) and (min-height: 920px) {
+  :root { font-size: 120%; }
+}
+
 @media (prefers-reduced-motion: reduce) {
   *, ::before, ::after { animation: none !important; transition: none !important; }
 }

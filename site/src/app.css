@@ -19,6 +19,8 @@
     repeating-linear-gradient(90deg, #3a1b4a 0 3.5rem, #301640 0 7rem) center;
 }
 
+.titled { min-height: 20rem; }
+
 /* The scalloped valance, and the curtains on each side. */
 .stage::before, .stage::after { content: ""; position: absolute; pointer-events: none; }
 .stage::after {
@@ -37,7 +39,7 @@
 
 .players {
   position: absolute;
-  inset: 0 0 1.2rem;
+  inset: 0 0.6rem 1.2rem;
   display: grid;
   grid-template-columns: minmax(0, 17rem) auto minmax(0, 17rem);
   place-content: end center;
@@ -53,4 +55,25 @@
   width: min(100% - 2rem, 76rem);
   min-height: 12rem;
   margin-inline: auto;
+}
+
+@media (max-width: 1120px) {
+  .front { grid-template-columns: 12.5rem minmax(0, 1fr) 11.5rem; gap: 1rem; }
+}
+
+@media (max-width: 900px) {
+  .front {
+    grid-template-columns: repeat(2, minmax(0, 15rem));
+    place-content: start center;
+    gap: 0 0.9rem;
+    width: calc(100% - 1.25rem);
+    min-height: 17.5rem;
+    padding-bottom: 0.5rem;
+  }
+}
+
+@media (max-width: 600px) {
+  .theater { grid-template-rows: auto minmax(13.5rem, 1fr) auto auto; }
+  .players { inset: 0 0.3rem 1rem; gap: 0; }
+  .front { min-height: 15.5rem; }
 }

@@ -18,7 +18,7 @@ with Speaker = Synthesizer {}
 view Page() {
   <main class="theater dark" on.keydown={keys.press(event)}>
     <TopBar/>
-    <div class="stage">
+    <div class="stage" class.titled={play.is_in_lobby}>
       if play.is_in_lobby { <Marquee/> }
       <div class="players">
         <Rival seat={:left} toy={play.current.rivals.left}/>

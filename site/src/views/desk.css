@@ -34,7 +34,7 @@
 .moves button { display: grid; justify-items: center; gap: 0.1rem; font-size: 1.4rem; }
 .moves small { font: 500 0.82rem/1.3 var(--font-sans); color: inherit; }
 
-@media (hover: hover) {
+@media (hover: hover) and (min-width: 601px) {
   .moves button { position: relative; }
   .moves button::after {
     content: attr(aria-keyshortcuts);
@@ -51,3 +51,20 @@
 }
 
 @keyframes deal { from { opacity: 0; translate: 0 1.5rem; } }
+
+@media (max-width: 900px) {
+  .desk { grid-area: 1 / 1 / auto / -1; align-content: center; gap: 0.5rem; min-height: 9rem; padding-block: 0.5rem; }
+  .aside { gap: 0.45rem; }
+}
+
+@media (max-width: 600px) {
+  .prompt { font-size: 0.92rem; line-height: 1.3; }
+  .cards, .moves { gap: 0.5rem; }
+  .moves button { align-content: start; padding: 0.7rem 0.4rem; font-size: 1.2rem; white-space: normal; }
+  .moves small { font-size: 0.75rem; }
+  .trigger-card { padding: 0.5rem 0.6rem 0.6rem; }
+  .trigger-card span { display: none; }
+  .trigger-card b { font-size: 2rem; }
+  .trigger-card small { font-size: 0.68rem; line-height: 1.15; }
+  .aside button { padding: 0.6rem 0.4rem; font-size: 0.95rem; }
+}

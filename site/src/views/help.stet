@@ -20,7 +20,7 @@ pub view Help() {
       <h3>"Arm a note"</h3>
       <p>
         "Everyone is dealt three notes, and secretly arms one. No note is dealt twice, so your two "
-        "spares are safe, and so are the first {safe_notes} notes. The middle card pays "
+        "spares, marked with shields, are safe, and so are the first {safe_notes} notes. The middle card pays "
         "{Stretch.middle.bonus} coins if you survive the round, and the late card {Stretch.late.bonus}."
       </p>
       <h3>"Crank"</h3>

@@ -13,7 +13,7 @@
 header { display: flex; align-items: center; gap: 0.2rem 1.25rem; }
 h2 { margin-inline-end: auto; font-size: 1.05rem; font-style: italic; color: inherit; }
 
-.legend { display: flex; gap: 1rem; font-size: 0.78rem; color: #6b5140; }
+.legend { display: flex; gap: 1rem; font-size: 0.78rem; color: #6b5140; white-space: nowrap; }
 .legend span { display: flex; align-items: center; gap: 0.3rem; }
 .legend i { width: 1.8rem; height: 0.7rem; background: linear-gradient(90deg, #e0331f18, #e0331f); }
 
@@ -92,4 +92,22 @@ ol { display: grid; grid-template-columns: repeat(32, minmax(0, 1fr)); padding: 
 @keyframes ring {
   from { box-shadow: 0 0 0 0 var(--ink); scale: 1.5; }
   to { box-shadow: 0 0 0 0.9rem transparent; }
+}
+
+@media (max-width: 900px) {
+  ol { grid-template-columns: repeat(16, minmax(0, 1fr)); }
+  .staff { height: 2.8rem; }
+  h2 { font-size: 0.9rem; }
+}
+
+@media (max-width: 600px) {
+  .roll { padding: 0.35rem 0.6rem 0.15rem; }
+  h2 { font-size: 0.82rem; }
+  .legend { display: none; }
+  .stakes { font-size: 0.75rem; }
+  .slot { padding-top: 1.25rem; }
+  .staff { height: 2.2rem; }
+  .place { font-size: 0.65rem; line-height: 1.35; }
+  .flag { top: 0.05rem; width: 1.1rem; height: 1.1rem; font-size: 0.72rem; }
+  .spare { font-size: 0.95rem; }
 }

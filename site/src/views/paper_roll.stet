@@ -11,7 +11,7 @@ pub view PaperRoll() {
       <h2>{play.melody.title}</h2>
       <p class="legend">
         <span><Icon name={icons.zap}/>"Armed"</span>
-        <span><Icon name={icons.shield_check}/>"Your spare, so safe"</span>
+        <span><Icon name={icons.shield_check}/>"Safe spare"</span>
         <span><i></i>"Your hunch"</span>
       </p>
       <p class="stakes" key={play.in_view.stakes()}>"Stakes ×{play.in_view.stakes()}"</p>

@@ -38,3 +38,13 @@ dt { font-size: 0.75rem; color: var(--haze); white-space: nowrap; }
 .introduction button { color: var(--gold); }
 
 @keyframes bump { 30% { scale: 1.35; } }
+
+@media (max-width: 600px) {
+  .plate { padding: 0.25rem 0.2rem; }
+  h2 { font-size: 0.9rem; }
+  .coins dd { font-size: 1.2rem; }
+  dt { font-size: 0.62rem; }
+  .habits { grid-template-columns: 1fr; margin-top: 0.15rem; padding-top: 0.15rem; font-size: 0.68rem; line-height: 1.3; }
+  .introduction p { min-height: 3.9em; font-size: 0.7rem; }
+  .introduction button { padding-inline: 0.3rem; font-size: 0.75rem; }
+}

@@ -17,3 +17,12 @@ small { color: var(--haze); }
 .frights { font-style: italic; }
 
 @keyframes rise { from { opacity: 0; translate: 0 0.6rem; } }
+
+@media (max-width: 600px) {
+  .recap { gap: 0.3rem; }
+  .headline { font-size: 0.92rem; }
+  ul { gap: 0.3rem; }
+  li { padding: 0.3rem 0.1rem; font-size: 0.7rem; }
+  small { font-size: inherit; }
+  .frights { font-size: 0.78rem; line-height: 1.25; }
+}

@@ -3,17 +3,17 @@
 .seat-right { --gaze: -3px; --lag: -1.7s; }
 
 /* The portrait gets the height that the plate and a remark leave. */
-.figure { position: relative; width: clamp(4.5rem, (100cqh - 13.5rem) * 0.85, 14rem); }
+.figure { position: relative; max-width: 25cqw; width: clamp(4.5rem, (100cqh - 13.5rem) * 0.85, 14rem); }
 .waiting .figure { width: clamp(4.5rem, (74cqh - 9.5rem) * 0.85, 14rem); }
 
 .remark {
   position: absolute;
   z-index: 4;
-  bottom: 93%;
+  bottom: 98%;
   left: 50%;
   box-sizing: border-box;
   width: max-content;
-  max-width: min(15rem, 31cqw);
+  max-width: min(15rem, 28cqw);
   padding: 0.35rem 0.8rem;
   border-radius: 1rem;
   background: var(--paper);
@@ -37,3 +37,8 @@
 .remark.loud { --paper: #d92b3c; color: white; font-weight: 800; rotate: -3deg; }
 
 @keyframes speak { from { opacity: 0; scale: 0.6; } }
+
+@media (max-width: 600px) {
+  .figure, .waiting .figure { width: clamp(3.2rem, (100cqh - 10.5rem) * 0.85, 24cqw); }
+  .remark { padding: 0.25rem 0.5rem; font-size: 0.75rem; }
+}

@@ -1,0 +1,27 @@
+import test_tabs { BrowserTab, css, open_tab, wait }
+import ./music/synthesizer { Speaker }
+import ./page_helpers { Earplugs, crank }
+
+with test_tabs, Speaker = Earplugs {}
+
+fn expect_in_view(tab: BrowserTab, target: Str, height: Int) {
+  box = tab.bounding_box(target)
+  expect box.y >= 0.0 and box.y + box.height <= F64(height)
+  expect not tab.overflows_horizontally(css("html, .plate, .desk button, .aside button, .roll"))
+}
+
+test "a round can be played without scrolling on a phone, a tablet and a laptop" {
+  set_time_limit(120s)
+  (width, height) = each((375, 720), (768, 1024), (1024, 700), (1366, 680))
+  tab = open_tab("/?seed=3")
+  tab.resize(width, height)
+  tab.click("Start the game")
+  wait(1s)
+  expect_in_view(tab, "Arm note 12", height)
+  tab.click("Arm note 12")
+  expect_in_view(tab, "Gasp", height)
+  crank(tab, 12)
+  wait(3s)
+  expect_in_view(tab, "Next round", height)
+  expect_in_view(tab, "Mute", height)
+}

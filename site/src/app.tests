@@ -50,8 +50,11 @@ test "playing a rival's trigger loses your round, and the others bank their bonu
 test "you're warned before your own trigger, and the next player has to play it" {
   tab = open_game()
   tab.click("Arm note 12")
-  crank(tab, 11)
+  crank(tab, 10)
+  expect tab.count(css("button.dire")) == 0
+  crank(tab, 1)
   expect tab.is_visible("Your own trigger is next. Stop now!")
+    and tab.count(css("button.dire")) == 1
   tab.click("Stop")
   wait(5s)
   expect scores(tab) == "0 15 66"
@@ -67,4 +70,22 @@ test "Jack springs out on the armed note, and goes back in for the next round" {
   wait(3s)
   tab.click("Next round")
   expect tab.count(css(".jack")) == 0
+}
+
+test "if the crank comes back just before your own trigger, you have to play it" {
+  // In this game, your gasp scares each rival into playing just one note.
+  tab = open_game(seed: 7)
+  tab.click("Arm note 12")
+  crank(tab, 9)
+  tab.click("Gasp")
+  wait_for_your_turn(tab)
+  expect tab.is_visible("Your own trigger is next, and you have to play it.")
+  expect tab.is_disabled("Stop") and tab.is_disabled("Gasp")
+}
+
+test "random clicks and keys never break the page" {
+  set_time_limit(120s)
+  tab = open_game()
+  tab.run_random_steps(80)
+  expect tab.is_visible(css(".music-box"))
 }

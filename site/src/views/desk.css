@@ -3,6 +3,8 @@
 
 .prompt { font-size: 1.05rem; text-align: center; }
 .prompt strong { color: var(--gold); }
+.prompt.dire { font-weight: 700; color: #ff8d8d; }
+.moves button.dire { --edge: #650f1a; background: var(--crimson); color: white; }
 
 .cards, .moves { display: grid; gap: 0.9rem; width: min(100%, 42rem); }
 .cards { grid-template-columns: repeat(3, minmax(0, 10rem)); justify-content: center; }

@@ -74,10 +74,11 @@ view Cranking() {
   live board = play.in_view
   live may_stop = play.is_your_turn and @board.can_stop()
 
-  <p class="prompt" role="status">{prompt()}</p>
+  <p class="prompt" class.dire={is_own_trigger_next()} role="status">{prompt()}</p>
   <div class="moves">
     <button
-      class="brass crank"
+      class="brass"
+      class.dire={is_own_trigger_next()}
       aria-label="Crank"
       aria-keyshortcuts="c"
       autofocus={play.is_your_turn}
@@ -118,12 +119,15 @@ fn offer() -> Text {
   "Note {next.note} pays {play.in_view.pay(1)} · {percent(risk)}% risk"
 }
 
+fn is_own_trigger_next() -> Bool {
+  play.is_your_turn and play.slots[play.in_view.played].mark == :armed(:you)
+}
+
 fn prompt() -> Text {
   board = play.in_view
   if play.outcome is not none { return "Pop!" }
   if not play.is_your_turn { return "{play.name_of(board.turn)} has the crank." }
-  is_trigger_next = play.current.round?.hand_of(:you).trigger() == board.played + 1
-  match (is_trigger_next, board.can_stop()) {
+  match (is_own_trigger_next(), board.can_stop()) {
     (true, true) => "Your own trigger is next. Stop now!"
     (true, false) => "Your own trigger is next, and you have to play it."
     (false, true) => "One more? Each extra note pays more."

@@ -9,8 +9,8 @@ pub Earplugs is Speaker {
   fn play(self, _cue: Cue) {}
 }
 
-// In the first round of the usual game you go first, with the cards 12, 19 and 25. Marzipan has 11, 18
-// and 30, and arms 30. Baron Fox has 7, 17 and 32, and arms 17.
+// In the first round of the usual game you go first, with the cards 12, 19 and 25. Marzipan has 11,
+// 18 and 30, and arms 30. Baron Fox has 7, 17 and 32, and arms 17.
 pub fn open_game(seed: Int = 3) -> BrowserTab {
   tab = open_tab("/?seed={seed}")
   tab.click("Start the game")

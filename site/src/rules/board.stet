@@ -43,9 +43,11 @@ pub fn Board.can_stop(self) -> Bool { @run >= 1 }
 
 pub fn Board.play_note(edit self) {
   require @played < tune_length
-  claim @played == old @played + 1 and @turn == old @turn and @stops == old @stops
+  claim @played == old @played + 1 and @run == old @run + 1
+  claim @turn == old @turn and @stops == old @stops
   claim every seat: Seat {
-    @pots.at(seat) == old @pots.at(seat) + (if seat == @turn { old @pay(1) } else { 0 })
+    @pots.at(seat)
+      == old @pots.at(seat) + (if seat == @turn { @run * (1 + @stops.size / 3) } else { 0 })
   }
 
   // Each note of a turn pays something, and the next one pays more.
@@ -59,6 +61,7 @@ pub fn Board.play_note(edit self) {
 pub fn Board.pass_crank(edit self, manner: Manner) {
   require @can_stop()
   claim @turn == old @turn.next() and @played == old @played and @pots == old @pots
+  claim @run == 0
 
   @stops.push(Stop { seat: @turn, notes: @run, after: @played, manner })
   @turn = @turn.next()

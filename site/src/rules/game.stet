@@ -154,14 +154,16 @@ pub fn Game.rival_plan(self) -> Plan? {
   )
 }
 
-// Rivals can't peek. Take two games that look the same from a rival's seat, and give the other
-// players any cards and triggers at all: the rival sees the same, and makes the same plan.
-pub proof fn rivals_cannot_peek(a: Game, b: Game, in_a: Round, in_b: Round) {
+// Rivals can't peek. Take two games that look the same from a player's seat, whatever their seeds
+// and the others' cards. That player's sight is the same, so every estimate made from it is too.
+// Given the same whim, a rival also makes the same plan.
+pub proof fn rivals_cannot_peek(a: Game, b: Game, in_a: Round, in_b: Round, seat: Seat) {
   require a.round == some(in_a) and b.round == some(in_b)
   require not in_a.has_popped and not in_b.has_popped
-  require a.seed == b.seed and a.rivals == b.rivals and identical(a.past, b.past)
-  require identical(in_a.board, in_b.board)
-  require in_a.hand_of(in_a.board.turn) == in_b.hand_of(in_a.board.turn)
-  claim a.sight(in_a.board.turn, in_a.board) == b.sight(in_a.board.turn, in_b.board)
-  claim a.rival_plan() == b.rival_plan()
+  require a.rivals == b.rivals and identical(a.past, b.past) and identical(in_a.board, in_b.board)
+  require in_a.hand_of(seat) == in_b.hand_of(seat)
+  claim identical(a.sight(seat, in_a.board), b.sight(seat, in_b.board))
+  claim if seat == in_a.board.turn and identical(a.whim(in_a.board), b.whim(in_b.board)) {
+    a.rival_plan() == b.rival_plan()
+  }
 }

@@ -34,6 +34,7 @@ test "a game has six rounds, and its scores match a recount from the turns" (
     }
 
     expect game.score(seat) == total
+    expect game.leaders().has(seat) == (Seat.all.map(other => game.score(other)).max() == total)
   }
 }
 

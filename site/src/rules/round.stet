@@ -22,6 +22,8 @@ pub data Outcome {
 }
 
 pub fn Round.new(hands: PerSeat<Hand>, first: Seat) -> Round {
+  claim result.hands == hands and result.board.played == 0 and not result.has_popped
+
   Round { hands, board: Board(first), has_popped: false }
 }
 
@@ -74,4 +76,17 @@ pub fn Round.outcome(self) -> Outcome? {
 
 fn owner_of(hands: PerSeat<Hand>, note: Int) -> Seat? {
   Seat.all.first_where(seat => hands.at(seat).trigger() == note)
+}
+
+// The board gives no secret away. As long as the box stays shut, the same moves leave the same
+// board, whatever anyone holds.
+pub proof fn board_hides_the_hands(a: Round, b: Round, seat: Seat, manner: Manner) {
+  require identical(a.board, b.board) and not a.has_popped and not b.has_popped
+  claim identical(after_move(a, seat, none).board, after_move(b, seat, none).board)
+  claim identical(after_move(a, seat, manner).board, after_move(b, seat, manner).board)
+}
+
+fn after_move(take round: Round, seat: Seat, stop: Manner?) -> Round {
+  _ = if stop is some(manner) { round.stop(seat, manner) } else { round.crank(seat) }
+  round
 }

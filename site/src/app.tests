@@ -45,6 +45,7 @@ test "playing a rival's trigger loses your round, and the others bank their bonu
   expect pots(tab) == "25 15 0" and scores(tab) == "25 15 0"
   tab.click("Next round")
   expect tab.is_visible("Round 2 of 6") and pots(tab) == "0 0 0" and scores(tab) == "25 15 0"
+  expect tab.has_text(role(:status), "Marzipan goes first.")
 }
 
 test "you're warned before your own trigger, and the next player has to play it" {

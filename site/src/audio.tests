@@ -22,6 +22,9 @@ test "the tune is heard in order, whoever cranks, up to the armed note and then 
   expect pitches_heard() == tune.pins[..12].map(pin => tune.pitch(pin.step))
   expect heard().filter(cue => cue is not :pluck(_, _)) == [Cue.latch, :gasp, :pop, :coins]
   expect heard()[14] == :pop
+
+  // It opens on F, over the B flat that's an octave below its keynote.
+  expect heard()[1] == :pluck(77, 58)
 }
 
 test "Mute silences the game, even after a reload" {

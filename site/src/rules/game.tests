@@ -71,3 +71,13 @@ test "no mindless way of playing wins most games" {
   games = List.filled_by(40, seed => play_game(seed, usual_rivals, armed, reach))
   expect games.count(game => game.leaders().has(:you)) <= 20
 }
+
+test "rivals remember your bluffs from one round to the next" {
+  var game = Game(3, usual_rivals)
+  play_round(edit game, :late, 1, :gasp)
+  gasps = game.outcomes()[0].board.stops.count(stop => stop.seat == :you)
+  game.next_round()
+  game.arm(:late)
+  remembered = game.sight(:left, Board(:left))?.habits.you.gasp
+  expect gasps > 0 and remembered == habits.Tally { stops: gasps, true_warnings: 0 }
+}

@@ -57,3 +57,15 @@ test "a finger winds the crank, and an interrupted touch lets go" {
   tab.cancel_touch()
   expect pots(tab) == "0 0 1" and tab.count(css(".held")) == 0
 }
+
+test "with two fingers on the crank, only the later one winds it" {
+  tab = open_game()
+  tab.click("Arm note 25")
+  tab.finger_down(handle, 0.0, -60.0, finger: 1)
+  tab.finger_down(handle, 60.0, 0.0, finger: 2)
+  for (x, y) in [(60.0, -10.0), (0.0, 60.0), (-60.0, 0.0), (0.0, -60.0)] {
+    tab.finger_move(handle, x, y, finger: 1)
+  }
+
+  expect pots(tab) == "0 0 0"
+}

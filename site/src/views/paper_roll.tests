@@ -62,3 +62,11 @@ test "each round has a new tune" {
   tab.click("Next round")
   expect tab.texts(css(".roll h2")) != title and tab.count(css(".played")) == 0
 }
+
+test "higher notes are pinned higher on the roll" {
+  tab = open_game()
+
+  // This tune opens by falling for four notes, and then starts again from the top.
+  tops = tab.bounding_boxes(css(".pin")).map(pin => pin.y + pin.height / 2.0)
+  expect tops[0] < tops[1] < tops[2] < tops[3] and tops[4] == tops[0]
+}

@@ -18,6 +18,9 @@ test "a bluff costs you belief once its notes have been played" {
 
   // Belief starts as 2 true gasps in 3, and is now 2 in 4.
   expect your_record(tab) == ["Gasps 0/1 true", "Stops untested", "50%"]
+
+  // Marzipan's calm stop has come to nothing too.
+  expect tab.texts(css(".plate.seat-left .habits li")) == ["Gasps untested", "Stops 0/1 true"]
 }
 
 test "a true gasp earns belief at the pop" {

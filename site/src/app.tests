@@ -32,6 +32,7 @@ test "the rivals take their turns, and the crank comes back at double stakes" {
 
   // Each of them plays five notes.
   expect pots(tab) == "15 15 6" and tab.has_text("Crank", "Note 14 pays 2 ·")
+  expect tab.is_visible("Baron Fox stopped after 5 notes. Your turn: play at least one note.")
   expect tab.is_focused("Crank") and tab.is_disabled("Stop")
 }
 

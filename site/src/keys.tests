@@ -20,7 +20,7 @@ test "keys can't move a trigger, pass without playing or crank out of turn" {
   tab = open_game()
   press_all(tab, "c s 3 1 s g")
   expect tab.texts(css(".slot:has(.armed) .place")) == ["25"]
-  expect tab.is_visible("Your turn. You have to play at least one note.")
+  expect tab.is_visible("Your turn: play at least one note.")
   press_all(tab, "c s c c")
   expect pots(tab) == "0 0 1"
 

@@ -73,12 +73,12 @@ fn ratchet() -> List<Tone> {
 
 // A sharp breath in, over the diminished chord of a silent film's villain.
 fn gasp() -> List<Tone> {
-  breath = Tone { wave: :noise, hertz: 900.0, glide: 2.6, loudness: 0.4, attack: 0.2, length: 0.45 }
+  breath = Tone { wave: :noise, hertz: 900.0, glide: 2.6, loudness: 0.7, attack: 0.2, length: 0.45 }
   chord = [50, 56, 59, 65].map(pitch => {
     Tone {
       wave: :sawtooth,
       hertz: hertz_of(pitch),
-      loudness: 0.05,
+      loudness: 0.1,
       delay: 0.18,
       attack: 0.03,
       length: 1.8,

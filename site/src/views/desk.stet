@@ -131,6 +131,12 @@ fn prompt() -> Text {
     (true, true) => "Your own trigger is next. Stop now!"
     (true, false) => "Your own trigger is next, and you have to play it."
     (false, true) => "One more? Each extra note pays more."
-    (false, false) => "Your turn. You have to play at least one note."
+    (false, false) => "{last_turn()}Your turn: play at least one note."
   }
+}
+
+fn last_turn() -> Text {
+  stop = play.in_view.stops.last() else return ""
+  ending = if stop.manner == :gasp { "gasped" } else { "stopped" }
+  "{play.name_of(stop.seat)} {ending} after {stop.notes.with_noun("note", "notes")}. "
 }

@@ -12,3 +12,10 @@ p { margin-block: 0.8rem; font-size: 0.9rem; color: var(--haze); }
 .finale :global(tbody tr:last-of-type) { font-weight: 800; color: var(--gold); }
 
 .again { display: flex; flex-wrap: wrap; justify-content: center; gap: 0.8rem; }
+
+@media (max-width: 600px) {
+  .finale { padding: 1rem 0.75rem; }
+  .finale :global(th) { font-size: 0.72rem; }
+  .winners div { width: 3.5rem; font-size: 3rem; }
+  .again button { padding-inline: 0.8rem; font-size: 0.95rem; }
+}

@@ -49,12 +49,12 @@ fn verdict(names: [Text]) -> Text {
 }
 
 view ScoreSheet() {
-  live columns = [data_table.column("round", "Round", sortable: false, width: 56)] + Seat.all.map(
+  live columns = [data_table.column("round", "Round", sortable: false, width: 48)] + Seat.all.map(
     seat => data_table.column(
       seat.name,
       play.name_of(seat),
       sortable: false,
-      width: 80,
+      width: 64,
       numeric: true,
     )
   )

@@ -46,6 +46,7 @@ test "the score sheet adds up the six rounds, and the result is remembered once"
 
   expect you > max(left, right) and tab.is_visible(role(:heading, "You win!"))
 
+  tab.resize(360, 700)
   expect not tab.overflows_horizontally(css(".finale, .finale :has(> table)"))
 
   tab.press("escape")

@@ -34,6 +34,10 @@ pub fn Round.crank(edit self, seat: Seat) -> Bool {
   claim result == (seat == old @board.turn and not old @has_popped)
   claim if result { @board.played == old @board.played + 1 } else { identical(self, old self) }
   claim @board.turn == old @board.turn
+  claim every other: Seat {
+    @board.pots.at(other) - old @board.pots.at(other)
+      == (if result and other == seat { old @board.pay(1) } else { 0 })
+  }
 
   if seat != @board.turn or @has_popped { return false }
   @board.play_note()
@@ -45,6 +49,7 @@ pub fn Round.crank(edit self, seat: Seat) -> Bool {
 pub fn Round.stop(edit self, seat: Seat, manner: Manner) -> Bool {
   claim result == (seat == old @board.turn and old @board.run >= 1 and not old @has_popped)
   claim if result { @board.turn == seat.next() } else { identical(self, old self) }
+  claim @board.pots == old @board.pots and @board.played == old @board.played
 
   if seat != @board.turn or not @board.can_stop() or @has_popped { return false }
   @board.pass_crank(manner)

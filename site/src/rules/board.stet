@@ -23,6 +23,28 @@ pub type Board {
   claim 0 <= @run <= @played <= tune_length
   claim every seat: Seat { @pots.at(seat) >= 0 }
 
+// All that a note does. A turn's notes pay 1, 2, 3 and so on, times the stakes, to whoever cranks.
+pub spec fn Board.is_one_note_after(self, before: Board) -> Bool {
+  pay = (before.run + 1) * (1 + before.stops.size / 3)
+  @played == before.played + 1
+    and @run == before.run + 1
+    and @turn == before.turn
+    and @stops == before.stops
+    and (every seat: Seat {
+      @pots.at(seat) == before.pots.at(seat) + (if seat == before.turn { pay } else { 0 })
+    })
+}
+
+// All that a stop does. It's written down as it happened, and the next player gets the crank.
+pub spec fn Board.is_one_stop_after(self, before: Board, manner: Manner) -> Bool {
+  stop = Stop { seat: before.turn, notes: before.run, after: before.played, manner }
+  @stops == before.stops + [stop]
+    and @turn == before.turn.next()
+    and @run == 0
+    and @played == before.played
+    and @pots == before.pots
+}
+
 pub fn Board.new(first: Seat) -> Board { Board { turn: first } }
 
 // The stakes go up each time that the crank has been all the way round the table. Without that, the

@@ -51,6 +51,8 @@ pub type Game {
         or (@round is some(now) and (every seat: Seat { now.hand_of(seat) == was.hand_of(seat) }))
     }
   }
+  // Only dealing again can touch anything but the round in play.
+  claim every method except [next_round] { identical(self, Game { ..old self, round: @round }) }
 
 // What a seed's random numbers are for. Each use has its own stream, so that the same seed brings
 // the same cards and tunes however the game is played.
@@ -78,6 +80,16 @@ pub fn Game.tune_dice(self) -> Rng { dice(@seed, @past.size, :composing) }
 pub fn Game.arm(edit self, yours: Stretch) {
   claim if old @round is none {
     @round is some(round) and round.hand_of(:you) == Hand { cards: @your_cards(), armed: yours }
+  } else {
+    identical(self, old self)
+  }
+
+  // A round starts with nothing played or earned, and the players take it in turn to go first.
+  claim if old @round is none and @round is some(round) {
+    round.board.played == 0
+      and round.board.stops.is_empty()
+      and round.board.pots == PerSeat { you: 0, left: 0, right: 0 }
+      and round.board.turn == [Seat.you, :left, :right, :you, :left, :right][@past.size]
   }
 
   if @round is not none { return }
@@ -89,18 +101,48 @@ pub fn Game.arm(edit self, yours: Stretch) {
   @round = Round(hands, @first_player())
 }
 
+// Whether the tune has started, the box is still shut, and it's this player's turn.
+spec fn Game.has_crank(self, seat: Seat) -> Bool {
+  @round is some(round) and not round.has_popped and round.board.turn == seat
+}
+
+// Plays the next note, or returns false if it isn't this player's to play.
 pub fn Game.crank(edit self, seat: Seat) -> Bool {
+  claim result == old @has_crank(seat)
+  claim if not result { identical(self, old self) }
+  claim if result and old @round is some(was) {
+    @round is some(now) and now.board.is_one_note_after(was.board)
+  }
+
   if edit @round is some(round) { round.crank(seat) } else { false }
 }
 
+// Passes the crank on, or returns false if this player hasn't got it, or has yet to play a note.
 pub fn Game.stop(edit self, seat: Seat, manner: Manner) -> Bool {
+  claim result == (old @has_crank(seat) and old @round is some(was) and was.board.run >= 1)
+  claim if not result { identical(self, old self) }
+  claim if result and old @round is some(was) {
+    @round is some(now) and now.board.is_one_stop_after(was.board, manner)
+  }
+
   if edit @round is some(round) { round.stop(seat, manner) } else { false }
 }
 
-pub fn Game.outcome(self) -> Outcome? { (try @round).outcome() }
+pub fn Game.outcome(self) -> Outcome? {
+  claim result == (if @round is some(round) { round.outcome() } else { none })
+
+  (try @round).outcome()
+}
 
 // Deals again, if the box has popped and there are rounds left.
 pub fn Game.next_round(edit self) {
+  claim if old @outcome() is some(outcome) and old @past.size < 5 {
+    @round is none and @past == old @past + [outcome]
+  } else {
+    identical(self, old self)
+  }
+
+  claim @seed == old @seed and @rivals == old @rivals
   claim every seat: Seat { @score(seat) == old @score(seat) }
 
   outcome = @outcome() else return

@@ -59,7 +59,9 @@ pub fn Round.stop(edit self, seat: Seat, manner: Manner) -> Bool {
 pub fn Round.outcome(self) -> Outcome? {
   claim (result is not none) == @has_popped
   claim if result is some(outcome) {
-    outcome.victim == @board.turn
+    outcome.hands == @hands
+      and outcome.board == @board
+      and outcome.victim == @board.turn
       and @hands.at(outcome.trapper).trigger() == @board.played
       and outcome.winnings.at(outcome.victim) == 0
   }

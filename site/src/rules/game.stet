@@ -9,6 +9,8 @@ import ./round { Outcome, Round }
 import ./seats { PerSeat, Seat, per_seat }
 import ./tactics { Plan, Whim }
 
+part secrecy
+
 // With six, everyone goes first twice.
 pub const round_count = 6
 
@@ -29,6 +31,12 @@ pub fn Rivals.swapped(self, seat: Seat) -> Rivals {
     :left => Rivals { ..self, left: @left.next_except(@right) }
     :right => Rivals { ..self, right: @right.next_except(@left) }
   }
+}
+
+fn Rivals.choose_cards(self, fresh: Rng) -> (Stretch, Stretch) {
+  var rng = fresh
+  left = tactics.choose_card(@left.temperament(), edit rng)
+  (left, tactics.choose_card(@right.temperament(), edit rng))
 }
 
 pub type Game {
@@ -59,7 +67,13 @@ pub type Game {
 type Use = dealing | arming | composing | whims
 
 fn dice(seed: Int, round_index: Int, use: Use, turn: Int = 0) -> Rng {
-  random.stream(seed, (turn * round_count + round_index) * Use.all.size + Int(use))
+  claim identical(result, random.stream(seed, stream_for(round_index, use, turn)))
+
+  random.stream(seed, stream_for(round_index, use, turn))
+}
+
+fn stream_for(round_index: Int, use: Use, turn: Int) -> Int {
+  (turn * round_count + round_index) * Use.all.size + Int(use)
 }
 
 fn deal_for(seed: Int, round_index: Int) -> PerSeat<Cards> {
@@ -92,10 +106,14 @@ pub fn Game.arm(edit self, yours: Stretch) {
       and round.board.turn == [Seat.you, :left, :right, :you, :left, :right][@past.size]
   }
 
+  // The rivals choose by their characters and their own dice. The seed would tell them the deal.
+  claim if old @round is none and @round is some(round) {
+    (round.hand_of(:left).armed, round.hand_of(:right).armed)
+      == @rivals.choose_cards(dice(@seed, @past.size, :arming))
+  }
+
   if @round is not none { return }
-  var rng = dice(@seed, @past.size, :arming)
-  left = tactics.choose_card(@rivals.left.temperament(), edit rng)
-  right = tactics.choose_card(@rivals.right.temperament(), edit rng)
+  (left, right) = @rivals.choose_cards(dice(@seed, @past.size, :arming))
   armed = PerSeat { you: yours, left, right }
   hands = per_seat(seat => Hand { cards: @dealt.at(seat), armed: armed.at(seat) })
   @round = Round(hands, @first_player())
@@ -175,17 +193,31 @@ pub fn Game.habits(self) -> Habits {
 
 // What a player knew, or knows, when this round's board looked like this.
 pub fn Game.sight(self, seat: Seat, board: Board) -> Sight? {
+  claim result == @round.map(round => {
+    Sight { seat, hand: round.hand_of(seat), board, habits: habits.observe(@past, board) }
+  })
+
   hand = (try @round).hand_of(seat)
   Sight { seat, hand, board, habits: habits.observe(@past, board) }
 }
 
 pub fn Game.whim(self, board: Board) -> Whim {
-  var rng = dice(@seed, @past.size, :whims, turn: board.stops.size)
-  tactics.draw_whim(edit rng)
+  // Nothing goes into a whim but this turn's dice, not even the rest of what the seed decides.
+  claim identical(result, tactics.draw_whim(dice(@seed, @past.size, :whims, board.stops.size)))
+
+  tactics.draw_whim(dice(@seed, @past.size, :whims, turn: board.stops.size))
 }
 
 // What the rival who has the crank means to do with it. It's none if that's you, or nobody.
 pub fn Game.rival_plan(self) -> Plan? {
+  claim (result is not none) == (@has_crank(:left) or @has_crank(:right))
+
+  // It has at least one note, and stops short of the rival's own trigger unless that comes next.
+  claim if result is some(plan) and @round is some(round) {
+    trigger = round.hand_of(round.board.turn).trigger()
+    plan.notes == 1 or 1 < plan.notes < trigger - round.board.played
+  }
+
   round = try @round
   if round.has_popped { return none }
   toy = try @rivals.at(round.board.turn)
@@ -194,18 +226,4 @@ pub fn Game.rival_plan(self) -> Plan? {
     toy.temperament(),
     @whim(round.board),
   )
-}
-
-// Rivals can't peek. Take two games that look the same from a player's seat, whatever their seeds
-// and the others' cards. That player's sight is the same, so every estimate made from it is too.
-// Given the same whim, a rival also makes the same plan.
-pub proof fn rivals_cannot_peek(a: Game, b: Game, in_a: Round, in_b: Round, seat: Seat) {
-  require a.round == some(in_a) and b.round == some(in_b)
-  require not in_a.has_popped and not in_b.has_popped
-  require a.rivals == b.rivals and identical(a.past, b.past) and identical(in_a.board, in_b.board)
-  require in_a.hand_of(seat) == in_b.hand_of(seat)
-  claim identical(a.sight(seat, in_a.board), b.sight(seat, in_b.board))
-  claim if seat == in_a.board.turn and identical(a.whim(in_a.board), b.whim(in_b.board)) {
-    a.rival_plan() == b.rival_plan()
-  }
 }

@@ -30,7 +30,8 @@ pub type Gap = Int where 1 <= it <= warning_reach
 
 pub data Plan { notes: Int, manner: Manner }
 
-pub fn draw_whim(edit rng: Rng) -> Whim {
+pub fn draw_whim(fresh: Rng) -> Whim {
+  var rng = fresh
   gaps: [Gap; 6] = [1, 2, 2, 2, 3, 4]
   Whim { courage: 0.6 + 0.8 * rng.float(), drama: rng.float(), gap: gaps[rng.below(gaps.size)] }
 }

@@ -1,5 +1,4 @@
 import test_tabs { wait }
-import ./music/tune { compose }
 import ./page_helpers { Earplugs, crank, open_game }
 import ./rules/game { Game, Rivals }
 
@@ -17,8 +16,7 @@ test "the tune is heard in order, whoever cranks, up to the armed note and then 
   crank(tab, 11)
   tab.click("Gasp")
   wait(5s)
-  var dice = Game(3, Rivals { left: :rabbit, right: :fox }).tune_dice()
-  tune = compose(edit dice)
+  tune = Game(3, Rivals { left: :rabbit, right: :fox }).tune()
   expect pitches_heard() == tune.pins[..12].map(pin => tune.pitch(pin.step))
   expect heard().filter(cue => cue is not :pluck(_, _)) == [Cue.latch, :gasp, :pop, :coins]
   expect heard()[14] == :pop

@@ -2,7 +2,6 @@
 import router
 import ./audio
 import ./career
-import ./music/tune { Tune, compose }
 import ./rules/board { Board, Manner }
 import ./rules/cards { Note, Stretch }
 import ./rules/game { Game, Rivals }
@@ -24,7 +23,7 @@ pub var current = Game(@seed, Rivals { left: :rabbit, right: :fox })
 pub var shows_recap = false
 pub var shows_finale = false
 
-pub live melody = tune_for(@current)
+pub live melody = @current.tune()
 pub live in_view: Board = @current.round?.board else Board(@current.first_player())
 pub live slots = roll.slots(@current, @in_view)
 pub live known_habits = @current.habits()
@@ -44,11 +43,6 @@ pub live is_your_turn = @turn == Seat.you
 fn first_seed() -> Int { router.query("seed")?.to_int() else fresh_seed() }
 
 fn fresh_seed() -> Int { Random.below(1_000_000_000) }
-
-fn tune_for(game: Game) -> Tune {
-  var rng = game.tune_dice()
-  compose(edit rng)
-}
 
 pub fn time_for(note: Note) -> Duration { eighth * @melody.pin(note).eighths }
 

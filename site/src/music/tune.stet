@@ -36,7 +36,26 @@ const subjects: List<Text> = [
 
 const dances: List<Text> = ["Jig", "Lullaby", "Caper", "Serenade", "Frolic", "Farewell"]
 
-pub fn compose(edit rng: Rng) -> Tune {
+// Composing is random, so once in a few million games it repeats itself, and has to try again.
+pub fn compose_unlike(heard: [Tune], edit rng: Rng) -> Tune {
+  claim every other in heard { result.differs_from(other) }
+
+  loop {
+    tune = compose(edit rng)
+    if not heard.any(other => has_same_steps(tune, other)) { return tune }
+  }
+}
+
+// Another title, key or rhythm isn't enough to make a tune new.
+pub spec fn Tune.differs_from(self, other: Tune) -> Bool {
+  any i in 0..tune_length { @pins[i].step != other.pins[i].step }
+}
+
+fn has_same_steps(a: Tune, b: Tune) -> Bool {
+  every i in 0..tune_length { a.pins[i].step == b.pins[i].step }
+}
+
+fn compose(edit rng: Rng) -> Tune {
   chords = pick(edit rng, progressions)
   var pins = List<Pin>()
   for bar, chord in chords {

@@ -1,5 +1,6 @@
 // A whole game: six rounds, with a new deal for each.
 import random { Rng }
+import ../music/tune { Tune, compose_unlike }
 import ./board { Board, Manner }
 import ./cards { Cards, Hand, Stretch }
 import ./cast { Toy }
@@ -44,11 +45,18 @@ pub type Game {
   pub readonly rivals: Rivals,
   // The rounds before this one.
   past: List<Outcome> = [],
+  // Each round's tune, up to this one's.
+  tunes: List<Tune>,
   dealt: PerSeat<Cards>,
   // This is none until you've armed a card.
   pub readonly round: Round? = none,
 }
   claim @past.size < round_count
+  // Every round has a new tune.
+  claim @tunes.size == @past.size + 1
+  claim every later in 0..@tunes.size {
+    every earlier in 0..later { @tunes[later].differs_from(@tunes[earlier]) }
+  }
   claim if @round is some(round) {
     every seat: Seat { round.hand_of(seat).cards == @dealt.at(seat) }
   }
@@ -81,14 +89,29 @@ fn deal_for(seed: Int, round_index: Int) -> PerSeat<Cards> {
   cards.deal(edit rng)
 }
 
+fn tune_after(heard: [Tune], seed: Int) -> Tune {
+  var rng = dice(seed, heard.size, :composing)
+  compose_unlike(heard, edit rng)
+}
+
 pub fn Game.new(seed: Int, rivals: Rivals) -> Game {
-  Game { seed, rivals, dealt: deal_for(seed, 0) }
+  claim result.seed == seed and result.rivals == rivals
+  claim result.past.is_empty() and result.round is none
+  claim result.dealt == deal_for(seed, 0) and result.tunes == [tune_after([], seed)]
+
+  Game { seed, rivals, tunes: [tune_after([], seed)], dealt: deal_for(seed, 0) }
 }
 
 pub fn Game.round_number(self) -> Int { @past.size + 1 }
 pub fn Game.your_cards(self) -> Cards { @dealt.you }
 pub fn Game.first_player(self) -> Seat { Seat.all[@past.size % Seat.all.size] }
-pub fn Game.tune_dice(self) -> Rng { dice(@seed, @past.size, :composing) }
+
+pub fn Game.tune(self) -> Tune {
+  claim @tunes.last() == result
+  claim every earlier in @tunes[..@past.size] { result.differs_from(earlier) }
+
+  @tunes[@past.size]
+}
 
 // Arms your card and has the rivals arm theirs, unless the tune has already started.
 pub fn Game.arm(edit self, yours: Stretch) {
@@ -160,11 +183,17 @@ pub fn Game.next_round(edit self) {
     identical(self, old self)
   }
 
+  // The seed alone decides the cards and the tunes, so they give away nothing of how it's played.
+  claim if @past.size > old @past.size {
+    @dealt == deal_for(@seed, @past.size) and @tunes == old @tunes + [tune_after(old @tunes, @seed)]
+  }
+
   claim @seed == old @seed and @rivals == old @rivals
   claim every seat: Seat { @score(seat) == old @score(seat) }
 
   outcome = @outcome() else return
   if @round_number() == round_count { return }
+  @tunes.push(tune_after(@tunes, @seed))
   @past.push(outcome)
   @dealt = deal_for(@seed, @past.size)
   @round = none

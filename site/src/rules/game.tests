@@ -65,6 +65,19 @@ test "a seed brings the same cards however the game is played, and new ones each
   expect hands[0] == hands[1] and Set.of(hands[0]).size == 6
 }
 
+test "a game has six different tunes, even if the composer's first try repeats one" {
+  // The first seed repeats round 1's tune in round 3. The second repeats its steps in round 2.
+  var game = Game(each(28_580_747, 35_513_129, 1), usual_rivals)
+  var melodies = Set<List<Int>>()
+  for _ in 0..6 {
+    game.next_round()
+    melodies.add(game.tune().pins.map(pin => Int(pin.step)))
+    play_round(edit game, :early, 32)
+  }
+
+  expect melodies.size == 6
+}
+
 test "no mindless way of playing wins most games" {
   set_time_limit(120s)
   (armed, reach) = (each(Stretch.early, :middle, :late), each(1, 32))

@@ -3,6 +3,7 @@ import widgets/tooltips
 import ./keys
 import ./music/synthesizer { Speaker, Synthesizer }
 import ./play
+import ./rules/game { Game }
 import ./views/desk { Desk }
 import ./views/finale { Finale }
 import ./views/help { Help }
@@ -15,15 +16,21 @@ import ./views/top_bar { TopBar }
 
 with Speaker = Synthesizer {}
 
+// A plan stops short of its rival's trigger, and playing ahead on a copy of the game would find the
+// pop. So the page can only use a plan to act it out, and only make a move for real.
+claim never uses Game.rival_plan except [play.take_rivals_turns]
+claim never uses Game.crank except [play.crank]
+claim never uses Game.arm except [play.arm]
+
 view Page() {
   <main class="theater dark" on.keydown={keys.press(event)}>
     <TopBar/>
     <div class="stage" class.titled={play.is_in_lobby}>
       if play.is_in_lobby { <Marquee/> }
       <div class="players">
-        <Rival seat={:left} toy={play.current.rivals.left}/>
+        <Rival seat={:left} toy={play.scene.rivals.left}/>
         <MusicBox/>
-        <Rival seat={:right} toy={play.current.rivals.right}/>
+        <Rival seat={:right} toy={play.scene.rivals.right}/>
       </div>
     </div>
     if play.is_in_lobby {

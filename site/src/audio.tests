@@ -1,6 +1,7 @@
 import test_tabs { wait }
 import ./page_helpers { Earplugs, crank, open_game }
 import ./rules/game { Game, Rivals }
+import ./rules/scene { scene_of }
 
 with test_tabs, Speaker = Earplugs {}
 
@@ -16,7 +17,7 @@ test "the tune is heard in order, whoever cranks, up to the armed note and then 
   crank(tab, 11)
   tab.click("Gasp")
   wait(5s)
-  tune = Game(3, Rivals { left: :rabbit, right: :fox }).tune()
+  tune = scene_of(Game(3, Rivals { left: :rabbit, right: :fox })).tune
   expect pitches_heard() == tune.pins[..12].map(pin => tune.pitch(pin.step))
   expect heard().filter(cue => cue is not :pluck(_, _)) == [Cue.latch, :gasp, :pop, :coins]
   expect heard()[14] == :pop

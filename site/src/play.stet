@@ -2,10 +2,10 @@
 import router
 import ./audio
 import ./career
-import ./rules/board { Board, Manner }
+import ./rules/board { Manner }
 import ./rules/cards { Note, Stretch }
 import ./rules/game { Game, Rivals }
-import ./rules/roll
+import ./rules/scene { scene_of }
 import ./rules/seats { Seat }
 import ./rules/tactics { Plan }
 
@@ -19,24 +19,22 @@ const jacks_moment = 1500ms
 
 pub var is_in_lobby = true
 var seed = first_seed()
-pub var current = Game(@seed, Rivals { left: :rabbit, right: :fox })
 pub var shows_recap = false
 pub var shows_finale = false
 
-pub live melody = @current.tune()
-pub live in_view: Board = @current.round?.board else Board(@current.first_player())
-pub live slots = roll.slots(@current, @in_view)
-pub live known_habits = @current.habits()
-pub live outcome = @current.outcome()
-pub live is_arming = not @is_in_lobby and @current.round is none
+// This holds the rivals' triggers, so it stays in this file. The views get the scene.
+var current = Game(@seed, Rivals { left: :rabbit, right: :fox })
+pub live scene = scene_of(@current)
 
-pub live turn: Seat? = if @current.round is none or @outcome is not none {
-  none
-} else {
-  @in_view.turn
-}
+pub live melody = @scene.tune
+pub live in_view = @scene.board
+pub live slots = @scene.slots
+pub live known_habits = @scene.habits
+pub live outcome = @scene.outcome
+pub live is_arming = not @is_in_lobby and not @scene.has_started
+pub live turn: Seat? = if @scene.has_started and @outcome is none { @in_view.turn } else { none }
 
-live is_leading = @current.leaders().has(:you)
+live is_leading = @scene.leaders.has(:you)
 pub live is_your_turn = @turn == Seat.you
 
 // An address such as /?seed=7 always opens with the same tunes and cards.
@@ -46,14 +44,14 @@ fn fresh_seed() -> Int { Random.below(1_000_000_000) }
 
 pub fn time_for(note: Note) -> Duration { eighth * @melody.pin(note).eighths }
 
-pub fn name_of(seat: Seat) -> Text { @current.rivals.at(seat)?.title else "You" }
+pub fn name_of(seat: Seat) -> Text { @scene.rivals.at(seat)?.title else "You" }
 
 // The same, for the middle of a sentence.
 pub fn object_name(seat: Seat) -> Text {
   if seat == :you { "you" } else { name_of(seat) }
 }
 
-pub fn swap_rival(seat: Seat) { @current = Game(@seed, @current.rivals.swapped(seat)) }
+pub fn swap_rival(seat: Seat) { @current = Game(@seed, @scene.rivals.swapped(seat)) }
 
 pub fn begin() { @is_in_lobby = false }
 
@@ -67,7 +65,7 @@ pub fn crank(seat: Seat) {
   if not @current.crank(seat) { return }
   audio.pluck(@melody, @in_view.played)
   if @outcome is not none { audio.play(:pop) }
-  if @current.is_over() { career.add_game(@current.score(:you), @is_leading) }
+  if @scene.is_over { career.add_game(@scene.scores.you, @is_leading) }
 }
 
 pub fn stop(seat: Seat, manner: Manner) {
@@ -90,7 +88,7 @@ pub fn close_finale() { @shows_finale = false }
 
 pub fn start_over(in_lobby: Bool) {
   @seed = fresh_seed()
-  @current = Game(@seed, @current.rivals)
+  @current = Game(@seed, @scene.rivals)
   @is_in_lobby = in_lobby
   @shows_recap = false
   @shows_finale = false

@@ -36,7 +36,7 @@ pub data Hand { cards: Cards, armed: Stretch }
 
 pub fn Hand.trigger(self) -> Note { @cards.at(@armed) }
 
-pub fn deal(edit rng: Rng) -> PerSeat<Cards> {
+internal fn deal(edit rng: Rng) -> PerSeat<Cards> {
   // No note is dealt twice, which is why your unarmed cards are safe to play.
   claim every a: Seat {
     every b: Seat {

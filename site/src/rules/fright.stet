@@ -11,7 +11,7 @@ const known_liar = Tally { stops: 1000 }
 
 // The coins that each rival would have cranked for, and safely, had they ignored your gasps. Each
 // turn is judged by itself, with the earlier ones as they really went.
-pub fn coins_scared_off(game: Game, outcome: Outcome) -> PerSeat<Int> {
+internal fn coins_scared_off(game: Game, outcome: Outcome) -> PerSeat<Int> {
   var coins = per_seat(_ => 0)
   var board = Board(game.first_player())
   for stop in outcome.board.stops {

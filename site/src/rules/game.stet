@@ -7,6 +7,7 @@ import ./cast { Toy }
 import ./danger { Sight }
 import ./habits { Habits }
 import ./round { Outcome, Round }
+import ./scene { scene_of }
 import ./seats { PerSeat, Seat, per_seat }
 import ./tactics { Plan, Whim }
 
@@ -42,14 +43,14 @@ fn Rivals.choose_cards(self, fresh: Rng) -> (Stretch, Stretch) {
 
 pub type Game {
   seed: Int,
-  pub readonly rivals: Rivals,
+  internal readonly rivals: Rivals,
   // The rounds before this one.
   past: List<Outcome> = [],
   // Each round's tune, up to this one's.
   tunes: List<Tune>,
   dealt: PerSeat<Cards>,
   // This is none until you've armed a card.
-  pub readonly round: Round? = none,
+  internal readonly round: Round? = none,
 }
   claim @past.size < round_count
   // Every round has a new tune.
@@ -102,11 +103,11 @@ pub fn Game.new(seed: Int, rivals: Rivals) -> Game {
   Game { seed, rivals, tunes: [tune_after([], seed)], dealt: deal_for(seed, 0) }
 }
 
-pub fn Game.round_number(self) -> Int { @past.size + 1 }
-pub fn Game.your_cards(self) -> Cards { @dealt.you }
-pub fn Game.first_player(self) -> Seat { Seat.all[@past.size % Seat.all.size] }
+internal fn Game.round_number(self) -> Int { @past.size + 1 }
+internal fn Game.your_cards(self) -> Cards { @dealt.you }
+internal fn Game.first_player(self) -> Seat { Seat.all[@past.size % Seat.all.size] }
 
-pub fn Game.tune(self) -> Tune {
+internal fn Game.tune(self) -> Tune {
   claim @tunes.last() == result
   claim every earlier in @tunes[..@past.size] { result.differs_from(earlier) }
 
@@ -169,7 +170,7 @@ pub fn Game.stop(edit self, seat: Seat, manner: Manner) -> Bool {
   if edit @round is some(round) { round.stop(seat, manner) } else { false }
 }
 
-pub fn Game.outcome(self) -> Outcome? {
+internal fn Game.outcome(self) -> Outcome? {
   claim result == (if @round is some(round) { round.outcome() } else { none })
 
   (try @round).outcome()
@@ -200,28 +201,28 @@ pub fn Game.next_round(edit self) {
 }
 
 // Every round that has popped, including this one.
-pub fn Game.outcomes(self) -> List<Outcome> {
+internal fn Game.outcomes(self) -> List<Outcome> {
   if @outcome() is some(outcome) { @past + [outcome] } else { @past }
 }
 
-pub fn Game.is_over(self) -> Bool { @round_number() == round_count and @outcome() is not none }
+internal fn Game.is_over(self) -> Bool { @round_number() == round_count and @outcome() is not none }
 
-pub fn Game.score(self, seat: Seat) -> Int {
+internal fn Game.score(self, seat: Seat) -> Int {
   @past.sum(outcome => outcome.winnings.at(seat)) + (@outcome()?.winnings.at(seat) else 0)
 }
 
 // The players with the top score. There's more than one in a tie.
-pub fn Game.leaders(self) -> List<Seat> {
+internal fn Game.leaders(self) -> List<Seat> {
   Seat.all.filter(seat => Seat.all.all(other => @score(seat) >= @score(other)))
 }
 
-pub fn Game.habits(self) -> Habits {
+internal fn Game.habits(self) -> Habits {
   if @round is some(round) and not round.has_popped { return habits.observe(@past, round.board) }
   habits.observe(@outcomes(), none)
 }
 
 // What a player knew, or knows, when this round's board looked like this.
-pub fn Game.sight(self, seat: Seat, board: Board) -> Sight? {
+internal fn Game.sight(self, seat: Seat, board: Board) -> Sight? {
   claim result == @round.map(round => {
     Sight { seat, hand: round.hand_of(seat), board, habits: habits.observe(@past, board) }
   })
@@ -230,7 +231,7 @@ pub fn Game.sight(self, seat: Seat, board: Board) -> Sight? {
   Sight { seat, hand, board, habits: habits.observe(@past, board) }
 }
 
-pub fn Game.whim(self, board: Board) -> Whim {
+internal fn Game.whim(self, board: Board) -> Whim {
   // Nothing goes into a whim but this turn's dice, not even the rest of what the seed decides.
   claim identical(result, tactics.draw_whim(dice(@seed, @past.size, :whims, board.stops.size)))
 

@@ -1,8 +1,8 @@
 // What the paper roll shows you about each note. Until the pop, that comes from your sight alone.
 import ./board { Board, Manner }
-import ./cards { Note, tune_length }
-import ./danger
-import ./game { Game }
+import ./cards { Cards, Note, tune_length }
+import ./danger { Sight }
+import ./round { Outcome }
 import ./seats { Seat }
 
 pub type Mark = blank | choice | spare | armed(Seat)
@@ -17,16 +17,18 @@ pub data Slot {
   risk: F64?,
 }
 
-pub fn slots(game: Game, board: Board) -> List<Slot> {
-  sight = if game.outcome() is none { game.sight(:you, board) } else { none }
+// You have no sight until you've armed a card.
+internal fn slots(board: Board, yours: Cards, sight: Sight?, ending: Outcome?) -> List<Slot> {
   List.filled_by(tune_length, index => {
     note = index + 1
     Slot {
       note,
-      mark: mark_on(game, note),
+      mark: mark_on(note, yours, sight, ending),
       player: player_of(board, note),
       stop: board.stops.first_where(stop => stop.after == note)?.manner,
-      risk: if sight is some(seen) and board.played < note <= seen.hand.trigger() {
+      risk: if ending is none
+          and sight is some(seen)
+          and board.played < note <= seen.hand.trigger() {
         danger.risk(seen, note)
       } else {
         none
@@ -35,21 +37,21 @@ pub fn slots(game: Game, board: Board) -> List<Slot> {
   })
 }
 
-fn mark_on(game: Game, note: Note) -> Mark {
+fn mark_on(note: Note, yours: Cards, sight: Sight?, ending: Outcome?) -> Mark {
   // Nothing is marked but your own cards while the box is shut.
-  claim if game.outcome() is none {
-    (result != :blank) == game.your_cards().has(note) and result is not :armed(:left | :right)
+  claim if ending is none {
+    (result != :blank) == yours.has(note) and result is not :armed(:left | :right)
   }
 
-  if game.outcome() is some(outcome) {
+  if ending is some(outcome) {
     for seat in Seat.all {
       if outcome.hands.at(seat).trigger() == note { return :armed(seat) }
     }
   }
 
-  if not game.your_cards().has(note) { return :blank }
-  round = game.round else return :choice
-  if round.hand_of(:you).trigger() == note { :armed(:you) } else { :spare }
+  if not yours.has(note) { return :blank }
+  seen = sight else return :choice
+  if seen.hand.trigger() == note { :armed(:you) } else { :spare }
 }
 
 fn player_of(board: Board, note: Note) -> Seat? {

@@ -1,4 +1,4 @@
-// One tune, from its first note to the pop. The hands stay private to this file until then.
+// One tune, from its first note to the pop. The hands can't be read outside rules/ until then.
 import ./board { Board, Manner }
 import ./cards { Hand }
 import ./seats { PerSeat, Seat, per_seat }
@@ -21,16 +21,16 @@ pub data Outcome {
   winnings: PerSeat<Int>,
 }
 
-pub fn Round.new(hands: PerSeat<Hand>, first: Seat) -> Round {
+internal fn Round.new(hands: PerSeat<Hand>, first: Seat) -> Round {
   claim result.hands == hands and result.board.played == 0 and not result.has_popped
 
   Round { hands, board: Board(first), has_popped: false }
 }
 
-pub fn Round.hand_of(self, seat: Seat) -> Hand { @hands.at(seat) }
+internal fn Round.hand_of(self, seat: Seat) -> Hand { @hands.at(seat) }
 
 // Plays the next note, or returns false if it isn't this player's to play.
-pub fn Round.crank(edit self, seat: Seat) -> Bool {
+internal fn Round.crank(edit self, seat: Seat) -> Bool {
   claim result == (seat == old @board.turn and not old @has_popped)
   claim if result { @board.played == old @board.played + 1 } else { identical(self, old self) }
   claim @board.turn == old @board.turn
@@ -46,7 +46,7 @@ pub fn Round.crank(edit self, seat: Seat) -> Bool {
 }
 
 // Passes the crank on, or returns false if this player may not.
-pub fn Round.stop(edit self, seat: Seat, manner: Manner) -> Bool {
+internal fn Round.stop(edit self, seat: Seat, manner: Manner) -> Bool {
   claim result == (seat == old @board.turn and old @board.run >= 1 and not old @has_popped)
   claim if result { @board.turn == seat.next() } else { identical(self, old self) }
   claim @board.pots == old @board.pots and @board.played == old @board.played
@@ -56,7 +56,7 @@ pub fn Round.stop(edit self, seat: Seat, manner: Manner) -> Bool {
   true
 }
 
-pub fn Round.outcome(self) -> Outcome? {
+internal fn Round.outcome(self) -> Outcome? {
   claim (result is not none) == @has_popped
   claim if result is some(outcome) {
     outcome.hands == @hands

@@ -40,6 +40,30 @@ fn armed_by(seat: Seat, take game: Game, yours: Stretch) -> Stretch? {
   game.round?.hand_of(seat).armed
 }
 
+// Until the pop, the page is told the same whatever the rivals hold or have armed, and whatever the
+// seed.
+pub proof fn scene_hides_the_rivals_hands(a: Game, b: Game) {
+  require a.rivals == b.rivals and a.past == b.past and a.tunes == b.tunes
+  require a.dealt.you == b.dealt.you
+  require match (a.round, b.round) {
+    (none, none) => true
+    (some(in_a), some(in_b)) => not in_a.has_popped
+      and not in_b.has_popped
+      and in_a.board == in_b.board
+      and in_a.hand_of(:you) == in_b.hand_of(:you)
+    else => false
+  }
+
+  claim if scene_of(a) returns from_a and scene_of(b) returns from_b { identical(from_a, from_b) }
+
+  prove a.outcome() is none and b.outcome() is none
+  prove identical(a.habits(), b.habits())
+  prove identical(a.outcomes(), b.outcomes())
+  prove every seat: Seat { a.score(seat) == b.score(seat) }
+  prove identical(a.leaders(), b.leaders())
+  prove every board: Board { identical(a.sight(:you, board), b.sight(:you, board)) }
+}
+
 // No two uses, rounds or turns share a stream, so a whim or a tune is never the deal over again.
 pub proof fn dice_are_not_shared(a: (u8, Use, u8), b: (u8, Use, u8)) {
   require a.0 < round_count and b.0 < round_count and a != b

@@ -29,7 +29,7 @@ view SideButton() {
       <Icon name={icons.music}/>
       if preview.is_playing { "Hush" } else { "Hear the tune" }
     </button>
-  } else if play.shows_recap and play.current.is_over() {
+  } else if play.shows_recap and play.scene.is_over {
     <button class="brass" autofocus on.click={play.open_finale()}>"See who won"</button>
   } else if play.shows_recap {
     <button class="brass" autofocus on.click={play.next_round()}>"Next round"</button>
@@ -37,7 +37,7 @@ view SideButton() {
 }
 
 view Arming() {
-  live first = play.current.first_player()
+  live first = play.in_view.turn
   live order = if @first == :you { "You go first." } else { "{play.name_of(@first)} goes first." }
 
   <p class="prompt" role="status">
@@ -50,7 +50,7 @@ view Arming() {
 }
 
 view Card(stretch: Stretch) {
-  live note = play.current.your_cards().at(stretch)
+  live note = play.scene.your_cards.at(stretch)
   live reward = if stretch.bonus == 0 {
     "Quick trap, no bonus"
   } else {

@@ -5,7 +5,7 @@ import extra/data_table
 import widgets/dialog
 import ../career
 import ../play
-import ../rules/game { Game }
+import ../rules/scene { Scene }
 import ../rules/seats { Seat, per_seat }
 import ./portrait { Portrait }
 
@@ -13,13 +13,13 @@ data Line { round: Text, you: Text, left: Text, right: Text }
 Line is fields.Fields
 
 pub view Finale(on.close) {
-  live leaders = play.current.leaders()
+  live leaders = play.scene.leaders
 
   <dialog.Dialog class="finale" aria-label="Final scores" on.close={on.close()}>
     <div class="winners">
       for seat in @leaders {
         <div class="seat-{seat.name}">
-          if play.current.rivals.at(seat) is some(toy) {
+          if play.scene.rivals.at(seat) is some(toy) {
             <Portrait toy={toy} mood={:gloating}/>
           } else {
             <Icon name={icons.trophy}/>
@@ -58,14 +58,14 @@ view ScoreSheet() {
       numeric: true,
     )
   )
-  live sheet = data_table.table(lines(play.current), line => line.round, @columns, is_paged: false)
+  live sheet = data_table.table(lines(play.scene), line => line.round, @columns, is_paged: false)
 
   <data_table.Table table={@sheet} label="Coins by round" cards={false}/>
 }
 
-fn lines(game: Game) -> List<Line> {
+fn lines(scene: Scene) -> List<Line> {
   var all = List<Line>()
-  for i, outcome in game.outcomes() {
+  for i, outcome in scene.outcomes {
     all.push(line("{i + 1}", seat => if seat == outcome.victim {
       "Pop!"
     } else {
@@ -73,7 +73,7 @@ fn lines(game: Game) -> List<Line> {
     }))
   }
 
-  all + [line("Total", seat => "{game.score(seat)}")]
+  all + [line("Total", seat => "{scene.scores.at(seat)}")]
 }
 
 fn line(round: Str, cell: fn(Seat) -> Text) -> Line {

@@ -22,7 +22,7 @@ pub view Plate(seat: Seat) {
       </div>
       <div>
         <dt>"Banked"</dt>
-        <dd class="score">{play.current.score(seat)}</dd>
+        <dd class="score">{play.scene.scores.at(seat)}</dd>
       </div>
     </dl>
     <ul

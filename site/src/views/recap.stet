@@ -1,6 +1,5 @@
 // What came to light when the box popped.
 import ../play
-import ../rules/fright { coins_scared_off }
 import ../rules/habits { was_true_warning }
 import ../rules/round { Outcome }
 import ../rules/seats { Seat }
@@ -17,7 +16,7 @@ pub view Recap(outcome: Outcome) {
         </li>
       }
     </ul>
-    if frights(outcome) is some(sentence) { <p class="frights">{sentence}</p> }
+    if frights() is some(sentence) { <p class="frights">{sentence}</p> }
   </div>
 }
 
@@ -50,8 +49,8 @@ fn gasps(seat: Seat, outcome: Outcome) -> Text {
   if parts.is_empty() { "No gasps" } else { parts.join(", ") }
 }
 
-fn frights(outcome: Outcome) -> Text? {
-  coins = coins_scared_off(play.current, outcome)
+fn frights() -> Text? {
+  coins = play.scene.scared_off
   scared = Seat.all.filter(seat => coins.at(seat) > 0).map(seat => {
     "{play.name_of(seat)} out of {coins.at(seat).with_noun("coin", "coins")}"
   })

@@ -12,7 +12,7 @@ pub view Rival(seat: Seat, toy: Toy) {
 
   <div class="rival seat-{seat.name}" class.waiting={play.is_in_lobby}>
     <div class="figure">
-      if banter.remark(toy, @mood, play.current.round_number() + @turns_taken) is some(remark) {
+      if banter.remark(toy, @mood, play.scene.round_number + @turns_taken) is some(remark) {
         <p class="remark" class.loud={@mood == :gasping} key={remark}>{remark}</p>
       }
       <Portrait toy={toy} mood={@mood}/>
@@ -22,7 +22,7 @@ pub view Rival(seat: Seat, toy: Toy) {
 }
 
 fn mood_of(seat: Seat) -> Mood {
-  if play.current.round is none { return :watching }
+  if not play.scene.has_started { return :watching }
   if play.outcome is some(outcome) { return banter.mood_after(seat, outcome) }
   banter.mood_in_play(seat, play.in_view, play.known_habits)
 }

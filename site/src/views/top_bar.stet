@@ -8,7 +8,7 @@ pub view TopBar() {
   <header>
     if not play.is_in_lobby {
       <h1>"Crank If You Dare"</h1>
-      <p class="round">"Round {play.current.round_number()} of {round_count}"</p>
+      <p class="round">"Round {play.scene.round_number} of {round_count}"</p>
     }
     <button
       class="ghost icon"

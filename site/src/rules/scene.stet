@@ -1,0 +1,52 @@
+// All that the page knows of a game. Views never get the Game, so they have no secret to give away,
+// and secrecy.stet proves that none gets in here before the pop.
+import ../music/tune { Tune }
+import ./board { Board }
+import ./cards { Cards }
+import ./fright { coins_scared_off }
+import ./game { Game, Rivals }
+import ./habits { Habits }
+import ./roll { Slot }
+import ./round { Outcome }
+import ./seats { PerSeat, Seat, per_seat }
+
+pub data Scene {
+  rivals: Rivals,
+  round_number: Int,
+  tune: Tune,
+  your_cards: Cards,
+  // Until you've armed a card, the board is empty, and its turn says who will go first.
+  has_started: Bool,
+  board: Board,
+  slots: List<Slot>,
+  habits: Habits,
+  // These two wait for this round's pop.
+  outcome: Outcome?,
+  scared_off: PerSeat<Int>,
+  // Every round that has popped, including this one.
+  outcomes: List<Outcome>,
+  scores: PerSeat<Int>,
+  leaders: List<Seat>,
+  is_over: Bool,
+}
+
+pub fn scene_of(game: Game) -> Scene {
+  board = game.round?.board else Board(game.first_player())
+  outcome = game.outcome()
+  Scene {
+    rivals: game.rivals,
+    round_number: game.round_number(),
+    tune: game.tune(),
+    your_cards: game.your_cards(),
+    has_started: game.round is not none,
+    board,
+    slots: roll.slots(board, game.your_cards(), game.sight(:you, board), outcome),
+    habits: game.habits(),
+    outcome,
+    scared_off: outcome.map(ended => coins_scared_off(game, ended)) else per_seat(_ => 0),
+    outcomes: game.outcomes(),
+    scores: per_seat(seat => game.score(seat)),
+    leaders: game.leaders(),
+    is_over: game.is_over(),
+  }
+}

@@ -34,9 +34,30 @@ pub fn Cards.has(self, note: Int) -> Bool { note == @early or note == @middle or
 // A player's cards, and which of them is armed.
 pub data Hand { cards: Cards, armed: Stretch }
 
-pub fn Hand.trigger(self) -> Note { @cards.at(@armed) }
+pub fn Hand.trigger(self) -> Note {
+  claim result == [@cards.early, @cards.middle, @cards.late][Int(@armed)]
+
+  @cards.at(@armed)
+}
+
+// Everyone has an early, a middle and a late card, past the five safe notes, and all nine differ.
+// The figures are written out, so that a slip in the table above can't change them too.
+pub spec fn is_proper(dealt: PerSeat<Cards>) -> Bool {
+  (a, b, c) = (dealt.you, dealt.left, dealt.right)
+  are_three_of(6, 14, a.early, b.early, c.early)
+    and are_three_of(15, 23, a.middle, b.middle, c.middle)
+    and are_three_of(24, 32, a.late, b.late, c.late)
+}
+
+spec fn are_three_of(first: Int, last: Int, a: Int, b: Int, c: Int) -> Bool {
+  a != b and b != c and a != c and (every note in [a, b, c] { first <= note <= last })
+}
+
+claim Stretch.early.bonus == 0 and Stretch.middle.bonus == 15 and Stretch.late.bonus == 25
 
 internal fn deal(edit rng: Rng) -> PerSeat<Cards> {
+  claim is_proper(result)
+
   // No note is dealt twice, which is why your unarmed cards are safe to play.
   claim every a: Seat {
     every b: Seat {

@@ -2,7 +2,7 @@
 import random { Rng }
 import ../music/tune { Tune, compose_unlike }
 import ./board { Board, Manner }
-import ./cards { Cards, Hand, Stretch }
+import ./cards { Cards, Hand, Stretch, is_proper }
 import ./cast { Toy }
 import ./danger { Sight }
 import ./habits { Habits }
@@ -53,6 +53,7 @@ pub type Game {
   internal readonly round: Round? = none,
 }
   claim @past.size < round_count
+  claim is_proper(@dealt)
   // Every round has a new tune.
   claim @tunes.size == @past.size + 1
   claim every later in 0..@tunes.size {
@@ -173,6 +174,12 @@ pub fn Game.stop(edit self, seat: Seat, manner: Manner) -> Bool {
 internal fn Game.outcome(self) -> Outcome? {
   claim result == (if @round is some(round) { round.outcome() } else { none })
 
+  // The box never pops in the first five notes, nor on a card that its holder didn't arm.
+  claim if result is some(outcome) {
+    pop = outcome.board.played
+    pop > 5 and (every seat: Seat { not @dealt.at(seat).has(pop) or seat == outcome.trapper })
+  }
+
   (try @round).outcome()
 }
 
@@ -202,17 +209,32 @@ pub fn Game.next_round(edit self) {
 
 // Every round that has popped, including this one.
 internal fn Game.outcomes(self) -> List<Outcome> {
+  claim result.size == @past.size + (if @round is some(round) and round.has_popped { 1 } else { 0 })
+  claim result[..@past.size] == @past
+  claim if @outcome() is some(outcome) { result.last() == outcome }
+
   if @outcome() is some(outcome) { @past + [outcome] } else { @past }
 }
 
-internal fn Game.is_over(self) -> Bool { @round_number() == round_count and @outcome() is not none }
+internal fn Game.is_over(self) -> Bool {
+  claim result == (@outcomes().size == 6)
+
+  @round_number() == round_count and @outcome() is not none
+}
 
 internal fn Game.score(self, seat: Seat) -> Int {
+  claim result == @outcomes().sum(outcome => outcome.winnings.at(seat))
+
   @past.sum(outcome => outcome.winnings.at(seat)) + (@outcome()?.winnings.at(seat) else 0)
 }
 
 // The players with the top score. There's more than one in a tie.
 internal fn Game.leaders(self) -> List<Seat> {
+  claim not result.is_empty()
+  claim every seat: Seat {
+    result.has(seat) == not (any other: Seat { @score(other) > @score(seat) })
+  }
+
   Seat.all.filter(seat => Seat.all.all(other => @score(seat) >= @score(other)))
 }
 

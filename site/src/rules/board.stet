@@ -22,6 +22,9 @@ pub type Board {
   claim @played == @stops.sum(stop => stop.notes) + @run
   claim 0 <= @run <= @played <= tune_length
   claim every seat: Seat { @pots.at(seat) >= 0 }
+  // A turn has at most 32 notes, and the stakes never pass 11, so a pot can't overflow.
+  claim @stops.size + @run <= @played
+  claim every seat: Seat { @pots.at(seat) <= @played * 32 * 11 }
 
 // All that a note does. A turn's notes pay 1, 2, 3 and so on, times the stakes, to whoever cranks.
 pub spec fn Board.is_one_note_after(self, before: Board) -> Bool {

@@ -151,6 +151,7 @@ spec fn Game.has_crank(self, seat: Seat) -> Bool {
 
 // Plays the next note, or returns false if it isn't this player's to play.
 pub fn Game.crank(edit self, seat: Seat) -> Bool {
+  claim never panics
   claim result == old @has_crank(seat)
   claim if not result { identical(self, old self) }
   claim if result and old @round is some(was) {
@@ -162,6 +163,7 @@ pub fn Game.crank(edit self, seat: Seat) -> Bool {
 
 // Passes the crank on, or returns false if this player hasn't got it, or has yet to play a note.
 pub fn Game.stop(edit self, seat: Seat, manner: Manner) -> Bool {
+  claim never panics
   claim result == (old @has_crank(seat) and old @round is some(was) and was.board.run >= 1)
   claim if not result { identical(self, old self) }
   claim if result and old @round is some(was) {

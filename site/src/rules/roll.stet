@@ -1,6 +1,6 @@
 // What the paper roll shows you about each note. Until the pop, that comes from your sight alone.
 import ./board { Board, Manner }
-import ./cards { Cards, Note, tune_length }
+import ./cards { Cards, Hand, Note, tune_length }
 import ./danger { Sight }
 import ./round { Outcome }
 import ./seats { Seat }
@@ -17,8 +17,23 @@ pub data Slot {
   risk: F64?,
 }
 
+// Whether there's a slot for each note, and the only marks are this hand's trigger and its spares.
+pub spec fn marks_only(roll: [Slot], hand: Hand) -> Bool {
+  roll.size == 32
+    and (every i, slot in roll { slot.note == i + 1 and slot.mark == mark_from(hand, i + 1) })
+}
+
+spec fn mark_from(hand: Hand, note: Int) -> Mark {
+  if note == hand.trigger() { return :armed(:you) }
+  if hand.cards.has(note) { :spare } else { :blank }
+}
+
 // You have no sight until you've armed a card.
 internal fn slots(board: Board, yours: Cards, sight: Sight?, ending: Outcome?) -> List<Slot> {
+  claim if ending is none and sight is some(seen) and seen.hand.cards == yours {
+    marks_only(result, seen.hand)
+  }
+
   List.filled_by(tune_length, index => {
     note = index + 1
     Slot {

@@ -31,6 +31,21 @@ pub data Scene {
 }
 
 pub fn scene_of(game: Game) -> Scene {
+  claim result.tune == game.tune() and result.outcome == game.outcome()
+  claim if game.round is some(round) { result.board == round.board }
+  claim result.leaders == game.leaders()
+    and (every seat: Seat { result.scores.at(seat) == game.score(seat) })
+
+  claim if game.round is some(round) and not round.has_popped {
+    roll.marks_only(result.slots, round.hand_of(:you))
+  }
+
+  // The Crank button always has a hunch to show.
+  claim if result.has_started and result.outcome is none {
+    next = result.slots[result.board.played]
+    next.note == result.board.played + 1 and next.risk is not none
+  }
+
   board = game.round?.board else Board(game.first_player())
   outcome = game.outcome()
   Scene {

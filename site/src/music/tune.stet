@@ -37,9 +37,10 @@ const subjects: List<Text> = [
 const dances: List<Text> = ["Jig", "Lullaby", "Caper", "Serenade", "Frolic", "Farewell"]
 
 // Composing is random, so once in a few million games it repeats itself, and has to try again.
-pub fn compose_unlike(heard: [Tune], edit rng: Rng) -> Tune {
+pub fn compose_unlike(heard: [Tune], fresh: Rng) -> Tune {
   claim every other in heard { result.differs_from(other) }
 
+  var rng = fresh
   loop {
     tune = compose(edit rng)
     if not heard.any(other => has_same_steps(tune, other)) { return tune }

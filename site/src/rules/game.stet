@@ -91,17 +91,14 @@ fn deal_for(seed: Int, round_index: Int) -> PerSeat<Cards> {
   cards.deal(edit rng)
 }
 
-fn tune_after(heard: [Tune], seed: Int) -> Tune {
-  var rng = dice(seed, heard.size, :composing)
-  compose_unlike(heard, edit rng)
-}
-
 pub fn Game.new(seed: Int, rivals: Rivals) -> Game {
   claim result.seed == seed and result.rivals == rivals
   claim result.past.is_empty() and result.round is none
-  claim result.dealt == deal_for(seed, 0) and result.tunes == [tune_after([], seed)]
+  claim result.dealt == deal_for(seed, 0)
+  claim result.tunes == [compose_unlike([], dice(seed, 0, :composing))]
 
-  Game { seed, rivals, tunes: [tune_after([], seed)], dealt: deal_for(seed, 0) }
+  tune = compose_unlike([], dice(seed, 0, :composing))
+  Game { seed, rivals, tunes: [tune], dealt: deal_for(seed, 0) }
 }
 
 internal fn Game.round_number(self) -> Int { @past.size + 1 }
@@ -193,9 +190,11 @@ pub fn Game.next_round(edit self) {
     identical(self, old self)
   }
 
-  // The seed alone decides the cards and the tunes, so they give away nothing of how it's played.
+  // The seed alone decides the cards and the tunes. The composer only gets its own dice, so a tune
+  // can't hint at the deal.
   claim if @past.size > old @past.size {
-    @dealt == deal_for(@seed, @past.size) and @tunes == old @tunes + [tune_after(old @tunes, @seed)]
+    @dealt == deal_for(@seed, @past.size)
+      and @tunes == old @tunes + [compose_unlike(old @tunes, dice(@seed, @past.size, :composing))]
   }
 
   claim @seed == old @seed and @rivals == old @rivals
@@ -203,8 +202,8 @@ pub fn Game.next_round(edit self) {
 
   outcome = @outcome() else return
   if @round_number() == round_count { return }
-  @tunes.push(tune_after(@tunes, @seed))
   @past.push(outcome)
+  @tunes.push(compose_unlike(@tunes, dice(@seed, @past.size, :composing)))
   @dealt = deal_for(@seed, @past.size)
   @round = none
 }

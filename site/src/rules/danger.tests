@@ -1,6 +1,8 @@
+import ./game { Game, Rivals }
 import ./habits { Tally, observe }
-import ./helpers { round_with, take_turn }
+import ./helpers { play_round, round_with, take_turn }
 import ./round { Round }
+import ./seats { PerSeat, per_seat }
 
 fn your_sight(round: Round) -> Sight {
   habits = observe([], round.board)
@@ -58,4 +60,82 @@ test "a risk is always a chance, whatever the records" (stops: u8, false_alarms:
   var sight = sight_after(:gasp)
   sight.habits.right.gasp = Tally { stops: Int(stops) + false_alarms, true_warnings: stops }
   for note in 1..=32 { expect 0.0 <= risk(sight, note) <= 1.0 }
+}
+
+type Length = Int where 1 <= it <= 4
+data Turn { notes: Length, manner: Manner }
+data Record { true_warnings: u8, false_alarms: u8 }
+
+// How much a note counts as the suspect's trigger. The strongest of their hints at it decides.
+fn plain_weight(sight: Sight, suspect: Seat, note: Int) -> F64 {
+  held = sight.hand.cards
+  if note <= 5 or [held.early, held.middle, held.late].any(card => card == note) { return 0.0 }
+  hints = sight.board.stops.filter(stop => stop.seat == suspect and 1 <= note - stop.after <= 4)
+  var weight = 1.0
+  for hint in hints {
+    tally = sight.habits.at(suspect).at(hint.manner)
+    (truths, lies) = if hint.manner == :gasp { (2.0, 1.0) } else { (0.75, 2.25) }
+    for_it = truths + F64(tally.true_warnings)
+    against = lies + F64(tally.stops - tally.true_warnings)
+    weight = max(weight, for_it / against * 85.0 / 15.0)
+  }
+
+  weight
+}
+
+// Goes through every pair of triggers that the other two could still have, and finds the share of
+// them that pop this note.
+fn plain_risk(sight: Sight, note: Int) -> F64 {
+  if note == sight.hand.trigger() { return 1.0 }
+  weights = [sight.seat.next(), sight.seat.next().next()].map(suspect => {
+    List.filled_by(33 - note, ahead => plain_weight(sight, suspect, note + ahead))
+  })
+
+  var popping = 0.0, all = 0.0
+  for i, one in weights[0] {
+    for j, other in weights[1] {
+      all += one * other
+      if i == 0 or j == 0 { popping += one * other }
+    }
+  }
+
+  if popping == 0.0 { 0.0 } else { popping / all }
+}
+
+test "a risk agrees with counting every pair of triggers, from any seat" (
+  seat: Seat,
+  turns: List<Turn>,
+  gasps: PerSeat<Record>,
+  calm_stops: PerSeat<Record>,
+) {
+  var round = round_with(:late, :late, :late)
+  for turn in turns { take_turn(edit round, turn.notes, turn.manner) }
+  habits =
+    per_seat(who => Habit { gasp: tally_of(gasps.at(who)), calm: tally_of(calm_stops.at(who)) })
+  sight = Sight { seat, hand: round.hand_of(seat), board: round.board, habits }
+  for note in 1..=32 { expect is_close(risk(sight, note), plain_risk(sight, note)) }
+}
+
+fn tally_of(record: Record) -> Tally {
+  Tally {
+    stops: Int(record.true_warnings) + record.false_alarms,
+    true_warnings: record.true_warnings,
+  }
+}
+
+test "a note that pops the box never looked safe to anyone" (
+  seed: Int,
+  rivals: Rivals,
+  armed: Stretch,
+) {
+  var game = Game(seed, rivals)
+  for _ in 0..6 {
+    game.next_round()
+    play_round(edit game, armed, 3, :gasp)
+    outcome = game.outcome() else panic("the round was played out")
+    for seat in Seat.all {
+      sight = game.sight(seat, outcome.board) else panic("a card was armed")
+      for owner in Seat.all { expect risk(sight, outcome.hands.at(owner).trigger()) > 0.0 }
+    }
+  }
 }

@@ -1,6 +1,7 @@
 import ./board { Manner }
 import ./game { Rivals }
 import ./helpers { play_round }
+import ./tactics { Plan }
 
 test "only a gasp scares anyone, and never into earning more" (
   seed: Int,
@@ -36,4 +37,54 @@ fn board_after_gasp(notes: Int) -> Board {
   for _ in 0..notes { board.play_note() }
   board.pass_crank(:gasp)
   board
+}
+
+// What the rival who has the crank would earn by this plan, found by playing it on a copy of the
+// game. It's none if that pops the box.
+fn earnings(game: Game, notes: Int) -> Int? {
+  var trial = game
+  before = (try game.round).board
+  for _ in 0..notes { _ = trial.crank(before.turn) }
+  if trial.outcome() is not none { return none }
+  (try trial.round).board.pots.at(before.turn) - before.pots.at(before.turn)
+}
+
+// Plays a round in which you gasp after each note, and tries each rival's turn both ways.
+fn play_and_count(edit game: Game) -> PerSeat<Int> {
+  var coins = per_seat(_ => 0)
+  game.arm(:late)
+  while game.outcome() is none {
+    board = game.round?.board else panic("a card was armed")
+    plan = game.rival_plan() else Plan { notes: 1, manner: :gasp }
+    if game.rivals.at(board.turn) is some(toy) and game.sight(board.turn, board) is some(sight) {
+      var deaf = sight
+      deaf.habits.you.gasp = Tally { stops: 1_000_000 }
+      bold = tactics.plan_turn(deaf, toy.temperament(), game.whim(board))
+      if earnings(game, bold.notes) is some(more) and earnings(game, plan.notes) is some(earned) {
+        coins.at(board.turn) += more - earned
+      }
+    }
+
+    for _ in 0..plan.notes { _ = game.crank(board.turn) }
+    _ = game.stop(board.turn, plan.manner)
+  }
+
+  coins
+}
+
+test "the coins scared off are what the survivors' bolder turns would really have earned" {
+  var total = 0
+  for seed in 0..60 {
+    var game = Game(seed, Rivals { left: :rabbit, right: :owl })
+    for _ in 0..3 {
+      game.next_round()
+      counted = play_and_count(edit game)
+      outcome = game.outcome() else panic("the round was played out")
+      expected = per_seat(seat => if seat == outcome.victim { 0 } else { counted.at(seat) })
+      expect coins_scared_off(game, outcome) == expected
+      total += expected.left + expected.right
+    }
+  }
+
+  expect total > 0
 }

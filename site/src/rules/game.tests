@@ -94,3 +94,27 @@ test "rivals remember your bluffs from one round to the next" {
   remembered = game.sight(:left, Board(:left))?.habits.you.gasp
   expect gasps > 0 and remembered == habits.Tally { stops: gasps, true_warnings: 0 }
 }
+
+test "a toy keeps its character in either seat" {
+  // Baron Fox arms early in a quarter of his rounds, and Marzipan in a tenth of hers.
+  (fox, rabbit) = each((Seat.left, Seat.right), (Seat.right, Seat.left))
+  rivals = if fox == :left { Rivals { left: :fox, right: :rabbit } } else { usual_rivals }
+  var early = per_seat(_ => 0), bluffs = per_seat(_ => 0)
+  for seed in 0..400 {
+    var game = Game(seed, rivals)
+    play_round(edit game, :late, 1)
+    outcome = game.outcome() else panic("the round was played out")
+    for seat in Seat.all {
+      if outcome.hands.at(seat).armed == :early { early.at(seat) += 1 }
+    }
+
+    for stop in outcome.board.stops {
+      if stop.manner == :gasp and not habits.was_true_warning(stop, outcome) {
+        bluffs.at(stop.seat) += 1
+      }
+    }
+  }
+
+  expect 75 <= early.at(fox) <= 125 and 20 <= early.at(rabbit) <= 60
+  expect bluffs.at(fox) > 8 * bluffs.at(rabbit)
+}

@@ -1,0 +1,98 @@
+// These play whole games on the page, and compare them with the same games played by the rules.
+import test_tabs { BrowserTab, becomes_true, css }
+import ./music/cues { Cue }
+import ./music/synthesizer { Speaker }
+import ./page_helpers { Earplugs, crank, open_game, scores, wait_for_your_turn }
+import ./rules/game { Game, Rivals }
+import ./rules/helpers { play_round }
+import ./rules/round { Outcome }
+import ./rules/scene { Scene, scene_of }
+import ./rules/seats { Seat }
+
+with test_tabs, Speaker = Earplugs {}
+
+// How each round ends if you arm your middle card, and gasp after every three notes.
+fn endings_for(seed: Int) -> List<Scene> {
+  var game = Game(seed, Rivals { left: :rabbit, right: :fox })
+  var endings = List<Scene>()
+  for _ in 0..6 {
+    game.next_round()
+    play_round(edit game, :middle, 3, :gasp)
+    endings.push(scene_of(game))
+  }
+
+  endings
+}
+
+fn outcome_of(ending: Scene) -> Outcome { ending.outcome else panic("the round was played out") }
+
+// Makes your moves of that round, and leaves the rivals' to the page.
+fn play_your_part(tab: BrowserTab, ending: Scene) {
+  if ending.round_number > 1 { tab.click("Next round") }
+  tab.click("Arm note {ending.your_cards.middle}")
+  for turn in ending.board.stops.filter(turn => turn.seat == :you) {
+    wait_for_your_turn(tab)
+    crank(tab, turn.notes)
+    tab.click("Gasp")
+  }
+
+  if ending.board.turn == :you {
+    wait_for_your_turn(tab)
+    crank(tab, ending.board.run)
+  }
+
+  expect becomes_true(1m, () => tab.is_visible(css(".recap")))
+}
+
+// All that should be heard in that round, which tells the tune and how each turn ended.
+fn sounds_of(ending: Scene) -> List<Cue> {
+  tune = ending.tune
+  var sounds: List<Cue> = [:latch]
+  for i, pin in tune.pins[..ending.board.played] {
+    sounds.push(:pluck(tune.pitch(pin.step), pin.bass.map(step => tune.pitch(step) - 12)))
+    if ending.board.stops.first_where(turn => turn.after == i + 1) is some(turn) {
+      sounds.push(if turn.manner == :gasp { :gasp } else { :handover })
+    }
+  }
+
+  sounds.push(:pop)
+  if outcome_of(ending).victim != :you { sounds.push(:coins) }
+  sounds
+}
+
+test "each round plays its own tune, and the rivals crank and stop exactly as they planned" {
+  set_time_limit(120s)
+
+  // The second seed's composer repeats itself in round 3.
+  seed = each(3, 28_580_747)
+  tab = open_game(seed: seed)
+  var sounds = List<Cue>()
+  for ending in endings_for(seed) {
+    play_your_part(tab, ending)
+    sounds.append(sounds_of(ending))
+    expect Speaker.play.calls.map(call => call.args.cue) == sounds
+    expect tab.texts(css(".roll h2")) == [ending.tune.title]
+    expect scores(tab) == "{ending.scores.left} {ending.scores.right} {ending.scores.you}"
+  }
+}
+
+test "two tabs that play side by side both count, and a shared top score is a win" {
+  set_time_limit(120s)
+  (tied, lost) = (endings_for(734), endings_for(3))
+  expect tied[5].leaders == [Seat.you, :right] and tied[5].scores.you == 123
+  expect lost[5].leaders == [Seat.left] and lost[5].scores.you == 90
+  (one, other) = (open_game(seed: 734), open_game(seed: 3))
+  for i in 0..6 {
+    play_your_part(one, tied[i])
+    play_your_part(other, lost[i])
+  }
+
+  one.reload()
+  expect one.is_visible("You’ve won 1 of 2 games, and your best score is 123.")
+}
+
+test "the recap says when a rival played their own trigger" {
+  tab = open_game()
+  play_your_part(tab, endings_for(3)[0])
+  expect tab.texts(css(".headline")) == ["Pop! Baron Fox played note 17, their own trigger."]
+}

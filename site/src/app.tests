@@ -36,6 +36,15 @@ test "the rivals take their turns, and the crank comes back at double stakes" {
   expect tab.is_focused("Crank") and tab.is_disabled("Stop")
 }
 
+test "you're told when the rival before you gasped" {
+  tab = open_game(seed: 7)
+  tab.click("Arm note 24")
+  crank(tab, 1)
+  tab.click("Gasp")
+  wait_for_your_turn(tab)
+  expect tab.is_visible("Baron Fox gasped after 6 notes. Your turn: play at least one note.")
+}
+
 test "playing a rival's trigger loses your round, and the others bank their bonuses" {
   tab = open_game()
   tab.click("Arm note 25")

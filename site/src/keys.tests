@@ -54,3 +54,11 @@ test "keys do nothing to the game while the rules are open" {
   press_all(tab, "escape c")
   expect pots(tab) == "0 0 1"
 }
+
+test "M mutes the game, and unmutes it" {
+  tab = open_game()
+  press_all(tab, "m 3 c c")
+  expect Speaker.play.calls.is_empty()
+  press_all(tab, "m c")
+  expect Speaker.play.calls.size == 1
+}

@@ -45,6 +45,7 @@ test "the score sheet adds up the six rounds, and the result is remembered once"
   }
 
   expect you > max(left, right) and tab.is_visible(role(:heading, "You win!"))
+  expect Speaker.play.calls.last()?.args.cue is some(:fanfare)
 
   tab.resize(360, 700)
   expect not tab.overflows_horizontally(css(".finale, .finale :has(> table)"))
@@ -67,6 +68,7 @@ test "a loss counts as a game, and leaves a better score standing" {
   tab = open_game()
   tab.store(:local, "crank.career", `{"games":2,"wins":1,"best_score":300}`)
   _ = play_game(tab, is_careful: false)
+  expect Speaker.play.calls.last()?.args.cue is some(:lament)
   tab.click("Change rivals")
   expect tab.is_visible("You’ve won 1 of 3 games, and your best score is 300.")
   expect tab.is_visible("Swap Marzipan")

@@ -19,3 +19,11 @@ test "a seed that makes no sense is ignored, and any whole number will do" {
   tab.click("Start the game")
   expect tab.count(css(".trigger-card")) == 3
 }
+
+test "swapping a rival keeps the seed's cards and tune" {
+  (usual, swapped) = (open_tab("/?seed=3"), open_tab("/?seed=3"))
+  swapped.click("Swap Marzipan")
+  for tab in [usual, swapped] { tab.click("Start the game") }
+  expect swapped.texts(css(".trigger-card b")) == ["12", "19", "25"]
+  expect swapped.texts(css(".roll h2")) == usual.texts(css(".roll h2"))
+}

@@ -35,3 +35,18 @@ test "a true gasp earns belief at the pop" {
   expect your_record(tab) == ["Gasps 1/1 true", "Stops untested", "75%"]
   expect tab.texts(css(".plate.seat-left .habits li")) == ["Gasps untested", "Stops untested"]
 }
+
+test "after three bluffs, you're told that your gasps are no longer believed" {
+  tab = open_game(seed: 31)
+  tab.click("Arm note 29")
+  for _ in 0..3 {
+    expect tab.is_visible("A gasp will rattle them.")
+    crank(tab, 1)
+    tab.click("Gasp")
+    wait(20s)
+  }
+
+  // Belief is now 2 in 6.
+  expect your_record(tab) == ["Gasps 0/3 true", "Stops untested", "33%"]
+  expect tab.is_visible("You’ve cried wolf too often.")
+}

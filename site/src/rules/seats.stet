@@ -7,6 +7,9 @@ pub table Seat.next(self) -> Seat {
   :right => :you
 }
 
+// The crank never stays with a player, and never skips one.
+claim every seat: Seat { seat.next() != seat and seat.next().next() != seat }
+
 // One value for each player.
 pub data PerSeat<T> { you: T, left: T, right: T }
 

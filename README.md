@@ -21,6 +21,7 @@ From the brief:
 
 Decided here, where the brief is silent:
 - A tune has 32 notes, and the first five are safe. Everyone gets an early, a middle and a late card, and no note is dealt twice.
+- A tune is new if its run of notes differs from every earlier round's in that game. Another title, key or rhythm isn't enough.
 - A turn's notes pay 1, 2, 3 and so on, times the stakes, which rise by one after every three turns. That's the reason to leave some of the tune for later, and to scare the others off it.
 - A survivor gets 15 coins for having armed the middle card, or 25 for the late one. Without that, arming early won nearly every simulated game.
 - A stop or a gasp is true if the player's own trigger is in the next four notes. It goes on their record once everyone can tell, and the worse the record, the less it's believed.
@@ -29,27 +30,45 @@ Decided here, where the brief is silent:
 - Players with equal top scores share the win.
 
 ## What's proved
-These hold for every deal and every order of moves, for calls that return.
+These hold for every deal and every order of moves, for calls that return. A crank or a stop is also proved never to panic.
+
+**The moves**
 - No armed note is ever passed, and the box is open exactly when the last note played is armed.
-- No move changes a hand, and a game can't drop or replace a round before its pop. Your trigger is the card that you chose.
-- Every finished turn has at least one note. In a round, a crank or a stop is accepted exactly when it's legal, and a refused one changes nothing.
-- Each note pays what the rules above say, to the player who cranked it, and more than the turn's note before.
-- The player who pops the box banks nothing. The other two bank their earnings and their card's bonus, and dealing again changes nobody's score.
-- No note is dealt twice, and none of the first five is dealt.
-- Rivals can't peek. In two games with the same earlier rounds and the same moves so far, a player with the same hand has the same facts to estimate from, whatever the others hold. With the same random whim, a rival makes the same plan.
-- A rival always plans at least one note, and never plans to play their own trigger unless it's the very next note.
-- While the box is shut, the marks worked out for the roll are your own three cards and nothing else.
+- No move changes a hand, and no move drops or restarts a round before its pop. Your trigger is the card that you chose.
+- A crank is accepted exactly when the tune has started, the box is shut and it's that player's turn. So is a stop, once they've played a note. A refused move changes nothing. These claims are on the functions that the page calls.
+- A crank plays one note, and pays what the rules above say to the player who cranked it, which is more than the turn's note before. A stop or a gasp is recorded as it was made, and passes the crank on without skipping anyone.
+- A rival has a plan exactly when it's their turn. It has at least one note, and doesn't reach their own trigger unless that's the very next note.
+
+**The game**
+- Everyone has an early, a middle and a late card. No note is dealt twice, and the box never pops in the first five notes or on a spare card.
+- No two rounds of a game have the same melody, even in another key or rhythm. The composer checks each tune against the earlier ones, and tries again if it repeats one. That it always finds a new one is only tested.
+- The player who pops the box banks nothing, and the other two bank their earnings and their card's bonus. A score is the sum of what was banked, and the winners are those whom nobody beats.
+- Each round starts with empty pots, the players take it in turn to go first, and the game is over exactly at the sixth pop.
+- The records that rivals go by count each stop and gasp once, by the rule above. One that's called a bluff before the pop really was one.
+
+**The secrets**
+- Rivals can't peek. Given the same own hand, the same moves this round and the same stopping habits, a player has the same facts to estimate from, whatever the others hold. With the same random whim, a rival makes the same plan.
+- A whim is drawn from that turn's dice alone, and doesn't depend on anyone's hand.
+- The rivals choose which card to arm by their characters and their own dice, whichever you armed and whatever was dealt.
+- Until the pop, the *scene*, which is all that the views are told of a game, is the same whatever the rivals hold or have armed. Once you've armed a card, its roll marks your trigger and your two spares, and nothing else.
+
+The compiler also checks that nothing outside rules/ reads a hand before the pop, and that no view builds a game of its own. The page can only ask for a plan in the task that acts it out, and can only arm or crank through `play.arm` and `play.crank`.
+
+### Where the proofs stop
+- No claim covers what a view draws from the scene, or which seat's move a button asks for.
+- play.stet holds the game. It's trusted to show no more of a rival's plan than the moves, to make no trial moves, and to replace the game only from the title screen or the score sheet.
+- The deal, the rivals' choices of card, the tunes and the whims each have their own stream of one seed. That the streams look unrelated rests on Stet's generator. Someone who knows the seed, or opens the browser's debugger, can find the triggers.
 
 ## What's only tested
-- The danger estimate's figures, the counting of habits, the rivals' characters, the final totals and the "scared out of" count.
-- That the deal is even, that tunes differ and are well formed, and that a few mindless strategies don't win most games.
-- All that the page shows and does: the buttons, keys and winding, the rivals acting out their plans, saving, and the layout at four sizes.
+- The danger estimate's figures and the "scared out of" count, each against a plain model, and that a trigger never shows a risk of 0%.
+- The rivals' characters, that the deal is even, that tunes are well formed and differ between games, and that a few mindless strategies don't win most games.
+- All that the page shows and does: the buttons, keys and winding, saving from two tabs, and the layout at four sizes. Whole games are played on the page, to see that each round plays its own tune and the rivals act out exactly their plans.
 - That the tune's pitches reach the speaker in order, and that Web Audio accepts them. No test judges how it sounds.
 
 ## The code
 | In site/src | What it has |
 |-|-|
-| rules/ | The game, with no vars or views. Start with round.stet, then danger.stet and tactics.stet |
+| rules/ | The game, with no vars or views. Start with round.stet, then danger.stet and tactics.stet. scene.stet is what the page may know, and secrecy.stet proves that nobody can peek |
 | music/ | The composer, each sound as a list of tones, and the synthesizer |
 | play.stet | The game in progress, and the rivals' pacing |
 | views/ | The stage, the roll and the controls, each with its own style sheet |

@@ -52,7 +52,7 @@ These hold for every deal and every order of moves, for calls that return. A cra
 - The rivals choose which card to arm by their characters and their own dice, whichever you armed and whatever was dealt.
 - Until the pop, the *scene*, which is all that the views are told of a game, is the same whatever the rivals hold or have armed. Once you've armed a card, its roll marks your trigger and your two spares, and nothing else.
 
-The compiler also checks that nothing outside rules/ reads a hand before the pop, and that no view builds a game of its own. The page can only ask for a plan in the task that acts it out, and can only arm or crank through `play.arm` and `play.crank`.
+The compiler also checks that the page asks a game for nothing but its scene, the moves and a rival's plan, and that no view builds a game of its own (package.stet and app.stet). The page can only ask for a plan in the task that acts it out, and can only arm or crank through `play.arm` and `play.crank`.
 
 ### Where the proofs stop
 - No claim covers what a view draws from the scene, or which seat's move a button asks for.

@@ -74,6 +74,20 @@ test "a loss counts as a game, and leaves a better score standing" {
   expect tab.is_visible("Swap Marzipan")
 }
 
+test "a second Enter on See who won doesn't throw the score sheet away" {
+  set_time_limit(120s)
+  tab = open_game()
+  for round in 1..=6 {
+    play_round(tab, true)
+    if round < 6 { tab.click("Next round") }
+  }
+
+  tab.press("enter")
+  wait(100ms)
+  tab.press("enter")
+  expect tab.is_visible(role(:heading, "You win!"))
+}
+
 test "the verdict names every winner" {
   expect verdict(["Dr. Hoot"]) == "Dr. Hoot wins"
   expect verdict(["You", "Marzipan"]) == "You and Marzipan share the win"

@@ -1,4 +1,4 @@
-import test_tabs { BrowserTab, css, role, wait }
+import test_tabs { BrowserTab, css, open_tab, role, wait }
 import ../music/synthesizer { Speaker }
 import ../page_helpers { Earplugs, open_game, scores }
 
@@ -86,6 +86,35 @@ test "a second Enter on See who won doesn't throw the score sheet away" {
   wait(100ms)
   tab.press("enter")
   expect tab.is_visible(role(:heading, "You win!"))
+}
+
+test "on every screen of a game, a burst of presses moves on by just one" {
+  set_time_limit(120s)
+  (key, gap) = each(("enter", 20ms), ("space", 300ms))
+  tab = open_tab("/?seed=3")
+  for round in 1..=6 {
+    press_in_a_burst(tab, key, gap)
+    expect tab.is_visible("Round {round} of 6") and tab.count(css(".trigger-card")) == 3
+    play_round(tab, true)
+  }
+
+  press_in_a_burst(tab, key, gap)
+  expect tab.is_visible(role(:dialog, "Final scores"))
+
+  // The keyboard can still go on from there.
+  for _ in 0..5 {
+    if not tab.is_focused("Play again") { tab.press("tab") }
+  }
+
+  press_in_a_burst(tab, key, gap)
+  expect tab.is_visible("Round 1 of 6") and tab.count(css(".trigger-card")) == 3
+}
+
+fn press_in_a_burst(tab: BrowserTab, key: Str, gap: Duration) {
+  for _ in 0..4 {
+    tab.press(key)
+    wait(gap)
+  }
 }
 
 test "the verdict names every winner" {

@@ -3,7 +3,7 @@
 .winners { display: flex; justify-content: center; align-items: end; gap: 1rem; }
 .winners div { width: 5.5rem; color: var(--gold); font-size: 4.5rem; line-height: 1; }
 
-h2 { margin-block: 0.6rem; font-size: 1.8rem; color: var(--gold); }
+h2 { margin-block: 0.6rem; font-size: 1.8rem; color: var(--gold); outline: none; }
 p { margin-block: 0.8rem; font-size: 0.9rem; color: var(--haze); }
 
 .finale { --background: var(--velvet); --card: var(--velvet); --popover: var(--velvet); }

@@ -27,13 +27,12 @@ pub view Finale(on.close) {
         </div>
       }
     </div>
-    <h2>{verdict(@leaders.map(seat => play.name_of(seat)))}</h2>
+    // If Play again had the focus, one press too many would throw the score sheet away unseen.
+    <h2 tabindex="-1" autofocus>{verdict(@leaders.map(seat => play.name_of(seat)))}</h2>
     <ScoreSheet/>
     <p>{career.summary else ""}</p>
     <div class="again">
-      <button class="brass" autofocus on.click={play.start_over(in_lobby: false)}>
-        "Play again"
-      </button>
+      <button class="brass" on.click={play.start_over(in_lobby: false)}>"Play again"</button>
       <button class="felt" on.click={play.start_over(in_lobby: true)}>"Change rivals"</button>
     </div>
   </dialog.Dialog>

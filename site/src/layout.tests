@@ -1,6 +1,6 @@
 import test_tabs { BrowserTab, css, open_tab, wait }
 import ./music/synthesizer { Speaker }
-import ./page_helpers { Earplugs, crank }
+import ./page_helpers { Earplugs, crank, open_game }
 
 with test_tabs, Speaker = Earplugs {}
 
@@ -24,4 +24,11 @@ test "a round can be played without scrolling on a phone, a tablet and a laptop"
   wait(3s)
   expect_in_view(tab, "Next round", height)
   expect_in_view(tab, "Mute", height)
+}
+
+test "the Gasp button doesn't cover your credibility in a window of half a screen" {
+  tab = open_game()
+  tab.resize(960, 800)
+  tab.click("Arm note 12")
+  expect not tab.bounding_box("Gasp").overlaps(tab.bounding_box(css(".credibility")))
 }

@@ -32,3 +32,37 @@ test "the Gasp button doesn't cover your credibility in a window of half a scree
   tab.click("Arm note 12")
   expect not tab.bounding_box("Gasp").overlaps(tab.bounding_box(css(".credibility")))
 }
+
+// A layout is tightest just above a width at which the style sheets change it.
+const widths = [320, 375, 480, 600, 601, 700, 900, 901, 1000, 1120, 1121, 1400, 1700]
+
+fn expect_room_for_everything(tab: BrowserTab) {
+  for width in widths {
+    tab.resize(width, 920)
+    wait(1s)
+    parts =
+      tab.bounding_boxes(css("button:not(.plate *), .plate, .roll, .prompt, .recap, .credibility"))
+    for i, part in parts {
+      expect part.x >= 0.0 and part.x + part.width <= F64(width)
+      expect not parts[..i].any(other => other.overlaps(part))
+    }
+
+    expect not tab.overflows_horizontally(css(".plate, .desk button, .aside button, .roll"))
+  }
+}
+
+test "at any width, nothing that you play by is covered or cut off" {
+  set_time_limit(120s)
+  tab = open_tab("/?seed=3")
+  expect_room_for_everything(tab)
+  tab.click("Start the game")
+  expect_room_for_everything(tab)
+
+  // The Crank button's words are at their longest just before your own trigger.
+  tab.click("Arm note 12")
+  crank(tab, 11)
+  expect_room_for_everything(tab)
+  crank(tab, 1)
+  wait(3s)
+  expect_room_for_everything(tab)
+}

@@ -1,6 +1,9 @@
 .desk { display: grid; justify-items: center; gap: 0.75rem; padding-block: 0.75rem; }
 .aside { display: grid; gap: 0.8rem; }
 
+/* A button that couldn't wrap its words would spill out of its column. */
+.moves button, .aside button { white-space: normal; }
+
 .prompt { font-size: 1.05rem; text-align: center; }
 .prompt strong { color: var(--gold); }
 .prompt.dire { font-weight: 700; color: #ff8d8d; }
@@ -62,7 +65,7 @@
 @media (max-width: 600px) {
   .prompt { font-size: 0.92rem; line-height: 1.3; }
   .cards, .moves { gap: 0.5rem; }
-  .moves button { align-content: start; padding: 0.7rem 0.4rem; font-size: 1.2rem; white-space: normal; }
+  .moves button { align-content: start; padding: 0.7rem 0.4rem; font-size: 1.2rem; }
   .moves small { font-size: 0.75rem; }
   .trigger-card { padding: 0.5rem 0.6rem 0.6rem; }
   .trigger-card span { display: none; }

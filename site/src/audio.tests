@@ -1,4 +1,4 @@
-import test_tabs { wait }
+import test_tabs { role, wait }
 import ./page_helpers { Earplugs, crank, open_game }
 import ./rules/game { Game, Rivals }
 import ./rules/scene { scene_of }
@@ -37,4 +37,13 @@ test "Mute silences the game, even after a reload" {
   tab.click("Mute")
   crank(tab, 1)
   expect pitches_heard().size == 1
+}
+
+test "if Mute can't be saved, you're told, and it still silences the game" {
+  tab = open_game()
+  tab.set_storage_full(true)
+  tab.click("Mute")
+  expect tab.is_visible(role(:alert))
+  tab.click("Arm note 12")
+  expect heard().is_empty()
 }

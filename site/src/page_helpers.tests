@@ -1,4 +1,4 @@
-import test_tabs { BrowserTab, becomes_true, css, open_tab }
+import test_tabs { BrowserTab, becomes_true, css, open_tab, wait }
 import ./music/cues { Cue }
 import ./music/synthesizer { Speaker }
 
@@ -23,6 +23,28 @@ pub fn crank(tab: BrowserTab, notes: Int) {
 
 pub fn wait_for_your_turn(tab: BrowserTab) {
   expect becomes_true(1m, () => tab.is_enabled("Crank"))
+}
+
+// You arm the early card, and crank on until the box pops. If you're careful, you stop before
+// your own trigger.
+pub fn play_round(tab: BrowserTab, is_careful: Bool) {
+  tab.click(css(".trigger-card:first-child"))
+  while tab.count(css(".recap")) == 0 {
+    if is_careful and tab.is_visible("Your own trigger is next. Stop now!") {
+      tab.click("Stop")
+    } else if tab.is_enabled("Crank") {
+      tab.click("Crank")
+    } else {
+      wait(2s)
+    }
+  }
+}
+
+pub fn play_to_the_last_pop(tab: BrowserTab) {
+  for round in 1..=6 {
+    play_round(tab, true)
+    if round < 6 { tab.click("Next round") }
+  }
 }
 
 // The figures on the plates are in the page's order: Marzipan, Baron Fox and then you.

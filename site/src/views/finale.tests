@@ -1,23 +1,8 @@
 import test_tabs { BrowserTab, css, open_tab, role, wait }
 import ../music/synthesizer { Speaker }
-import ../page_helpers { Earplugs, open_game, scores }
+import ../page_helpers { Earplugs, open_game, play_round, play_to_the_last_pop, scores }
 
 with test_tabs, Speaker = Earplugs {}
-
-// You arm the early card, and crank on until the box pops. If you're careful, you stop before
-// your own trigger.
-fn play_round(tab: BrowserTab, is_careful: Bool) {
-  tab.click(css(".trigger-card:first-child"))
-  while tab.count(css(".recap")) == 0 {
-    if is_careful and tab.is_visible("Your own trigger is next. Stop now!") {
-      tab.click("Stop")
-    } else if tab.is_enabled("Crank") {
-      tab.click("Crank")
-    } else {
-      wait(2s)
-    }
-  }
-}
 
 // Returns each round's coins as the plates showed them, in the score sheet's order.
 fn play_game(tab: BrowserTab, is_careful: Bool = true) -> List<List<Int>> {
@@ -77,11 +62,7 @@ test "a loss counts as a game, and leaves a better score standing" {
 test "a second Enter on See who won doesn't throw the score sheet away" {
   set_time_limit(120s)
   tab = open_game()
-  for round in 1..=6 {
-    play_round(tab, true)
-    if round < 6 { tab.click("Next round") }
-  }
-
+  play_to_the_last_pop(tab)
   tab.press("enter")
   wait(100ms)
   tab.press("enter")

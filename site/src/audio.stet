@@ -5,7 +5,7 @@ import ./music/synthesizer { Speaker }
 import ./music/tune { Tune }
 import ./rules/cards { Note }
 
-live muted = storage.slot("crank.muted", false, shows_notice: false)
+live muted = storage.slot("crank.muted", false)
 
 pub live is_muted = @muted.value
 

@@ -5,7 +5,7 @@ import storage
 data Career { games: u32 = 0, wins: u32 = 0, best_score: Int = 0 }
 Career is Json
 
-live saved = storage.slot("crank.career", Career {}, shows_notice: false)
+live saved = storage.slot("crank.career", Career {})
 
 pub live summary: Text? = describe(@saved.value)
 

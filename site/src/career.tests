@@ -12,3 +12,12 @@ test "you're told if your result couldn't be saved, and only then" {
   play_to_the_last_pop(tab)
   expect tab.is_visible(role(:alert)) == is_full
 }
+
+test "a game still ends if the saved counts are as high as they go" {
+  set_time_limit(120s)
+  tab = open_game()
+  tab.store(:local, "crank.career", `{"games":4294967295,"wins":4294967295,"best_score":5}`)
+  play_to_the_last_pop(tab)
+  tab.reload()
+  expect tab.is_visible("You’ve won 4294967295 of 4294967295 games, and your best score is 111.")
+}

@@ -2,6 +2,9 @@
 import json { Json }
 import storage
 
+// A game is added inside its last crank, which a panic would undo. Saved figures can be anything.
+must only panic explicitly
+
 data Career { games: u32 = 0, wins: u32 = 0, best_score: Int = 0 }
 Career is Json
 

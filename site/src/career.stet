@@ -15,13 +15,13 @@ pub live summary: Text? = describe(@saved.value)
 fn describe(career: Career) -> Text? {
   if career.games == 0 { return none }
   games = Int(career.games).with_noun("game", "games")
-  "You’ve won {career.wins} of {games}, and your best score is {career.best_score}."
+  "You’ve won {Int(career.wins).with_commas()} of {games}, and your best score is {career.best_score}."
 }
 
 pub fn add_game(score: Int, has_won: Bool) {
   @saved.change(career => {
-    career.games += 1
-    if has_won { career.wins += 1 }
+    career.games = career.games.saturating_add(1)
+    if has_won { career.wins = career.wins.saturating_add(1) }
     career.best_score = max(career.best_score, score)
   })
 }

@@ -19,5 +19,7 @@ test "a game still ends if the saved counts are as high as they go" {
   tab.store(:local, "crank.career", `{"games":4294967295,"wins":4294967295,"best_score":5}`)
   play_to_the_last_pop(tab)
   tab.reload()
-  expect tab.is_visible("You’ve won 4294967295 of 4294967295 games, and your best score is 111.")
+  expect tab.is_visible(
+    "You’ve won 4,294,967,295 of 4,294,967,295 games, and your best score is 111."
+  )
 }

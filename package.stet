@@ -6,6 +6,6 @@ limits site
   // A view that built a game of its own from the seed could play it out, and find the triggers.
   only site/src/play, site/src/rules/ may use site/src/rules/game.Game.new
   // Anything else that's asked of a game could give a hand away, so it has to go through the scene.
-  only site/src/rules/ may use site/src/rules/game.stet except site/src/rules/game.Game.new, site/src/rules/game.Game.arm, site/src/rules/game.Game.crank, site/src/rules/game.Game.stop, site/src/rules/game.Game.next_round, site/src/rules/game.Game.rival_plan, site/src/rules/game.Rivals.at, site/src/rules/game.Rivals.swapped
+  only site/src/rules/ may use site/src/rules/game.stet except site/src/rules/game.Game.new, site/src/rules/game.Game.arm, site/src/rules/game.Game.crank, site/src/rules/game.Game.stop, site/src/rules/game.Game.next_round, site/src/rules/game.Game.rival_plan, site/src/rules/game.Rivals.at, site/src/rules/game.Game.swap_rival, site/src/rules/game.Game.start_over
 
 ui site/

@@ -22,6 +22,9 @@ claim never uses Game.rival_plan except [play.take_rivals_turns]
 claim never uses Game.crank except [play.crank]
 claim never uses Game.arm except [play.arm]
 
+// Putting a new game in its place would get round every rule about the one that's being played.
+claim never uses Game.new except [play.current, Game.start_over]
+
 view Page() {
   <main class="theater dark" on.keydown={keys.press(event)}>
     <TopBar/>

@@ -18,12 +18,11 @@ const hesitation = 350ms
 const jacks_moment = 1500ms
 
 pub var is_in_lobby = true
-var seed = first_seed()
 pub var shows_recap = false
 pub var shows_finale = false
 
 // This holds the rivals' triggers, so it stays in this file. The views get the scene.
-var current = Game(@seed, Rivals { left: :rabbit, right: :fox })
+var current = Game(first_seed(), Rivals { left: :rabbit, right: :fox })
 pub live scene = scene_of(@current)
 
 pub live melody = @scene.tune
@@ -51,7 +50,7 @@ pub fn object_name(seat: Seat) -> Text {
   if seat == :you { "you" } else { name_of(seat) }
 }
 
-pub fn swap_rival(seat: Seat) { @current = Game(@seed, @scene.rivals.swapped(seat)) }
+pub fn swap_rival(seat: Seat) { @current.swap_rival(seat) }
 
 pub fn begin() { @is_in_lobby = false }
 
@@ -87,8 +86,7 @@ pub fn open_finale() {
 pub fn close_finale() { @shows_finale = false }
 
 pub fn start_over(in_lobby: Bool) {
-  @seed = fresh_seed()
-  @current = Game(@seed, @scene.rivals)
+  if not @current.start_over(fresh_seed()) { return }
   @is_in_lobby = in_lobby
   @shows_recap = false
   @shows_finale = false

@@ -27,7 +27,7 @@ pub fn Rivals.at(self, seat: Seat) -> Toy? {
 }
 
 // Brings the next toy to a seat, passing over the one that's in the other seat.
-pub fn Rivals.swapped(self, seat: Seat) -> Rivals {
+fn Rivals.swapped(self, seat: Seat) -> Rivals {
   match seat {
     :you => self
     :left => Rivals { ..self, left: @left.next_except(@right) }
@@ -69,8 +69,10 @@ pub type Game {
         or (@round is some(now) and (every seat: Seat { now.hand_of(seat) == was.hand_of(seat) }))
     }
   }
-  // Only dealing again can touch anything but the round in play.
-  claim every method except [next_round] { identical(self, Game { ..old self, round: @round }) }
+  // Only these three can touch anything but the round in play, and each says just when and how.
+  claim every method except [swap_rival, next_round, start_over] {
+    identical(self, Game { ..old self, round: @round })
+  }
 
 // What a seed's random numbers are for. Each use has its own stream, so that the same seed brings
 // the same cards and tunes however the game is played.
@@ -110,6 +112,17 @@ internal fn Game.tune(self) -> Tune {
   claim every earlier in @tunes[..@past.size] { result.differs_from(earlier) }
 
   @tunes[@past.size]
+}
+
+// Brings another toy to a rival's seat, unless a card has been armed in this game.
+pub fn Game.swap_rival(edit self, seat: Seat) {
+  claim if old @round is none and old @past.is_empty() {
+    identical(self, Game { ..old self, rivals: old @rivals.swapped(seat) })
+  } else {
+    identical(self, old self)
+  }
+
+  if @round is none and @past.is_empty() { @rivals = @rivals.swapped(seat) }
 }
 
 // Arms your card and has the rivals arm theirs, unless the tune has already started.
@@ -206,6 +219,16 @@ pub fn Game.next_round(edit self) {
   @tunes.push(compose_unlike(@tunes, dice(@seed, @past.size, :composing)))
   @dealt = deal_for(@seed, @past.size)
   @round = none
+}
+
+// Begins a new game with the same rivals, or returns false if this one isn't over.
+pub fn Game.start_over(edit self, seed: Int) -> Bool {
+  claim result == (old @outcomes().size == 6)
+  claim if result { identical(self, Game(seed, old @rivals)) } else { identical(self, old self) }
+
+  if not @is_over() { return false }
+  self = Game(seed, @rivals)
+  true
 }
 
 // Every round that has popped, including this one.

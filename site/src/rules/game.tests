@@ -58,6 +58,22 @@ test "a second card can't be armed, and a round can't be skipped" {
   expect game.round_number() == 1 and game.round?.hand_of(:you).armed == Stretch.early
 }
 
+test "rivals can only be swapped before a game, and it can only start over once it's finished" {
+  var game = Game(1, usual_rivals)
+  game.swap_rival(:left)
+  chosen = Rivals { left: :robot, right: :fox }
+  for _ in 0..6 {
+    game.next_round()
+    expect not game.start_over(2)
+    game.arm(:late)
+    game.swap_rival(:right)
+    expect not game.start_over(2)
+    play_round(edit game, :late, 3)
+  }
+
+  expect game.is_over() and game.start_over(2) and game == Game(2, chosen)
+}
+
 test "a seed brings the same cards however the game is played, and new ones each round" {
   hands = [play_game(5, usual_rivals, :early, 1), play_game(5, usual_rivals, :late, 9)].map(
     game => game.outcomes().map(outcome => outcome.hands.left)

@@ -31,9 +31,9 @@ pub fn press(event: KeyEvent) {
   chosen = @listener.press(event, commands) else return
   match chosen {
     :arm(card) => play.arm(card)
-    :crank => play.crank(:you)
-    :stop => play.stop(:you, :calm)
-    :gasp => play.stop(:you, :gasp)
+    :crank => play.crank()
+    :stop => play.stop(:calm)
+    :gasp => play.stop(:gasp)
     :mute => audio.toggle()
     :help => help.open()
   }

@@ -60,14 +60,18 @@ pub fn arm(card: Stretch) {
   audio.play(:latch)
 }
 
-pub fn crank(seat: Seat) {
+// A view can only make your moves. The rivals' are made in this file.
+pub fn crank() { crank_as(:you) }
+pub fn stop(manner: Manner) { stop_as(:you, manner) }
+
+fn crank_as(seat: Seat) {
   if not @current.crank(seat) { return }
   audio.pluck(@melody, @in_view.played)
   if @outcome is not none { audio.play(:pop) }
   if @scene.is_over { career.add_game(@scene.scores.you, @is_leading) }
 }
 
-pub fn stop(seat: Seat, manner: Manner) {
+fn stop_as(seat: Seat, manner: Manner) {
   if @current.stop(seat, manner) {
     audio.play(if manner == :gasp { :gasp } else { :handover })
   }
@@ -109,10 +113,10 @@ task take_rivals_turns {
 fn act_out(seat: Seat, plan: Plan) {
   await sleep(thinking_time)
   for _ in 0..plan.notes {
-    crank(seat)
+    crank_as(seat)
     await sleep(time_for(@in_view.played))
   }
 
   await sleep(hesitation)
-  stop(seat, plan.manner)
+  stop_as(seat, plan.manner)
 }

@@ -27,7 +27,7 @@ fn grab(event: PointerEvent) {
 fn wind(event: PointerEvent) {
   (x, y) = from_hub(event)
   if edit @grip is some(held) and held.pointer == event.id and held.winding.move_to(x, y) {
-    play.crank(:you)
+    play.crank()
   }
 }
 

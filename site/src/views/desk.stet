@@ -83,7 +83,7 @@ view Cranking() {
       aria-keyshortcuts="c"
       autofocus={play.is_your_turn}
       disabled={not play.is_your_turn}
-      on.click={play.crank(:you)}
+      on.click={play.crank()}
     >
       "Crank"
       <small>
@@ -95,7 +95,7 @@ view Cranking() {
       aria-label="Stop"
       aria-keyshortcuts="s"
       disabled={not @may_stop}
-      on.click={play.stop(:you, :calm)}
+      on.click={play.stop(:calm)}
     >
       "Stop"
       <small>"Keep a straight face"</small>
@@ -105,7 +105,7 @@ view Cranking() {
       aria-label="Gasp"
       aria-keyshortcuts="g"
       disabled={not @may_stop}
-      on.click={play.stop(:you, :gasp)}
+      on.click={play.stop(:gasp)}
     >
       "Gasp!"
       <small>"Stop, and scare them"</small>

@@ -33,11 +33,18 @@ pub data Scene {
 pub fn scene_of(game: Game) -> Scene {
   claim result.tune == game.tune() and result.outcome == game.outcome()
   claim if game.round is some(round) { result.board == round.board }
+  claim result.has_started == (game.round is not none) and result.your_cards == game.your_cards()
+  claim result.outcomes == game.outcomes() and result.is_over == (result.outcomes.size == 6)
   claim result.leaders == game.leaders()
     and (every seat: Seat { result.scores.at(seat) == game.score(seat) })
 
   claim if game.round is some(round) and not round.has_popped {
     roll.marks_only(result.slots, round.hand_of(:you))
+  }
+
+  // The records that you're shown are the ones that the rivals go by.
+  claim if game.round is some(round) and not round.has_popped {
+    every seat: Seat { game.sight(seat, round.board)?.habits == result.habits }
   }
 
   // The Crank button always has a hunch to show.

@@ -19,7 +19,7 @@ with Speaker = Synthesizer {}
 // A plan stops short of its rival's trigger, and playing ahead on a copy of the game would find the
 // pop. So the page can only use a plan to act it out, and only make a move for real.
 claim never uses Game.rival_plan except [play.take_rivals_turns]
-claim never uses Game.crank except [play.crank_as]
+claim never uses Game.crank except [play.play_note]
 claim never uses Game.arm except [play.arm]
 
 // Putting a new game in its place would get round every rule about the one that's being played.

@@ -65,11 +65,14 @@ pub fn crank() { crank_as(:you) }
 pub fn stop(manner: Manner) { stop_as(:you, manner) }
 
 fn crank_as(seat: Seat) {
-  if not @current.crank(seat) { return }
+  if not play_note(seat) { return }
   audio.pluck(@melody, @in_view.played)
   if @outcome is not none { audio.play(:pop) }
   if @scene.is_over { career.add_game(@scene.scores.you, @is_leading) }
 }
+
+// Nothing else may crank a game, since cranking a copy would tell which note is armed (app.stet).
+fn play_note(seat: Seat) -> Bool { @current.crank(seat) }
 
 fn stop_as(seat: Seat, manner: Manner) {
   if @current.stop(seat, manner) {

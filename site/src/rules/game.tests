@@ -81,6 +81,20 @@ test "a seed brings the same cards however the game is played, and new ones each
   expect hands[0] == hands[1] and Set.of(hands[0]).size == 6
 }
 
+test "the dice for tunes, whims and arming guess a deal no better than chance" {
+  (use, dealt_in) = (each(Use.arming, :composing, :whims), each(0..6))
+  for round_index in 0..6 {
+    // A deal's first draw is your early card, which is one of nine.
+    var hits = 0
+    for seed in 0..900 {
+      var rng = dice(seed, round_index, use)
+      if rng.between(6, 14) == deal_for(seed, dealt_in).you.early { hits += 1 }
+    }
+
+    expect 60 <= hits <= 140
+  }
+}
+
 test "a game has six different tunes, even if the composer's first try repeats one" {
   // The first seed repeats round 1's tune in round 3. The second repeats its steps in round 2.
   var game = Game(each(28_580_747, 35_513_129, 1), usual_rivals)

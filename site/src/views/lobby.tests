@@ -27,3 +27,15 @@ test "swapping a rival keeps the seed's cards and tune" {
   expect swapped.texts(css(".trigger-card b")) == ["12", "19", "25"]
   expect swapped.texts(css(".roll h2")) == usual.texts(css(".roll h2"))
 }
+
+test "without a seed that makes sense, each visit has its own deal" {
+  tab = open_tab(each("/", "/?seed=jack"))
+  var deals = Set<List<Text>>()
+  for _ in 0..4 {
+    tab.click("Start the game")
+    deals.add(tab.texts(css(".trigger-card b, .roll h2")))
+    tab.reload()
+  }
+
+  expect deals.size == 4
+}

@@ -45,6 +45,8 @@ pub fn scene_of(game: Game) -> Scene {
   // The records that you're shown are the ones that the rivals go by.
   claim if game.round is some(round) and not round.has_popped {
     every seat: Seat { game.sight(seat, round.board)?.habits == result.habits }
+  } else {
+    result.habits == habits.observe(result.outcomes, none)
   }
 
   // The Crank button always has a hunch to show.

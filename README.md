@@ -7,10 +7,18 @@ A bluffing game on a jack-in-the-box, for you and two toy rivals. The box compos
     stet test           # runs the tests, which need Node 22.15 or later and Chromium
     stet release        # writes the site to site/dist
 
+## Questions for the owner
+The brief doesn't settle these.
+1. **Should a game survive a reload?** Today it's abandoned without a warning, and doesn't count as a loss. It could be saved after each move, or the browser could ask first.
+2. **Should a game from a `?seed=` address count in your results?** It does, though you can reload it to learn the triggers and then win. The address also keeps that seed after Play again, when the deal is another. Such games could go uncounted, with a link to the deal on the score sheet.
+3. **Should a rival who scoffs at a gasp really ignore it?** They scoff ("Warning ignored.") once belief is under 35%, but the gasp sways them until it's down to 15%. In simulated games of constant gasping, about a quarter of the scoffers still cut their turn short. The two limits could be made one.
+4. **Should the game pause while the rules are open?** The rivals play on behind them, and no key works there, not even M, until they're closed.
+5. **Is it enough that the triggers are secret from honest players?** They're in the browser, so a debugger or the seed gives them away. Only a server could hide them.
+
 ## How to play
 Arm one of your three cards (keys 1, 2, 3). On your turn, press **Crank** (C) for each note, or wind the handle clockwise. Then **Stop** (S), or stop with a **Gasp** (G) to make the others think that your trigger is close. Bank the most coins in six rounds. `?` shows the rules, and M mutes.
 
-The browser remembers your results and the mute switch. A reload abandons the game in progress. An address such as `/?seed=7` always opens with the same tunes and cards, so a friend can try your deal.
+The browser remembers your results and the mute switch, and the page says so if it can't save them. A reload abandons the game in progress. An address such as `/?seed=7` always opens with the same tunes and cards, so you and a friend can try the same deal.
 
 ## The rules that it keeps
 From the brief:
@@ -30,7 +38,7 @@ Decided here, where the brief is silent:
 - Players with equal top scores share the win.
 
 ## What's proved
-These hold for every deal and every order of moves, for calls that return. A crank or a stop is also proved never to panic.
+These hold for every deal and every order of moves, for calls that return. The rules' crank and stop are also proved never to panic, and so is counting a game in your results.
 
 **The moves**
 - No armed note is ever passed, and the box is open exactly when the last note played is armed.
@@ -44,7 +52,8 @@ These hold for every deal and every order of moves, for calls that return. A cra
 - No two rounds of a game have the same melody, even in another key or rhythm. The composer checks each tune against the earlier ones, and tries again if it repeats one. That it always finds a new one is only tested.
 - The player who pops the box banks nothing, and the other two bank their earnings and their card's bonus. A score is the sum of what was banked, and the winners are those whom nobody beats.
 - Each round starts with empty pots, the players take it in turn to go first, and the game is over exactly at the sixth pop.
-- The records that rivals go by count each stop and gasp once, by the rule above. One that's called a bluff before the pop really was one.
+- Rivals can only be swapped until the game's first card is armed, and a new game can only begin after the sixth pop.
+- The records that rivals go by count each stop and gasp once, by the rule above, and the page is given the same records. One that's called a bluff before the pop really was one.
 
 **The secrets**
 - Rivals can't peek. Given the same own hand, the same moves this round and the same stopping habits, a player has the same facts to estimate from, whatever the others hold. With the same random whim, a rival makes the same plan.
@@ -52,17 +61,17 @@ These hold for every deal and every order of moves, for calls that return. A cra
 - The rivals choose which card to arm by their characters and their own dice, whichever you armed and whatever was dealt.
 - Until the pop, the *scene*, which is all that the views are told of a game, is the same whatever the rivals hold or have armed. Once you've armed a card, its roll marks your trigger and your two spares, and nothing else.
 
-The compiler also checks that the page asks a game for nothing but its scene, the moves and a rival's plan, and that no view builds a game of its own (package.stet and app.stet). The page can only ask for a plan in the task that acts it out, and can only arm or crank through `play.arm` and `play.crank`.
+The compiler also checks that the page asks a game for nothing but its scene, the moves and a rival's plan, and that it builds no game but the first and those that the rules let it start (package.stet and app.stet). The page can only ask for a plan in the task that acts it out, and can only arm or crank through `play.arm` and `play.play_note`. A view can't make a rival's move.
 
 ### Where the proofs stop
-- No claim covers what a view draws from the scene, or which seat's move a button asks for.
-- play.stet holds the game. It's trusted to show no more of a rival's plan than the moves, to make no trial moves, and to replace the game only from the title screen or the score sheet.
-- The deal, the rivals' choices of card, the tunes and the whims each have their own stream of one seed. That the streams look unrelated rests on Stet's generator. Someone who knows the seed, or opens the browser's debugger, can find the triggers.
+- No claim covers what a view draws from the scene, or which of your moves a button asks for.
+- play.stet holds the game. It's trusted to make each move for the right seat, to show no more of a rival's plan than the moves, and never to put back an earlier copy of the game, which would undo a move.
+- The deal, the rivals' choices of card, the tunes and the whims each have their own stream of one seed. That the streams look unrelated rests on Stet's generator, and is only spot-checked by a test. Someone who knows the seed, or opens the browser's debugger, can find the triggers.
 
 ## What's only tested
 - The danger estimate's figures and the "scared out of" count, each against a plain model, and that a trigger never shows a risk of 0%.
-- The rivals' characters, that the deal is even, that tunes are well formed and differ between games, and that a few mindless strategies don't win most games.
-- All that the page shows and does: the buttons, keys and winding, saving from two tabs, and the layout at four sizes. Whole games are played on the page, to see that each round plays its own tune and the rivals act out exactly their plans.
+- The rivals' characters, that the deal is even and new at each visit, that tunes are well formed and differ between games, and that a few mindless strategies don't win most games.
+- All that the page shows and does: the buttons, keys and winding, hurried presses, saving from two tabs or with no room, and the layout at 13 widths. Whole games are played on the page, to see that each round plays its own tune and the rivals act out exactly their plans.
 - That the tune's pitches reach the speaker in order, and that Web Audio accepts them. No test judges how it sounds.
 
 ## The code

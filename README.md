@@ -7,18 +7,14 @@ A bluffing game on a jack-in-the-box, for you and two toy rivals. The box compos
     stet test           # runs the tests, which need Node 22.15 or later and Chromium
     stet release        # writes the site to site/dist
 
-## Questions for the owner
-The brief doesn't settle these.
-1. **Should a game survive a reload?** Today it's abandoned without a warning, and doesn't count as a loss. It could be saved after each move, or the browser could ask first.
-2. **Should a game from a `?seed=` address count in your results?** It does, though you can reload it to learn the triggers and then win. The address also keeps that seed after Play again, when the deal is another. Such games could go uncounted, with a link to the deal on the score sheet.
-3. **Should a rival who scoffs at a gasp really ignore it?** They scoff ("Warning ignored.") once belief is under 35%, but the gasp sways them until it's down to 15%. In simulated games of constant gasping, about a quarter of the scoffers still cut their turn short. The two limits could be made one.
-4. **Should the game pause while the rules are open?** The rivals play on behind them, and no key works there, not even M, until they're closed.
-5. **Is it enough that the triggers are secret from honest players?** They're in the browser, so a debugger or the seed gives them away. Only a server could hide them.
-
 ## How to play
-Arm one of your three cards (keys 1, 2, 3). On your turn, press **Crank** (C) for each note, or wind the handle clockwise. Then **Stop** (S), or stop with a **Gasp** (G) to make the others think that your trigger is close. Bank the most coins in six rounds. `?` shows the rules, and M mutes.
+Arm one of your three cards (keys 1, 2, 3). On your turn, press **Crank** (C) for each note, or wind the handle clockwise. Then **Stop** (S), or stop with a **Gasp** (G) to make the others think that your trigger is close. Bank the most coins in six rounds. `?` shows the rules, and M mutes. The rivals wait while the rules are open, and M is the only shortcut that works there.
 
-The browser remembers your results and the mute switch, and the page says so if it can't save them. A reload abandons the game in progress. An address such as `/?seed=7` always opens with the same tunes and cards, so you and a friend can try the same deal.
+The browser remembers your results and the mute switch, and the page says so if it can't save them.
+
+From "Start the game" on, a reload brings back the game as it stood, or the round's recap if the box has popped. Each tab has its own game. **Closing the tab, or going to another deal's address in it, abandons the game uncounted.** If what was kept can't be read, or isn't a game that the rules could have produced, the page opens at the lobby with a new game, and your results stay. If the game can't be saved, play goes on, and the page says so once.
+
+An address such as `/?seed=7` always opens with the same tunes and cards, so you and a friend can try the same deal. That game is practice, and changes none of your results. "Play again" and "Change rivals" take the seed out of the address, and begin an ordinary game. A seed that isn't a whole number is ignored.
 
 ## The rules that it keeps
 From the brief:
@@ -26,6 +22,11 @@ From the brief:
 - Triggers never move after the tune starts.
 - Every turn plays at least one note, even if that's the player's own trigger. Each extra note pays more.
 - Rivals estimate danger from their own cards and everyone's stopping habits alone.
+
+From the owner:
+- Reloading or opening the rules, at any moment and however often, never changes how a game goes. No move is undone or repeated, no trigger moves, and no rival plays differently.
+- A finished game is counted in your results exactly once, and a practice game never.
+- It's enough that the triggers are hidden from honest players.
 
 Decided here, where the brief is silent:
 - A tune has 32 notes, and the first five are safe. Everyone gets an early, a middle and a late card, and no note is dealt twice.

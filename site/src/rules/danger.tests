@@ -1,6 +1,8 @@
+import ./cards { Cards }
 import ./game { Game, Rivals }
 import ./habits { Tally, observe }
 import ./helpers { play_round, round_with, take_turn }
+import ./roll { percent }
 import ./round { Round }
 import ./seats { PerSeat, per_seat }
 
@@ -54,6 +56,18 @@ test "true gasps earn belief, and crying wolf loses it" {
   })
 
   expect with_record[0] > with_record[1] > with_record[2]
+}
+
+test "your hunch heeds a gasp from 35% belief up, and ignores it below that" {
+  // Belief is 33%, 40%, exactly 35%, and 34.6%, which the page rounds to 35.
+  (stops, true_warnings, hunch) = each((3, 0, 9), (2, 0, 16), (17, 5, 15), (23, 7, 9))
+  var board = Board(:right)
+  for _ in 0..9 { board.play_note() }
+  board.pass_crank(:gasp)
+  var habits = observe([], none)
+  habits.right.gasp = Tally { stops, true_warnings }
+  hand = Hand { cards: Cards { early: 7, middle: 20, late: 30 }, armed: :late }
+  expect percent(risk(Sight { seat: :you, hand, board, habits }, 10)) == hunch
 }
 
 test "a risk is always a chance, whatever the records" (stops: u8, false_alarms: u8) {

@@ -28,6 +28,13 @@ test "a gasp scares a rival into a shorter turn, unless you're known for crying 
   expect notes_dared(:owl, gasp) == 5
 }
 
+test "at 33% belief, a rival plays as if you hadn't gasped" {
+  // Dr. Hoot will bear a risk of 45%. With no hint, seven notes come to 44% and eight to 50%.
+  var sight = sight_after_your(:gasp)
+  sight.habits.you.gasp = Tally { stops: 3 }
+  expect notes_dared(:owl, sight) == 7
+}
+
 test "Captain Tin dares more than Marzipan" {
   sight = sight_after_your(:calm)
   expect notes_dared(:robot, sight) > notes_dared(:rabbit, sight)

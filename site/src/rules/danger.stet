@@ -38,6 +38,15 @@ fn odds(chance: F64) -> F64 { chance / (1.0 - chance) }
 
 // How strongly a note is suspected of being another player's trigger, where 1 is an ordinary note.
 fn suspicion(sight: Sight, suspect: Seat, note: Int) -> F64 {
+  // Only a calm stop, or a gasp that's believed, can make a note look worse than an ordinary one.
+  claim result == 0.0
+    or result == 1.0
+    or (any stop in sight.board.stops {
+      stop.seat == suspect
+        and warns_of(stop, note)
+        and (stop.manner == :calm or is_believed(sight.habits.at(suspect)))
+    })
+
   if note < Stretch.early.first or sight.hand.cards.has(note) { return 0.0 }
   var weight = 1.0
   for stop in sight.board.stops {

@@ -80,6 +80,20 @@ type Length = Int where 1 <= it <= 4
 data Turn { notes: Length, manner: Manner }
 data Record { true_warnings: u8, false_alarms: u8 }
 
+// Belief in gasps starts as 2 true ones in 3.
+fn is_under_35_percent(gasps: Tally) -> Bool {
+  100 * (gasps.true_warnings + 2) < 35 * (gasps.stops + 3)
+}
+
+test "a rival scoffs exactly when belief is under 35%" {
+  for stops in 0..200 {
+    for true_warnings in 0..=stops {
+      gasp = Tally { stops, true_warnings }
+      expect is_believed(Habit { gasp }) == not is_under_35_percent(gasp)
+    }
+  }
+}
+
 // How much a note counts as the suspect's trigger. The strongest of their hints at it decides.
 fn plain_weight(sight: Sight, suspect: Seat, note: Int) -> F64 {
   held = sight.hand.cards
@@ -88,6 +102,7 @@ fn plain_weight(sight: Sight, suspect: Seat, note: Int) -> F64 {
   var weight = 1.0
   for hint in hints {
     tally = sight.habits.at(suspect).at(hint.manner)
+    if hint.manner == :gasp and is_under_35_percent(tally) { continue }
     (truths, lies) = if hint.manner == :gasp { (2.0, 1.0) } else { (0.75, 2.25) }
     for_it = truths + F64(tally.true_warnings)
     against = lies + F64(tally.stops - tally.true_warnings)
@@ -128,6 +143,27 @@ test "a risk agrees with counting every pair of triggers, from any seat" (
     per_seat(who => Habit { gasp: tally_of(gasps.at(who)), calm: tally_of(calm_stops.at(who)) })
   sight = Sight { seat, hand: round.hand_of(seat), board: round.board, habits }
   for note in 1..=32 { expect is_close(risk(sight, note), plain_risk(sight, note)) }
+}
+
+test "to anyone, a scoffed gasp is no more of a hint than no stop at all" (
+  seat: Seat,
+  turns: List<Length>,
+  record: Record,
+) {
+  gasp = tally_of(record)
+  if not is_under_35_percent(gasp) { return }
+  var round = round_with(:late, :late, :late)
+  for notes in turns { take_turn(edit round, notes, :gasp) }
+  sight = Sight {
+    seat,
+    hand: round.hand_of(seat),
+    board: round.board,
+    habits: per_seat(_ => Habit { gasp }),
+  }
+
+  for note in 1..=32 {
+    expect risk(sight, note) == risk(Sight { ..sight, board: Board(:you) }, note)
+  }
 }
 
 fn tally_of(record: Record) -> Tally {

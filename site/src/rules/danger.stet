@@ -25,12 +25,13 @@ pub fn honesty(habit: Habit, manner: Manner) -> F64 {
     / (F64(tally.stops) + assumed_stops)
 }
 
-// Whether this player's next gasp is taken seriously. It's what a rival's face shows.
+// Whether this player's gasps are taken seriously. Both a rival's face and every estimate go by it.
 pub fn is_believed(habit: Habit) -> Bool { honesty(habit, :gasp) >= 0.35 }
 
 // How many times likelier a stop makes the notes just after it. A known bluffer's stop is ignored,
 // and is never taken as a sign of safety.
 fn alarm(habit: Habit, manner: Manner) -> F64 {
+  if manner == :gasp and not is_believed(habit) { return 1.0 }
   max(1.0, odds(honesty(habit, manner)) / odds(lucky_share))
 }
 

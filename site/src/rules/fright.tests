@@ -1,6 +1,8 @@
 import ./board { Manner }
+import ./danger { is_believed }
 import ./game { Rivals }
 import ./helpers { play_round }
+import ./seats { Seat }
 import ./tactics { Plan }
 
 test "only a gasp scares anyone, and never into earning more" (
@@ -87,4 +89,47 @@ test "the coins scared off are what the survivors' bolder turns would really hav
   }
 
   expect total > 0
+}
+
+// The same roll, stakes and coins, with every gasp of yours made calmly.
+fn without_your_gasps(board: Board, first: Seat) -> Board {
+  var calm = Board(first)
+  for stop in board.stops {
+    for _ in 0..stop.notes { calm.play_note() }
+    calm.pass_crank(if stop.seat == :you { :calm } else { stop.manner })
+  }
+
+  calm
+}
+
+test "a rival who scoffs plays as if you hadn't gasped, and isn't scared out of anything" {
+  var scoffs = 0
+  for seed in 0..40 {
+    var game = Game(seed, Rivals { left: :robot, right: :rabbit })
+    for _ in 0..6 {
+      game.next_round()
+      game.arm(:late)
+      was_believed = is_believed(game.habits().you)
+      while game.outcome() is none {
+        board = game.round?.board else panic("a card was armed")
+        plan = game.rival_plan() else Plan { notes: 1, manner: :gasp }
+        if game.rivals.at(board.turn) is some(toy) and not is_believed(game.habits().you) {
+          // With this record, a calm stop hints at nothing.
+          var sight = game.sight(board.turn, board) else panic("a card was armed")
+          sight.board = without_your_gasps(board, game.first_player())
+          sight.habits.you.calm = Tally { stops: 1000 }
+          expect plan == tactics.plan_turn(sight, toy.temperament(), game.whim(board))
+          scoffs += 1
+        }
+
+        for _ in 0..plan.notes { _ = game.crank(board.turn) }
+        _ = game.stop(board.turn, plan.manner)
+      }
+
+      outcome = game.outcome() else panic("the round was played out")
+      if not was_believed { expect coins_scared_off(game, outcome) == per_seat(_ => 0) }
+    }
+  }
+
+  expect scoffs > 100
 }

@@ -25,7 +25,7 @@ test "a gasp scares a rival into a shorter turn, unless you're known for crying 
   // come to just over that. After a gasp, two notes come to 40% and three to 58%.
   expect notes_dared(:owl, sight_after_your(:calm)) == 4 and notes_dared(:owl, gasp) == 2
   gasp.habits.you.gasp = Tally { stops: 8 }
-  expect notes_dared(:owl, gasp) == 5
+  expect notes_dared(:owl, gasp) == 7
 }
 
 test "at 33% belief, a rival plays as if you hadn't gasped" {

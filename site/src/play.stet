@@ -115,7 +115,7 @@ task take_rivals_turns {
 
 fn act_out(seat: Seat, plan: Plan) {
   await sleep(thinking_time)
-  for _ in 0..plan.notes {
+  for _ in @in_view.run..plan.notes {
     crank_as(seat)
     await sleep(time_for(@in_view.played))
   }

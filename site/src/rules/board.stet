@@ -16,6 +16,8 @@ pub type Board {
   pub readonly stops: List<Stop> = [],
   // What each player has earned this round.
   pub readonly pots: PerSeat<Int> = PerSeat { you: 0, left: 0, right: 0 },
+  // What they had earned when the current turn began.
+  pots_before_turn: PerSeat<Int> = PerSeat { you: 0, left: 0, right: 0 },
 }
   // Every turn plays at least one note, and every note that's been played belongs to a turn.
   claim every stop in @stops { stop.notes >= 1 }
@@ -25,6 +27,10 @@ pub type Board {
   // A turn has at most 32 notes, and the stakes never pass 11, so a pot can't overflow.
   claim @stops.size + @run <= @played
   claim every seat: Seat { @pots.at(seat) <= @played * 32 * 11 }
+  claim every seat: Seat {
+    0 <= @pots_before_turn.at(seat) <= (@played - @run) * 32 * 11
+  }
+  claim if @run == 0 { @pots_before_turn == @pots }
 
 // All that a note does. A turn's notes pay 1, 2, 3 and so on, times the stakes, to whoever cranks.
 pub spec fn Board.is_one_note_after(self, before: Board) -> Bool {
@@ -66,8 +72,16 @@ pub fn Board.pay_for(self, notes: Int) -> Int {
 
 pub fn Board.can_stop(self) -> Bool { @run >= 1 }
 
+// The board as it was before the current turn's first note.
+pub fn Board.at_turn_start(self) -> Board {
+  claim if @run == 0 { identical(result, self) }
+
+  Board { ..self, played: @played - @run, run: 0, pots: @pots_before_turn }
+}
+
 pub fn Board.play_note(edit self) {
   require @played < tune_length
+  claim identical(@at_turn_start(), old @at_turn_start())
   claim @played == old @played + 1 and @run == old @run + 1
   claim @turn == old @turn and @stops == old @stops
   claim every seat: Seat {
@@ -91,4 +105,5 @@ pub fn Board.pass_crank(edit self, manner: Manner) {
   @stops.push(Stop { seat: @turn, notes: @run, after: @played, manner })
   @turn = @turn.next()
   @run = 0
+  @pots_before_turn = @pots
 }

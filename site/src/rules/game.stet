@@ -284,22 +284,32 @@ internal fn Game.whim(self, board: Board) -> Whim {
   tactics.draw_whim(dice(@seed, @past.size, :whims, turn: board.stops.size))
 }
 
-// What the rival who has the crank means to do with it. It's none if that's you, or nobody.
+// What the rival who has the crank means to do with it, counting from their turn's first note. It's
+// none if that's you, or nobody.
 pub fn Game.rival_plan(self) -> Plan? {
   claim (result is not none) == (@has_crank(:left) or @has_crank(:right))
 
-  // It has at least one note, and stops short of the rival's own trigger unless that comes next.
+  // It has at least one note, and stops short of the rival's own trigger unless that comes first.
   claim if result is some(plan) and @round is some(round) {
     trigger = round.hand_of(round.board.turn).trigger()
-    plan.notes == 1 or 1 < plan.notes < trigger - round.board.played
+    plan.notes == 1 or 1 < plan.notes < trigger - (round.board.played - round.board.run)
   }
 
   round = try @round
   if round.has_popped { return none }
   toy = try @rivals.at(round.board.turn)
-  tactics.plan_turn(
-    try @sight(round.board.turn, round.board),
-    toy.temperament(),
-    @whim(round.board),
-  )
+  start = round.board.at_turn_start()
+  tactics.plan_turn(try @sight(start.turn, start), toy.temperament(), @whim(start))
+}
+
+// A rival never thinks again partway through a turn, so it can be broken off and taken up again.
+pub proof fn plans_last_the_turn(game: Game, seat: Seat) {
+  claim if after_crank(game, seat) returns later and later.outcome() is none {
+    later.rival_plan() == game.rival_plan()
+  }
+}
+
+fn after_crank(take game: Game, seat: Seat) -> Game {
+  _ = game.crank(seat)
+  game
 }

@@ -148,3 +148,21 @@ test "a toy keeps its character in either seat" {
   expect 75 <= early.at(fox) <= 125 and 20 <= early.at(rabbit) <= 60
   expect bluffs.at(fox) > 8 * bluffs.at(rabbit)
 }
+
+test "a rival's plan is the same after each note of their turn" (seed: Int, rivals: Rivals) {
+  var game = Game(seed, rivals)
+  for _ in 0..6 {
+    game.next_round()
+    game.arm(:late)
+    while game.round is some(round) and not round.has_popped {
+      (seat, planned) = (round.board.turn, game.rival_plan())
+      plan = planned else Plan { notes: 1, manner: :gasp }
+      for _ in 0..plan.notes {
+        _ = game.crank(seat)
+        expect game.outcome() is not none or game.rival_plan() == planned
+      }
+
+      _ = game.stop(seat, plan.manner)
+    }
+  }
+}

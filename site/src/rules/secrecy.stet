@@ -18,6 +18,13 @@ pub proof fn rivals_cannot_peek(a: Game, b: Game, in_a: Round, in_b: Round, seat
   claim if seat == in_a.board.turn and identical(a.whim(in_a.board), b.whim(in_b.board)) {
     a.rival_plan() == b.rival_plan()
   }
+
+  // A plan goes by the records at the turn's start, which lack the same false alarms in both games.
+  start = in_a.board.at_turn_start()
+  prove if habits.observe(a.past, start) returns then_a
+      and habits.observe(b.past, start) returns then_b {
+    identical(then_a, then_b)
+  }
 }
 
 // Nor can a rival peek through their whim, which is the same whatever anyone holds or has armed.

@@ -4,11 +4,18 @@ import ./cast { Toy }
 import ./danger { is_believed }
 import ./habits { Habits, has_run_out }
 import ./round { Outcome }
+import ./scene { Scene }
 import ./seats { Seat }
 
 pub type Mood = watching | cranking | scared | doubting | content | gasping | popped | gloating
 
-pub fn mood_in_play(seat: Seat, board: Board, habits: Habits) -> Mood {
+pub fn mood_of(seat: Seat, scene: Scene) -> Mood {
+  if not scene.has_started { return :watching }
+  if scene.outcome is some(outcome) { return mood_after(seat, outcome) }
+  mood_in_play(seat, scene.board, scene.habits)
+}
+
+fn mood_in_play(seat: Seat, board: Board, habits: Habits) -> Mood {
   if seat == board.turn {
     last = board.stops.last() else return :cranking
     if last.manner == :calm { return :cranking }
@@ -20,7 +27,7 @@ pub fn mood_in_play(seat: Seat, board: Board, habits: Habits) -> Mood {
   if own.manner == :gasp { :gasping } else { :content }
 }
 
-pub fn mood_after(seat: Seat, outcome: Outcome) -> Mood {
+fn mood_after(seat: Seat, outcome: Outcome) -> Mood {
   if seat == outcome.victim { return :popped }
   if seat == outcome.trapper { :gloating } else { :watching }
 }

@@ -1,5 +1,8 @@
+import ./game { Game, Rivals }
 import ./habits { Tally, observe }
 import ./helpers { round_with, take_turn }
+import ./scene { scene_of }
+import ./tactics { Plan }
 
 test "a rival is scared by a gasp, unless it comes from someone who's cried wolf three times" {
   var round = round_with(:late, :late, :late)
@@ -19,4 +22,33 @@ test "a rival keeps up a gasp until its four notes have been played" {
   expect mood_in_play(:left, round.board, observe([], none)) == :gasping
   _ = round.crank(:you)
   expect mood_in_play(:left, round.board, observe([], none)) == :watching
+}
+
+test "all through a turn, a rival scoffs at a gasp just if their plan ignored it" {
+  var scoffs = 0
+  for seed in 0..30 {
+    var game = Game(seed, Rivals { left: :fox, right: :robot })
+    for _ in 0..6 {
+      game.next_round()
+      game.arm(:late)
+      while game.outcome() is none {
+        before = scene_of(game)
+        seat = before.board.turn
+        plan = game.rival_plan() else Plan { notes: 1, manner: :gasp }
+        is_ignored = before.board.stops.last() is some(last)
+          and last.manner == :gasp
+          and not is_believed(before.habits.at(last.seat))
+        for _ in 0..plan.notes {
+          _ = game.crank(seat)
+          if seat == :you or game.outcome() is not none { continue }
+          expect (mood_of(seat, scene_of(game)) == :doubting) == is_ignored
+          if is_ignored { scoffs += 1 }
+        }
+
+        _ = game.stop(seat, plan.manner)
+      }
+    }
+  }
+
+  expect scoffs > 100
 }

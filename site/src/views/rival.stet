@@ -1,13 +1,13 @@
 // A rival at the table, with what they have to say.
 import ../play
-import ../rules/banter { Mood }
+import ../rules/banter
 import ../rules/cast { Toy }
 import ../rules/seats { Seat }
 import ./plate { Introduction, Plate }
 import ./portrait { Portrait }
 
 pub view Rival(seat: Seat, toy: Toy) {
-  live mood = mood_of(seat)
+  live mood = banter.mood_of(seat, play.scene)
   live turns_taken = play.in_view.stops.count(stop => stop.seat == seat)
 
   <div class="rival seat-{seat.name}" class.waiting={play.is_in_lobby}>
@@ -19,10 +19,4 @@ pub view Rival(seat: Seat, toy: Toy) {
     </div>
     if play.is_in_lobby { <Introduction seat={seat} toy={toy}/> } else { <Plate seat={seat}/> }
   </div>
-}
-
-fn mood_of(seat: Seat) -> Mood {
-  if not play.scene.has_started { return :watching }
-  if play.outcome is some(outcome) { return banter.mood_after(seat, outcome) }
-  banter.mood_in_play(seat, play.in_view, play.known_habits)
 }

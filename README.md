@@ -34,6 +34,7 @@ Decided here, where the brief is silent:
 - A turn's notes pay 1, 2, 3 and so on, times the stakes, which rise by one after every three turns. That's the reason to leave some of the tune for later, and to scare the others off it.
 - A survivor gets 15 coins for having armed the middle card, or 25 for the late one. Without that, arming early won nearly every simulated game.
 - A stop or a gasp is true if the player's own trigger is in the next four notes. It goes on their record once everyone can tell, and the worse the record, the less it's believed.
+- While belief in a player's gasps is under 35%, before rounding, they count for nothing in any estimate, and scare nobody out of any coins. They still go on the record. A rival judges by the records at the start of their turn, and scoffs just if they're ignoring the gasp.
 - Your hunch is the rivals' estimate, made from your cards. It takes every unknown note as equally likely before any stops, so it's a guess and not the true odds.
 - The recap's "scared out of" counts the coins that a surviving rival would have safely cranked for had they ignored your gasps, judging each turn by itself.
 - Players with equal top scores share the win.

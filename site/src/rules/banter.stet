@@ -2,7 +2,7 @@
 import ./board { Board }
 import ./cast { Toy }
 import ./danger { is_believed }
-import ./habits { Habits, has_run_out }
+import ./habits { Habits, has_run_out, observe }
 import ./round { Outcome }
 import ./scene { Scene }
 import ./seats { Seat }
@@ -12,7 +12,9 @@ pub type Mood = watching | cranking | scared | doubting | content | gasping | po
 pub fn mood_of(seat: Seat, scene: Scene) -> Mood {
   if not scene.has_started { return :watching }
   if scene.outcome is some(outcome) { return mood_after(seat, outcome) }
-  mood_in_play(seat, scene.board, scene.habits)
+
+  // A rival's plan goes by the records at the start of their turn, so their face does too.
+  mood_in_play(seat, scene.board, observe(scene.outcomes, scene.board.at_turn_start()))
 }
 
 fn mood_in_play(seat: Seat, board: Board, habits: Habits) -> Mood {

@@ -1,5 +1,5 @@
 import ./game { Game, Rivals }
-import ./habits { Tally, observe }
+import ./habits { Tally }
 import ./helpers { round_with, take_turn }
 import ./scene { scene_of }
 import ./tactics { Plan }

@@ -66,3 +66,30 @@ test "at any width, nothing that you play by is covered or cut off" {
   wait(3s)
   expect_room_for_everything(tab)
 }
+
+// The box, both faces, everyone's coins, the notes and the buttons.
+const essentials = ".music-box, .portrait, .coins, .slot, button"
+
+fn expect_all_in_view(tab: BrowserTab, selector: Str, width: Int, height: Int) {
+  for box in tab.bounding_boxes(css(selector)) {
+    expect box.x >= 0.0 and box.x + box.width <= F64(width)
+    expect box.y >= 0.0 and box.y + box.height <= F64(height)
+  }
+}
+
+test "on a small phone, all that you play by is in view together" {
+  set_time_limit(120s)
+  (width, height) = each((844, 390), (360, 640))
+  tab = open_tab("/?seed=41")
+  tab.resize(width, height)
+  tab.click("Start the game")
+  wait(1s)
+  expect_all_in_view(tab, essentials, width, height)
+  tab.click("Arm note 30")
+  crank(tab, 3)
+  expect_all_in_view(tab, essentials, width, height)
+  crank(tab, 13)
+  wait(3s)
+  expect tab.is_visible("Next round") and tab.count(css(".slot")) == 32
+  expect_all_in_view(tab, essentials, width, height)
+}

@@ -93,3 +93,64 @@ test "on a small phone, all that you play by is in view together" {
   expect tab.is_visible("Next round") and tab.count(css(".slot")) == 32
   expect_all_in_view(tab, essentials, width, height)
 }
+
+const phones = [(360, 640), (375, 667), (667, 375), (740, 360), (844, 390), (932, 430)]
+
+fn expect_at_least(tab: BrowserTab, selector: Str, width: F64, height: F64) {
+  for box in tab.bounding_boxes(css(selector)) {
+    expect box.width >= width and box.height >= height
+  }
+}
+
+fn expect_fit_for_a_phone(tab: BrowserTab) {
+  for (width, height) in phones {
+    tab.resize(width, height)
+    wait(1s)
+    expect_all_in_view(tab, "main, {essentials}, .remark, .prompt, .recap", width, height)
+    parts = tab.bounding_boxes(
+      css("button, .plate, .figure, .remark, .handle, .roll, .prompt, .recap, .credibility")
+    )
+    for i, part in parts { expect not parts[..i].any(other => other.overlaps(part)) }
+    expect not tab.overflows_horizontally(css("html, .plate, .roll, .desk button, .recap li"))
+
+    // Nothing is made to fit by shrinking it until it can't be read or pressed.
+    expect_at_least(tab, ".music-box", 110.0, 130.0)
+    expect_at_least(tab, ".portrait", 50.0, 50.0)
+    expect_at_least(tab, "button", 32.0, 32.0)
+    expect_at_least(tab, ".place, dt, dd", 0.0, 14.0)
+
+    // The recap's words keep clear of the sides of their boxes.
+    if not tab.is_visible(css(".recap")) { continue }
+    for seat in ["you", "left", "right"] {
+      box = tab.bounding_box(css(".recap .seat-{seat}"))
+      for words in tab.bounding_boxes(css(".recap .seat-{seat} > *")) {
+        expect words.x >= box.x + 4.0 and words.x + words.width <= box.x + box.width - 4.0
+      }
+    }
+  }
+}
+
+test "on any phone, the wordiest rounds fit from the deal to the recap" {
+  set_time_limit(120s)
+
+  // The first has a long title. In the second, everyone has both true gasps and bluffs. In each,
+  // both rivals are scared out of some coins.
+  tab = open_tab("/?seed={each(17396, 24160)}")
+  tab.set_frame_rate(4)
+  tab.click("Swap Marzipan")
+  tab.click("Start the game")
+  expect_fit_for_a_phone(tab)
+  tab.press("2")
+  while not tab.is_visible(css(".recap")) {
+    if tab.is_enabled("Crank") {
+      if tab.is_visible("Stakes ×2") { expect_fit_for_a_phone(tab) }
+      tab.press("c")
+      tab.press("g")
+    }
+
+    wait(2s)
+  }
+
+  expect tab.has_text(css(".frights"), ", and Baron Fox out of")
+  expect_fit_for_a_phone(tab)
+}

@@ -72,8 +72,20 @@
   }
 }
 
-@media (max-width: 600px) {
-  .theater { grid-template-rows: auto minmax(13.5rem, 1fr) auto auto; }
-  .players { inset: 0 0.3rem 1rem; gap: 0; }
-  .front { min-height: 15.5rem; }
+/* A phone, either way up. The other sheets use this query and the next too. */
+@media (max-width: 600px), (max-width: 1000px) and (max-height: 500px) {
+  .theater { grid-template-rows: auto minmax(11.75rem, 1fr) auto auto; }
+  .players { inset: 0 0.3rem 0.9rem; gap: 0; }
+  .front {
+    grid-template: 1fr auto / repeat(2, minmax(0, 15rem));
+    gap: 0 0.7rem;
+    min-height: 15.5rem;
+    padding-bottom: 0.4rem;
+  }
+}
+
+/* A phone on its side has the controls beside the stage, and the roll along the bottom. */
+@media (601px <= width <= 1000px) and (max-height: 500px) {
+  .theater:has(.front) { grid-template: auto minmax(11.75rem, 1fr) auto / minmax(0, 1fr) max(22rem, 48%); }
+  .front { grid-area: 1 / 2 / 3; width: calc(100% - 1.25rem); }
 }

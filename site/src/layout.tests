@@ -107,10 +107,15 @@ fn expect_fit_for_a_phone(tab: BrowserTab) {
     tab.resize(width, height)
     wait(1s)
     expect_all_in_view(tab, "main, {essentials}, .remark, .prompt, .recap", width, height)
-    parts = tab.bounding_boxes(
-      css("button, .plate, .figure, .remark, .handle, .roll, .prompt, .recap, .credibility")
-    )
-    for i, part in parts { expect not parts[..i].any(other => other.overlaps(part)) }
+
+    // A remark's tail touches its speaker, so those two are each compared with the rest.
+    for speaker in [".figure", ".remark"] {
+      parts = tab.bounding_boxes(
+        css("{speaker}, button, .plate, .handle, .roll, .prompt, .recap, .credibility")
+      )
+      for i, part in parts { expect not parts[..i].any(other => other.overlaps(part)) }
+    }
+
     expect not tab.overflows_horizontally(css("html, .plate, .roll, .desk button, .recap li"))
 
     // Nothing is made to fit by shrinking it until it can't be read or pressed.

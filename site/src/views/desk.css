@@ -39,7 +39,7 @@
 .moves button { display: grid; justify-items: center; gap: 0.1rem; font-size: 1.4rem; }
 .moves small { font: 500 0.82rem/1.3 var(--font-sans); color: inherit; }
 
-@media (hover: hover) and (min-width: 601px) {
+@media (hover: hover) and ((min-width: 1001px) or ((min-width: 601px) and (min-height: 501px))) {
   .moves button { position: relative; }
   .moves button::after {
     content: attr(aria-keyshortcuts);
@@ -62,7 +62,9 @@
   .aside { gap: 0.45rem; }
 }
 
-@media (max-width: 600px) {
+@media (max-width: 600px), (max-width: 1000px) and (max-height: 500px) {
+  .desk { grid-area: 1 / 1 / auto / -1; align-content: center; gap: 0.5rem; padding-block: 0.35rem; }
+  .aside { gap: 0.45rem; }
   .prompt { font-size: 0.92rem; line-height: 1.3; }
   .cards, .moves { gap: 0.5rem; }
   .moves button { align-content: start; padding: 0.7rem 0.4rem; font-size: 1.2rem; }
@@ -70,6 +72,6 @@
   .trigger-card { padding: 0.5rem 0.6rem 0.6rem; }
   .trigger-card span { display: none; }
   .trigger-card b { font-size: 2rem; }
-  .trigger-card small { font-size: 0.68rem; line-height: 1.15; }
-  .aside button { padding: 0.6rem 0.4rem; font-size: 0.95rem; }
+  .trigger-card small { font-size: 0.72rem; line-height: 1.15; }
+  .aside button { padding: 0.5rem 0.4rem; font-size: 0.95rem; }
 }

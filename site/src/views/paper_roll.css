@@ -100,14 +100,21 @@ ol { display: grid; grid-template-columns: repeat(32, minmax(0, 1fr)); padding: 
   h2 { font-size: 0.9rem; }
 }
 
-@media (max-width: 600px) {
-  .roll { padding: 0.35rem 0.6rem 0.15rem; }
-  h2 { font-size: 0.82rem; }
+@media (max-width: 600px), (max-width: 1000px) and (max-height: 500px) {
+  .roll { padding: 0.3rem 0.6rem 0.15rem; }
+  header { column-gap: 0.4rem; }
+  h2 { font-size: 0.75rem; font-weight: 500; }
   .legend { display: none; }
-  .stakes { font-size: 0.75rem; }
-  .slot { padding-top: 1.25rem; }
-  .staff { height: 2.2rem; }
-  .place { font-size: 0.65rem; line-height: 1.35; }
+  .stakes { padding: 0 0.5rem; font-size: 0.72rem; }
+  .slot { padding-top: 1.2rem; }
+  .staff { height: 1.7rem; }
+  .place { font-size: 0.7rem; line-height: 1.3; }
+  .slot:has(.armed) ~ .slot > .place { opacity: 0.8; }
   .flag { top: 0.05rem; width: 1.1rem; height: 1.1rem; font-size: 0.72rem; }
   .spare { font-size: 0.95rem; }
+}
+
+@media (601px <= width <= 1000px) and (max-height: 500px) {
+  .roll { grid-column: 1 / -1; margin-bottom: 0.35rem; }
+  ol { grid-template-columns: repeat(32, minmax(0, 1fr)); }
 }

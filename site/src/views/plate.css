@@ -39,12 +39,13 @@ dt { font-size: 0.75rem; color: var(--haze); white-space: nowrap; }
 
 @keyframes bump { 30% { scale: 1.35; } }
 
-@media (max-width: 600px) {
-  .plate { padding: 0.25rem 0.2rem; }
-  h2 { font-size: 0.9rem; }
-  .coins dd { font-size: 1.2rem; }
-  dt { font-size: 0.62rem; }
-  .habits { grid-template-columns: 1fr; margin-top: 0.15rem; padding-top: 0.15rem; font-size: 0.68rem; line-height: 1.3; }
+@media (max-width: 600px), (max-width: 1000px) and (max-height: 500px) {
+  .plate { padding: 0.15rem 0.2rem; }
+  h2 { font-size: 0.85rem; line-height: 1.2; }
+  .coins { grid-template-columns: auto auto; justify-content: space-evenly; column-gap: 0.25rem; }
+  .coins dd { font-size: 1.1rem; }
+  dt { font-size: 0.7rem; line-height: 1.3; }
+  .habits { grid-template-columns: 1fr; margin-top: 0.1rem; padding-top: 0.1rem; font-size: 0.7rem; line-height: 1.2; }
   .introduction p { min-height: 3.9em; font-size: 0.7rem; }
   .introduction button { padding-inline: 0.3rem; font-size: 0.75rem; }
 }

@@ -18,11 +18,22 @@ small { color: var(--haze); }
 
 @keyframes rise { from { opacity: 0; translate: 0 0.6rem; } }
 
-@media (max-width: 600px) {
-  .recap { gap: 0.3rem; }
-  .headline { font-size: 0.92rem; }
-  ul { gap: 0.3rem; }
-  li { padding: 0.3rem 0.1rem; font-size: 0.7rem; }
+/* Three boxes side by side would be too narrow for their words, so each player gets a row. */
+@media (max-width: 600px), (max-width: 1000px) and (max-height: 500px) {
+  .recap { gap: 0.25rem; }
+  .headline { font-size: 0.85rem; line-height: 1.2; }
+  ul { grid-template-columns: auto auto auto; gap: 0.15rem 0.4rem; }
+  li {
+    grid-column: 1 / -1;
+    grid-template-columns: subgrid;
+    align-items: center;
+    padding: 0.12rem 0.45rem;
+    border-radius: 6px;
+    font-size: clamp(0.72rem, 1.5vw, 0.8rem);
+    line-height: 1.15;
+    text-align: start;
+  }
+  li :is(b, span) { white-space: nowrap; }
   small { font-size: inherit; }
-  .frights { font-size: 0.78rem; line-height: 1.25; }
+  .frights { font-size: 0.75rem; line-height: 1.2; }
 }

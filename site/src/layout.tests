@@ -1,4 +1,4 @@
-import test_tabs { BrowserTab, css, open_tab, wait }
+import test_tabs { BrowserTab, css, open_blank_tab, open_tab, wait }
 import ./music/synthesizer { Speaker }
 import ./page_helpers { Earplugs, crank, open_game }
 
@@ -158,4 +158,14 @@ test "on any phone, the wordiest rounds fit from the deal to the recap" {
 
   expect tab.has_text(css(".frights"), ", and Baron Fox out of")
   expect_fit_for_a_phone(tab)
+}
+
+test "the lobby shows its title and the box, however low the window" {
+  (width, height) = each((844, 390), (360, 640), (1280, 500))
+  tab = open_blank_tab()
+  tab.resize(width, height)
+  tab.visit("/")
+  expect tab.is_visible(css(".music-box"))
+  expect_at_least(tab, ".music-box", 110.0, 130.0)
+  expect_at_least(tab, ".marquee h1", 0.0, 24.0)
 }

@@ -19,7 +19,8 @@
     repeating-linear-gradient(90deg, #3a1b4a 0 3.5rem, #301640 0 7rem) center;
 }
 
-.titled { min-height: 20rem; }
+/* The height is set on the row. If it came from the stage's min-height, Chromium would take a cqh as 0. */
+.theater:has(.titled) { grid-template-rows: auto minmax(19.4rem, 1fr) auto auto; }
 
 /* The scalloped valance, and the curtains on each side. */
 .stage::before, .stage::after { content: ""; position: absolute; pointer-events: none; }

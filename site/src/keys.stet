@@ -3,7 +3,6 @@ import widgets/shortcuts { Command }
 import ./audio
 import ./play
 import ./rules/cards { Stretch }
-import ./views/help
 
 pub type Action = arm(Stretch) | crank | stop | gasp | mute | help
 
@@ -29,12 +28,13 @@ pub fn press(event: KeyEvent) {
   }
 
   chosen = @listener.press(event, commands) else return
+  if play.shows_rules and chosen != :mute { return }
   match chosen {
     :arm(card) => play.arm(card)
     :crank => play.crank()
     :stop => play.stop(:calm)
     :gasp => play.stop(:gasp)
     :mute => audio.toggle()
-    :help => help.open()
+    :help => play.open_rules()
   }
 }

@@ -21,6 +21,29 @@ pub fn crank(tab: BrowserTab, notes: Int) {
   for _ in 0..notes { tab.click("Crank") }
 }
 
+pub fn notes_played(tab: BrowserTab) -> Int { tab.count(css(".played")) }
+
+pub fn wait_for_note(tab: BrowserTab, note: Int) {
+  expect becomes_true(1m, () => notes_played(tab) == note)
+}
+
+// Opens deal 41, arms note 30 and plays three notes.
+pub fn open_deal_41() -> BrowserTab {
+  tab = open_game(seed: 41)
+  tab.click("Arm note 30")
+  crank(tab, 3)
+  tab
+}
+
+// If you stop there, Marzipan plays notes 4 to 12 and Baron Fox 13 and 14, and both stop calmly.
+pub fn expect_deal_41_to_come_round(tab: BrowserTab) {
+  wait_for_your_turn(tab)
+  expect tab.texts(css(".played.seat-left .place")).join(" ") == "4 5 6 7 8 9 10 11 12"
+  expect tab.texts(css(".played.seat-right .place")) == ["13", "14"]
+  expect tab.texts(css(".slot.stop .place")) == ["3", "12", "14"] and tab.count(css(".gasp")) == 0
+  expect tab.is_visible("Stakes ×2") and pots(tab) == "45 3 6"
+}
+
 pub fn wait_for_your_turn(tab: BrowserTab) {
   expect becomes_true(1m, () => tab.is_enabled("Crank"))
 }

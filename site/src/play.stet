@@ -20,6 +20,7 @@ const jacks_moment = 1500ms
 pub var is_in_lobby = true
 pub var shows_recap = false
 pub var shows_finale = false
+pub var shows_rules = false
 
 // This holds the rivals' triggers, so it stays in this file. The views get the scene.
 var current = Game(first_seed(), Rivals { left: :rabbit, right: :fox })
@@ -92,6 +93,9 @@ pub fn open_finale() {
 
 pub fn close_finale() { @shows_finale = false }
 
+pub fn open_rules() { @shows_rules = true }
+pub fn close_rules() { @shows_rules = false }
+
 pub fn start_over(in_lobby: Bool) {
   if not @current.start_over(fresh_seed()) { return }
   @is_in_lobby = in_lobby
@@ -108,11 +112,12 @@ task recap_after_pop {
 }
 
 task take_rivals_turns {
-  run while @turn is some(seat) and seat != :you
+  run while @turn is some(seat) and seat != :you and not @shows_rules
 
   while @current.rival_plan() is some(plan) { await act_out(@in_view.turn, plan) }
 }
 
+// The turn may have been broken off, so this plays what's left of it.
 fn act_out(seat: Seat, plan: Plan) {
   await sleep(thinking_time)
   for _ in @in_view.run..plan.notes {

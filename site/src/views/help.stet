@@ -2,19 +2,22 @@
 import widgets/dialog
 import widgets/shortcuts
 import ../keys
+import ../play
 import ../rules/cards { Stretch, safe_notes }
 import ../rules/game { round_count }
 
-var is_open = false
-
-pub fn open() { @is_open = true }
-
 pub view Help() {
-  if @is_open {
-    <dialog.Dialog class="help" aria-label="How to play" on.close={@is_open = false}>
+  if play.shows_rules {
+    // A key that's pressed in a dialog doesn't reach the page's own handler.
+    <dialog.Dialog
+      class="help"
+      aria-label="How to play"
+      on.close={play.close_rules()}
+      on.keydown={keys.press(event)}
+    >
       <header>
         <h2>"How to play"</h2>
-        <button class="felt" on.click={@is_open = false}>"Close"</button>
+        <button class="felt" on.click={play.close_rules()}>"Close"</button>
       </header>
       <p>"Bank the most coins in {round_count} rounds. The box composes a new tune for each."</p>
       <h3>"Arm a note"</h3>

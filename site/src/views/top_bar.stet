@@ -2,7 +2,6 @@ import icons { Icon }
 import ../audio
 import ../play
 import ../rules/game { round_count }
-import ./help
 
 pub view TopBar() {
   <header>
@@ -23,7 +22,7 @@ pub view TopBar() {
       class="ghost icon"
       aria-label="How to play"
       data-tip="How to play"
-      on.click={help.open()}
+      on.click={play.open_rules()}
     >
       <Icon name={icons.circle_help}/>
     </button>

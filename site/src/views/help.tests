@@ -1,0 +1,48 @@
+import test_tabs { css, role, wait }
+import ../music/synthesizer { Speaker }
+import ../page_helpers {
+  Earplugs, expect_deal_41_to_come_round, notes_played, open_deal_41, open_game, pots,
+  wait_for_note,
+}
+
+with test_tabs, Speaker = Earplugs {}
+
+test "the rivals wait while the rules are open, and then finish the same turn" {
+  // That's before Marzipan's first note, partway, after her last, and in Baron Fox's turn.
+  note = each(3, 7, 12, 13)
+  tab = open_deal_41()
+  tab.click("Stop")
+  wait_for_note(tab, note)
+  tab.click("How to play")
+  stops = tab.count(css(".slot.stop"))
+  wait(30s)
+  tab.press("m")
+  tab.press("c")
+  expect tab.attribute(css("[aria-label=Mute]"), "aria-pressed") == "true"
+  expect notes_played(tab) == note and tab.count(css(".slot.stop")) == stops
+  tab.click("Close")
+  expect_deal_41_to_come_round(tab)
+}
+
+test "M mutes and unmutes while the rules are open, and holding it counts once" {
+  tab = open_game()
+  tab.press("?")
+  for is_muted in [true, false] {
+    tab.key_down("m")
+    tab.key_repeat("m")
+    tab.key_up("m")
+    expect tab.attribute(css("[aria-label=Mute]"), "aria-pressed") == "{is_muted}"
+  }
+
+  expect tab.is_visible(role(:dialog, "How to play"))
+}
+
+test "no key arms, cranks, stops or gasps while the rules are open" {
+  (arming, cranking) = (open_game(), open_deal_41())
+  for tab in [arming, cranking] {
+    for key in ["?", "1", "2", "3", "c", "s", "g", "escape"] { tab.press(key) }
+  }
+
+  expect arming.count(css(".trigger-card")) == 3
+  expect pots(cranking) == "0 0 6" and cranking.is_enabled("Stop")
+}

@@ -1,0 +1,70 @@
+import random
+import ./scene { scene_of }
+
+const usual_rivals = Rivals { left: :rabbit, right: :fox }
+
+fn transcript_of(moves: List<Move>) -> Transcript {
+  Transcript { seed: 41, is_practice: true, rivals: usual_rivals, moves }
+}
+
+fn notes(seat: Seat, count: Int) -> List<Move> { List.filled(count, Move.crank(seat)) }
+
+// Every move that there is, for finding those that are allowed.
+fn all_moves() -> List<Move> {
+  turns = Seat.all.flat_map(seat => [Move.crank(seat), :stop(seat, :calm), :stop(seat, :gasp)])
+  Stretch.all.map(card => Move.arm(card)) + turns + [Move.next_round]
+}
+
+test "after any move of any game, its saved text brings the same game back" (
+  seed: Int,
+  choices: u8,
+) {
+  var rng = random.new(choices)
+  var sitting = Sitting(seed, choices % 2 == 0, usual_rivals)
+  for _ in 0..rng.below(4) { sitting.swap_rival(Seat.all[rng.below(3)]) }
+  for _ in 0..rng.below(250) {
+    allowed = all_moves().filter(move => after(sitting.game, move) is not none)
+
+    // A game can always go on until it's over, and a rival never has a choice.
+    expect allowed.is_empty() == sitting.game.is_over()
+    if sitting.game.rival_plan() is not none { expect allowed.size == 1 }
+    expect sitting.make(rng.choice(allowed) else break)
+  }
+
+  saved = json.try_decode<Transcript>(json.encode(sitting.transcript))
+  expect restore(saved else panic("it was just written")) == sitting
+}
+
+test "a transcript is played through to the pop, and no further" {
+  moves = [Move.arm(:late)] + notes(:you, 16)
+  popped = restore(transcript_of(moves)) else panic("note 16 is the first that's armed")
+  expect scene_of(popped.game).outcome?.board.played == 16
+  expect restore(transcript_of(moves + notes(:you, 1))) is none
+}
+
+test "a transcript with a move that the rules refuse isn't a game" {
+  armed = [Move.arm(:late)] + notes(:you, 3)
+  for moves in [
+    notes(:you, 1),
+    [Move.next_round].list(),
+    [Move.arm(:late), :stop(:you, :calm)].list(),
+    armed + [Move.arm(:early)],
+    armed + [Move.next_round],
+    armed + notes(:left, 1),
+  ] {
+    expect restore(transcript_of(moves)) is none
+  }
+}
+
+test "nor is one in which a rival plays more, less or in another manner than they would" {
+  (count, manner) = (each(8, 9, 10), each(Manner.calm, :gasp))
+  yours = [Move.arm(:late)] + notes(:you, 3) + [Move.stop(:you, :calm)]
+  restored = restore(transcript_of(yours + notes(:left, count) + [Move.stop(:left, manner)]))
+  expect (restored is not none) == (count == 9 and manner == :calm)
+}
+
+test "nor is one with the same toy in both seats" {
+  text = json.encode(transcript_of([]))
+  expect json.try_decode<Transcript>(text) is not none
+  expect json.try_decode<Transcript>(text.replace("rabbit", "fox")) is none
+}

@@ -4,8 +4,10 @@ stet 56 sha384:658c0ceddce032c2ec93ad0d6c2df790ca35b82e3f3ce2910de0543e517042ed5
 limits site
   may connect to self
   // A view that built a game of its own from the seed could play it out, and find the triggers.
-  only site/src/play, site/src/rules/ may use site/src/rules/game.Game.new
+  only site/src/play, site/src/rules/ may use site/src/rules/sitting.stet
+  only site/src/play may use site/src/kept_game.stet
   // Anything else that's asked of a game could give a hand away, so it has to go through the scene.
-  only site/src/rules/ may use site/src/rules/game.stet except site/src/rules/game.Game.new, site/src/rules/game.Game.arm, site/src/rules/game.Game.crank, site/src/rules/game.Game.stop, site/src/rules/game.Game.next_round, site/src/rules/game.Game.rival_plan, site/src/rules/game.Rivals.at, site/src/rules/game.Game.swap_rival, site/src/rules/game.Game.start_over
+  // A move has to go through the sitting, which writes it down.
+  only site/src/rules/ may use site/src/rules/game.stet except site/src/rules/game.Game.rival_plan, site/src/rules/game.Rivals.at
 
 ui site/

@@ -4,6 +4,7 @@ import ./keys
 import ./music/synthesizer { Speaker, Synthesizer }
 import ./play
 import ./rules/game { Game }
+import ./rules/sitting { Sitting }
 import ./views/desk { Desk }
 import ./views/finale { Finale }
 import ./views/help { Help }
@@ -18,12 +19,12 @@ with Speaker = Synthesizer {}
 
 // A plan stops short of its rival's trigger, and playing ahead on a copy of the game would find the
 // pop. So the page can only use a plan to act it out, and only make a move for real.
-claim never uses Game.rival_plan except [play.take_rivals_turns]
-claim never uses Game.crank except [play.play_note]
-claim never uses Game.arm except [play.arm]
+claim never uses Game.rival_plan except [play.take_rivals_turns, Sitting.make]
+claim never uses Sitting.make except [play.make, sitting.restore]
+claim never uses sitting.restore except [play.resume]
 
 // Putting a new game in its place would get round every rule about the one that's being played.
-claim never uses Game.new except [play.current, Game.start_over]
+claim never uses Sitting.new except [play.current, sitting.restore]
 
 view Page() {
   <main class="theater dark" on.keydown={keys.press(event)}>

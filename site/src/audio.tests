@@ -30,7 +30,6 @@ test "Mute silences the game, even after a reload" {
   tab = open_game()
   tab.click("Mute")
   tab.reload()
-  tab.click("Start the game")
   tab.click("Arm note 12")
   crank(tab, 2)
   expect heard().is_empty()

@@ -1,4 +1,4 @@
-import test_tabs { role }
+import test_tabs { open_tab, role }
 import ./music/synthesizer { Speaker }
 import ./page_helpers { Earplugs, open_game, play_to_the_last_pop }
 
@@ -18,8 +18,6 @@ test "a game still ends if the saved counts are as high as they go" {
   tab = open_game()
   tab.store(:local, "crank.career", `{"games":4294967295,"wins":4294967295,"best_score":5}`)
   play_to_the_last_pop(tab)
-  tab.reload()
-  expect tab.is_visible(
-    "You’ve won 4,294,967,295 of 4,294,967,295 games, and your best score is 111."
-  )
+  expect open_tab("/")
+    .is_visible("You’ve won 4,294,967,295 of 4,294,967,295 games, and your best score is 111.")
 }

@@ -2,11 +2,13 @@
 import router
 import ./audio
 import ./career
+import ./kept_game
 import ./rules/board { Manner }
 import ./rules/cards { Note, Stretch }
-import ./rules/game { Game, Rivals }
+import ./rules/game { Rivals }
 import ./rules/scene { scene_of }
 import ./rules/seats { Seat }
+import ./rules/sitting { Move, Sitting }
 import ./rules/tactics { Plan }
 
 // The length of an eighth note when a rival cranks, and how long they take to start and to stop.
@@ -23,8 +25,8 @@ pub var shows_finale = false
 pub var shows_rules = false
 
 // This holds the rivals' triggers, so it stays in this file. The views get the scene.
-var current = Game(first_seed(), Rivals { left: :rabbit, right: :fox })
-pub live scene = scene_of(@current)
+var current = first_game()
+pub live scene = scene_of(@current.game)
 
 pub live melody = @scene.tune
 pub live in_view = @scene.board
@@ -38,7 +40,12 @@ live is_leading = @scene.leaders.has(:you)
 pub live is_your_turn = @turn == Seat.you
 
 // An address such as /?seed=7 always opens with the same tunes and cards.
-fn first_seed() -> Int { router.query("seed")?.to_int() else fresh_seed() }
+fn practice_seed() -> Int? { router.query("seed")?.to_int() }
+
+fn first_game() -> Sitting {
+  seed = practice_seed()
+  Sitting(seed else fresh_seed(), seed is not none, Rivals { left: :rabbit, right: :fox })
+}
 
 fn fresh_seed() -> Int { Random.below(1_000_000_000) }
 
@@ -53,12 +60,20 @@ pub fn object_name(seat: Seat) -> Text {
 
 pub fn swap_rival(seat: Seat) { @current.swap_rival(seat) }
 
-pub fn begin() { @is_in_lobby = false }
+pub fn begin() {
+  @is_in_lobby = false
+  kept_game.save(@current.transcript)
+}
+
+// Nothing else may make a move, since cranking a copy would tell which note is armed (app.stet).
+fn make(move: Move) -> Bool {
+  if not @current.make(move) { return false }
+  kept_game.save(@current.transcript)
+  true
+}
 
 pub fn arm(card: Stretch) {
-  if not @is_arming { return }
-  @current.arm(card)
-  audio.play(:latch)
+  if @is_arming and make(:arm(card)) { audio.play(:latch) }
 }
 
 // A view can only make your moves. The rivals' are made in this file.
@@ -66,24 +81,20 @@ pub fn crank() { crank_as(:you) }
 pub fn stop(manner: Manner) { stop_as(:you, manner) }
 
 fn crank_as(seat: Seat) {
-  if not play_note(seat) { return }
+  if not make(:crank(seat)) { return }
   audio.pluck(@melody, @in_view.played)
   if @outcome is not none { audio.play(:pop) }
   if @scene.is_over { career.add_game(@scene.scores.you, @is_leading) }
 }
 
-// Nothing else may crank a game, since cranking a copy would tell which note is armed (app.stet).
-fn play_note(seat: Seat) -> Bool { @current.crank(seat) }
-
 fn stop_as(seat: Seat, manner: Manner) {
-  if @current.stop(seat, manner) {
+  if make(:stop(seat, manner)) {
     audio.play(if manner == :gasp { :gasp } else { :handover })
   }
 }
 
 pub fn next_round() {
-  @current.next_round()
-  @shows_recap = false
+  if make(:next_round) { @shows_recap = false }
 }
 
 pub fn open_finale() {
@@ -98,13 +109,25 @@ pub fn close_rules() { @shows_rules = false }
 
 pub fn start_over(in_lobby: Bool) {
   if not @current.start_over(fresh_seed()) { return }
+  if router.query("seed") is not none { router.replace("/") }
+  if in_lobby { kept_game.forget() } else { kept_game.save(@current.transcript) }
   @is_in_lobby = in_lobby
   @shows_recap = false
   @shows_finale = false
 }
 
+task resume {
+  if kept_game.load(practice_seed()) is some(kept) and sitting.restore(kept) is some(restored) {
+    @current = restored
+    @is_in_lobby = false
+    @shows_recap = @outcome is not none
+  } else {
+    kept_game.forget()
+  }
+}
+
 task recap_after_pop {
-  run while @outcome is not none
+  run while @outcome is not none and not @shows_recap
 
   await sleep(jacks_moment)
   @shows_recap = true
@@ -114,7 +137,7 @@ task recap_after_pop {
 task take_rivals_turns {
   run while @turn is some(seat) and seat != :you and not @shows_rules
 
-  while @current.rival_plan() is some(plan) { await act_out(@in_view.turn, plan) }
+  while @current.game.rival_plan() is some(plan) { await act_out(@in_view.turn, plan) }
 }
 
 // The turn may have been broken off, so this plays what's left of it.

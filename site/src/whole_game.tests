@@ -1,5 +1,5 @@
 // These play whole games on the page, and compare them with the same games played by the rules.
-import test_tabs { BrowserTab, becomes_true, css }
+import test_tabs { BrowserTab, becomes_true, css, open_tab }
 import ./music/cues { Cue }
 import ./music/synthesizer { Speaker }
 import ./page_helpers { Earplugs, crank, open_game, scores, wait_for_your_turn }
@@ -87,8 +87,7 @@ test "two tabs that play side by side both count, and a shared top score is a wi
     play_your_part(other, lost[i])
   }
 
-  one.reload()
-  expect one.is_visible("You’ve won 1 of 2 games, and your best score is 123.")
+  expect open_tab("/").is_visible("You’ve won 1 of 2 games, and your best score is 123.")
 }
 
 test "the recap says when a rival played their own trigger" {

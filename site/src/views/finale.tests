@@ -44,8 +44,7 @@ test "the score sheet adds up the six rounds, and the result is remembered once"
   expect tab.is_visible("Round 1 of 6") and scores(tab) == "0 0 0"
   expect tab.texts(css(".trigger-card b")) != ["12", "19", "25"]
   expect tab.texts(css(".habits b")).all(text => text == "untested")
-  tab.reload()
-  expect tab.is_visible(record)
+  expect open_tab("/").is_visible(record)
 }
 
 test "a loss counts as a game, and leaves a better score standing" {

@@ -29,12 +29,12 @@ test "swapping a rival keeps the seed's cards and tune" {
 }
 
 test "without a seed that makes sense, each visit has its own deal" {
-  tab = open_tab(each("/", "/?seed=jack"))
+  address = each("/", "/?seed=jack")
   var deals = Set<List<Text>>()
   for _ in 0..4 {
+    tab = open_tab(address)
     tab.click("Start the game")
     deals.add(tab.texts(css(".trigger-card b, .roll h2")))
-    tab.reload()
   }
 
   expect deals.size == 4

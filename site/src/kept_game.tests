@@ -1,0 +1,111 @@
+import test_tabs { css, open_tab, wait }
+import ./music/synthesizer { Speaker }
+import ./page_helpers {
+  Earplugs, crank, expect_deal_41_to_come_round, notes_played, open_deal_41, open_game, pots,
+  scores, wait_for_note,
+}
+
+with test_tabs, Speaker = Earplugs {}
+
+test "a reload in your turn brings it back as it stood" {
+  tab = open_deal_41()
+  tab.reload()
+  expect pots(tab) == "0 0 6" and tab.texts(css(".slot:has(.armed) .place")) == ["30"]
+  expect tab.has_text("Crank", "Note 4 pays 4 ·") and tab.is_focused("Crank")
+  tab.click("Stop")
+  expect_deal_41_to_come_round(tab)
+}
+
+test "a rival finishes a turn that a reload broke off" {
+  tab = open_deal_41()
+  tab.click("Stop")
+  for (note, stops) in [(7, 1), (12, 1), (13, 2)] {
+    wait_for_note(tab, note)
+    tab.reload()
+    expect notes_played(tab) == note and tab.count(css(".slot.stop")) == stops
+  }
+
+  expect_deal_41_to_come_round(tab)
+}
+
+test "a reload after the pop brings the recap, and one before arming brings the same cards" {
+  tab = open_deal_41()
+  crank(tab, 13)
+  tab.reload()
+  expect tab.texts(css(".headline")) == ["Pop! You played note 16, Baron Fox’s trigger."]
+  expect tab.texts(css(".recap .seat-you")) == ["You armed 30 Lost 136 + 25 bonus No gasps"]
+  wait(3s)
+  expect scores(tab) == "15 15 0" and Speaker.play.calls.last()?.args.cue is some(:pop)
+  tab.click("Next round")
+  before = tab.screen()
+  tab.reload()
+  expect tab.screen() == before and tab.is_visible("Round 2 of 6")
+  expect tab.count(css(".trigger-card")) == 3
+}
+
+test "an ordinary game is kept from Start the game on, with the rivals that you chose" {
+  tab = open_tab(each("/", "/?seed=jack"))
+  tab.click("Swap Marzipan")
+  tab.reload()
+  tab.click("Swap Baron Fox")
+  tab.click("Start the game")
+  before = tab.screen()
+  tab.reload()
+  expect tab.screen() == before
+    and tab.texts(css(".plate h2")) == ["Marzipan", "Captain Tin", "You"]
+}
+
+test "the largest and smallest seeds are kept exactly" {
+  tab = open_game(seed: each(Int.max_value(), Int.min_value()))
+  before = tab.screen()
+  tab.reload()
+  expect tab.screen() == before and tab.count(css(".trigger-card")) == 3
+}
+
+test "each tab has its own game" {
+  (one, other) = (open_deal_41(), open_game(seed: 41))
+  other.click("Arm note 12")
+  crank(other, 1)
+  for tab in [one, other] { tab.reload() }
+  expect pots(one) == "0 0 6" and pots(other) == "0 0 1"
+  one.close()
+  expect open_tab("/?seed=41").is_visible("Start the game")
+}
+
+test "going to another deal's address abandons the game" {
+  (here, there) = each(("/?seed=41", "/?seed=42"), ("/?seed=41", "/"), ("/", "/?seed=41"))
+  tab = open_tab(here)
+  tab.click("Start the game")
+  for address in [there, here] {
+    tab.visit(address)
+    expect tab.is_visible("Start the game")
+  }
+
+  expect tab.stored(:local, "crank.career") is none
+}
+
+test "what isn't a game opens the lobby, and leaves your results alone" {
+  tab = open_deal_41()
+  results = `{"games":2,"wins":1,"best_score":300}`
+  tab.store(:local, "crank.career", results)
+  kept = tab.stored(:session, key) else panic("a game was started")
+  note = `{"crank":"you"}`
+
+  // The last has 18 notes, where note 16 is armed.
+  spoiled = each(
+    "jack",
+    "",
+    "null",
+    "\{}",
+    kept[..kept.size - 1],
+    kept.replace(note, List.filled(6, note).join(",")),
+  )
+  tab.store(:session, key, spoiled)
+  tab.reload()
+  expect tab.is_visible("You’ve won 1 of 2 games, and your best score is 300.")
+  tab.click("Start the game")
+  tab.click("Arm note 21")
+  crank(tab, 1)
+  tab.reload()
+  expect pots(tab) == "0 0 1" and tab.stored(:local, "crank.career") == results
+}

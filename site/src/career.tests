@@ -1,13 +1,13 @@
-import test_tabs { open_tab, role }
+import test_tabs { css, open_tab, role }
 import ./music/synthesizer { Speaker }
-import ./page_helpers { Earplugs, open_game, play_to_the_last_pop }
+import ./page_helpers { Earplugs, open_game, open_ordinary_game, play_to_the_last_pop }
 
 with test_tabs, Speaker = Earplugs {}
 
 test "you're told if your result couldn't be saved, and only then" {
   set_time_limit(120s)
   is_full = each(true, false)
-  tab = open_game()
+  tab = open_ordinary_game()
   tab.set_storage_full(is_full)
   play_to_the_last_pop(tab)
   expect tab.is_visible(role(:alert)) == is_full
@@ -15,9 +15,50 @@ test "you're told if your result couldn't be saved, and only then" {
 
 test "a game still ends if the saved counts are as high as they go" {
   set_time_limit(120s)
-  tab = open_game()
+  tab = open_ordinary_game()
   tab.store(:local, "crank.career", `{"games":4294967295,"wins":4294967295,"best_score":5}`)
   play_to_the_last_pop(tab)
   expect open_tab("/")
     .is_visible("You’ve won 4,294,967,295 of 4,294,967,295 games, and your best score is 111.")
+}
+
+const practice_note = "Practice deal: not counted in your results."
+
+test "a practice game isn't counted, and the game after it is counted once" {
+  set_time_limit(120s)
+  tab = open_game(seed: 41)
+  play_to_the_last_pop(tab)
+  tab.reload()
+  tab.click("See who won")
+  expect tab.is_visible(practice_note) and tab.stored(:local, "crank.career") is none
+  tab.click("Play again")
+  expect tab.address() == "/"
+  tab.reload()
+  play_to_the_last_pop(tab)
+  for _ in 0..2 { tab.reload() }
+  tab.click("See who won")
+  expect tab.has_text(css(".finale"), " of 1 game, and") and not tab.is_visible(practice_note)
+}
+
+test "practice leaves your best score alone, and Change rivals leads to a game that counts" {
+  set_time_limit(120s)
+  tab = open_game()
+  results = `{"games":2,"wins":1,"best_score":5}`
+  tab.store(:local, "crank.career", results)
+  play_to_the_last_pop(tab)
+  tab.click("See who won")
+  tab.click("Change rivals")
+  expect tab.address() == "/" and tab.stored(:local, "crank.career") == results
+  expect tab.stored_keys(:session).is_empty()
+  tab.click("Start the game")
+  play_to_the_last_pop(tab)
+  expect open_tab("/").has_text(css(".career"), " of 3 games, and")
+}
+
+test "a game counts if its address has a seed that isn't a number" {
+  set_time_limit(120s)
+  tab = open_tab("/?seed=jack")
+  tab.click("Start the game")
+  play_to_the_last_pop(tab)
+  expect open_tab("/").has_text(css(".career"), " of 1 game, and")
 }

@@ -1,6 +1,9 @@
-import test_tabs { BrowserTab, becomes_true, css, open_tab, wait }
+import json
+import test_tabs { BrowserTab, becomes_true, css, open_blank_tab, open_tab, wait }
 import ./music/cues { Cue }
 import ./music/synthesizer { Speaker }
+import ./rules/game { Rivals }
+import ./rules/sitting { Transcript }
 
 // A silent speaker. Without it, every page test would need Chromium for its Web Audio.
 pub data Earplugs {}
@@ -14,6 +17,15 @@ pub Earplugs is Speaker {
 pub fn open_game(seed: Int = 3) -> BrowserTab {
   tab = open_tab("/?seed={seed}")
   tab.click("Start the game")
+  tab
+}
+
+// The same deal as an ordinary game, which counts. It's put where a reload would find it.
+pub fn open_ordinary_game(seed: Int = 3) -> BrowserTab {
+  tab = open_blank_tab()
+  rivals = Rivals { left: :rabbit, right: :fox }
+  tab.store(:session, "crank.game", json.encode(Transcript { seed, is_practice: false, rivals, moves: [] }))
+  tab.visit("/")
   tab
 }
 

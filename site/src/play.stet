@@ -28,6 +28,8 @@ pub var shows_rules = false
 var current = first_game()
 pub live scene = scene_of(@current.game)
 
+pub live is_practice = @current.transcript.is_practice
+
 pub live melody = @scene.tune
 pub live in_view = @scene.board
 pub live slots = @scene.slots
@@ -39,7 +41,7 @@ pub live turn: Seat? = if @scene.has_started and @outcome is none { @in_view.tur
 live is_leading = @scene.leaders.has(:you)
 pub live is_your_turn = @turn == Seat.you
 
-// An address such as /?seed=7 always opens with the same tunes and cards.
+// An address such as /?seed=7 always opens with the same tunes and cards, so its game is practice.
 fn practice_seed() -> Int? { router.query("seed")?.to_int() }
 
 fn first_game() -> Sitting {
@@ -84,7 +86,7 @@ fn crank_as(seat: Seat) {
   if not make(:crank(seat)) { return }
   audio.pluck(@melody, @in_view.played)
   if @outcome is not none { audio.play(:pop) }
-  if @scene.is_over { career.add_game(@scene.scores.you, @is_leading) }
+  if @scene.is_over and not @is_practice { career.add_game(@scene.scores.you, @is_leading) }
 }
 
 fn stop_as(seat: Seat, manner: Manner) {

@@ -2,7 +2,7 @@
 import test_tabs { BrowserTab, becomes_true, css, open_tab }
 import ./music/cues { Cue }
 import ./music/synthesizer { Speaker }
-import ./page_helpers { Earplugs, crank, open_game, scores, wait_for_your_turn }
+import ./page_helpers { Earplugs, crank, open_game, open_ordinary_game, scores, wait_for_your_turn }
 import ./rules/game { Game, Rivals }
 import ./rules/helpers { play_round }
 import ./rules/round { Outcome }
@@ -81,7 +81,7 @@ test "two tabs that play side by side both count, and a shared top score is a wi
   (tied, lost) = (endings_for(734), endings_for(3))
   expect tied[5].leaders == [Seat.you, :right] and tied[5].scores.you == 123
   expect lost[5].leaders == [Seat.left] and lost[5].scores.you == 90
-  (one, other) = (open_game(seed: 734), open_game(seed: 3))
+  (one, other) = (open_ordinary_game(seed: 734), open_ordinary_game(seed: 3))
   for i in 0..6 {
     play_your_part(one, tied[i])
     play_your_part(other, lost[i])

@@ -30,6 +30,7 @@ pub view Finale(on.close) {
     // If Play again had the focus, one press too many would throw the score sheet away unseen.
     <h2 tabindex="-1" autofocus>{verdict(@leaders.map(seat => play.name_of(seat)))}</h2>
     <ScoreSheet/>
+    if play.is_practice { <p>"Practice deal: not counted in your results."</p> }
     <p>{career.summary else ""}</p>
     <div class="again">
       <button class="brass" on.click={play.start_over(in_lobby: false)}>"Play again"</button>

@@ -1,6 +1,8 @@
 import test_tabs { BrowserTab, css, open_tab, role, wait }
 import ../music/synthesizer { Speaker }
-import ../page_helpers { Earplugs, open_game, play_round, play_to_the_last_pop, scores }
+import ../page_helpers {
+  Earplugs, open_game, open_ordinary_game, play_round, play_to_the_last_pop, scores,
+}
 
 with test_tabs, Speaker = Earplugs {}
 
@@ -19,7 +21,7 @@ fn play_game(tab: BrowserTab, is_careful: Bool = true) -> List<List<Int>> {
 
 test "the score sheet adds up the six rounds, and the result is remembered once" {
   set_time_limit(120s)
-  tab = open_game()
+  tab = open_ordinary_game()
   rounds = play_game(tab)
   (you, left, right) = (rounds.sum(r => r[0]), rounds.sum(r => r[1]), rounds.sum(r => r[2]))
   sheet = tab.texts(css(".finale tr"))
@@ -49,7 +51,7 @@ test "the score sheet adds up the six rounds, and the result is remembered once"
 
 test "a loss counts as a game, and leaves a better score standing" {
   set_time_limit(120s)
-  tab = open_game()
+  tab = open_ordinary_game()
   tab.store(:local, "crank.career", `{"games":2,"wins":1,"best_score":300}`)
   _ = play_game(tab, is_careful: false)
   expect Speaker.play.calls.last()?.args.cue is some(:lament)

@@ -27,6 +27,9 @@ h1, h2, h3, p, ol, ul, dl, dd { margin: 0; }
 dialog { border: 2px solid var(--gold); background: var(--velvet); color: var(--cream); }
 dialog::backdrop { background: #0c0412b8; }
 
+/* In any other corner, a toast would cover the controls on a phone. */
+.toasts { --toasts-inset: 2.5rem auto auto 0.5rem; }
+
 button.brass, button.felt {
   height: auto;
   padding: 0.65rem 1.3rem;

@@ -1,4 +1,5 @@
 // Crank If You Dare: a bluffing game on a jack-in-the-box.
+import widgets/toasts
 import widgets/tooltips
 import ./keys
 import ./music/synthesizer { Speaker, Synthesizer }
@@ -48,6 +49,7 @@ view Page() {
     }
     if play.shows_finale { <Finale on.close={play.close_finale()}/> }
     <Help/>
+    <toasts.ToastList/>
     <tooltips.Tooltips/>
   </main>
 }

@@ -1,8 +1,12 @@
 // The copy of this tab's game that outlasts a reload.
 import json
+import widgets/toasts
 import ./rules/sitting { Transcript }
 
 const key = "crank.game"
+
+// You're told just once for each game that it can't be saved.
+var warned_of_seed: Int? = none
 
 // Only what's kept for this address counts, where `practice_seed` is the seed that it names.
 pub fn load(practice_seed: Int?) -> Transcript? {
@@ -11,6 +15,14 @@ pub fn load(practice_seed: Int?) -> Transcript? {
   if kept_for == practice_seed { kept } else { none }
 }
 
-pub fn save(transcript: Transcript) { _ = Storage.set(:session, key, json.encode(transcript)) }
+pub fn save(transcript: Transcript) {
+  if Storage.set(:session, key, json.encode(transcript)) { return }
+
+  // If an older copy stayed, a reload would undo the moves since.
+  forget()
+  if @warned_of_seed == transcript.seed { return }
+  @warned_of_seed = transcript.seed
+  toasts.show("This game can’t be saved, so a reload would end it.", kind: :warning, duration: 10s)
+}
 
 pub fn forget() { _ = Storage.set(:session, key, none) }

@@ -1,4 +1,4 @@
-import test_tabs { css, open_tab, wait }
+import test_tabs { css, open_tab, role, wait }
 import ./music/synthesizer { Speaker }
 import ./page_helpers {
   Earplugs, crank, expect_deal_41_to_come_round, notes_played, open_deal_41, open_game, pots,
@@ -108,4 +108,38 @@ test "what isn't a game opens the lobby, and leaves your results alone" {
   crank(tab, 1)
   tab.reload()
   expect pots(tab) == "0 0 1" and tab.stored(:local, "crank.career") == results
+}
+
+const warning = "This game can’t be saved, so a reload would end it."
+
+test "if the game can't be saved, play goes on, and you're told once" {
+  tab = open_deal_41()
+  expect not tab.is_visible(warning)
+  tab.set_storage_full(true)
+  tab.click("Stop")
+  wait_for_note(tab, 6)
+  expect tab.count(css(".toast")) == 1 and tab.is_visible(warning)
+  expect_deal_41_to_come_round(tab)
+  wait(10s)
+  crank(tab, 1)
+  expect pots(tab) == "45 3 8" and not tab.is_visible(warning) and not tab.is_visible(role(:alert))
+}
+
+test "a move that couldn't be saved isn't undone by a reload" {
+  tab = open_deal_41()
+  tab.set_storage_full(true)
+  crank(tab, 13)
+  tab.reload()
+  expect tab.is_visible("Start the game")
+}
+
+test "once there's room again, the whole game is kept" {
+  tab = open_deal_41()
+  for is_full in [true, false] {
+    tab.set_storage_full(is_full)
+    crank(tab, 1)
+  }
+
+  tab.reload()
+  expect pots(tab) == "0 0 15"
 }

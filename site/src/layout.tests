@@ -169,3 +169,16 @@ test "the lobby shows its title and the box, however low the window" {
   expect_at_least(tab, ".music-box", 110.0, 130.0)
   expect_at_least(tab, ".marquee h1", 0.0, 24.0)
 }
+
+test "on a small phone, the warning that a game can't be saved covers no button, coin or note" {
+  (width, height) = each((844, 390), (360, 640))
+  tab = open_game()
+  tab.resize(width, height)
+  tab.set_storage_full(true)
+  tab.click("Arm note 12")
+  wait(1s)
+  expect_all_in_view(tab, ".toast", width, height)
+  toast = tab.bounding_box(css(".toast"))
+  parts = tab.bounding_boxes(css("button:not(.toast *), .coins, .slot"))
+  expect not parts.any(part => part.overlaps(toast))
+}

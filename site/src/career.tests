@@ -62,3 +62,10 @@ test "a game counts if its address has a seed that isn't a number" {
   play_to_the_last_pop(tab)
   expect open_tab("/").has_text(css(".career"), " of 1 game, and")
 }
+
+test "a game that's finished in two copies of a tab is counted once" {
+  set_time_limit(120s)
+  (one, copied) = (open_ordinary_game(), open_ordinary_game())
+  for tab in [one, copied] { play_to_the_last_pop(tab) }
+  expect open_tab("/").is_visible("You’ve won 1 of 1 game, and your best score is 111.")
+}

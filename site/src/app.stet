@@ -25,7 +25,7 @@ claim never uses Sitting.make except [play.make, sitting.restore]
 claim never uses sitting.restore except [play.resume]
 
 // Putting a new game in its place would get round every rule about the one that's being played.
-claim never uses Sitting.new except [play.current, sitting.restore]
+claim never uses Sitting.new except [play.current, play.resume, sitting.restore]
 
 view Page() {
   <main class="theater dark" on.keydown={keys.press(event)}>

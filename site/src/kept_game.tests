@@ -84,6 +84,15 @@ test "going to another deal's address abandons the game" {
   expect tab.stored(:local, "crank.career") is none
 }
 
+test "Back neither revives an abandoned game nor undoes a move" {
+  (abandoned, played_on) = (open_deal_41(), open_deal_41())
+  abandoned.visit("/?seed=42")
+  played_on.visit("/?seed=41&from=a-friend")
+  crank(played_on, 1)
+  for tab in [abandoned, played_on] { tab.back() }
+  expect abandoned.is_visible("Start the game") and pots(played_on) == "0 0 10"
+}
+
 test "what isn't a game opens the lobby, and leaves your results alone" {
   tab = open_deal_41()
   results = `{"games":2,"wins":1,"best_score":300}`

@@ -118,13 +118,22 @@ pub fn start_over(in_lobby: Bool) {
   @shows_finale = false
 }
 
+// Back can show this page again just as it was left, though its game has since been abandoned or
+// played on. So each time that the page is shown, it goes by what's kept.
 task resume {
-  if kept_game.load(practice_seed()) is some(kept) and sitting.restore(kept) is some(restored) {
-    @current = restored
-    @is_in_lobby = false
+  loop {
+    if kept_game.load(practice_seed()) is some(kept) and sitting.restore(kept) is some(restored) {
+      @current = restored
+      @is_in_lobby = false
+    } else {
+      kept_game.forget()
+      if not @is_in_lobby { @current = first_game() }
+      @is_in_lobby = true
+    }
+
     @shows_recap = @outcome is not none
-  } else {
-    kept_game.forget()
+    @shows_finale = false
+    await Window.wait_for(["pageshow"])
   }
 }
 

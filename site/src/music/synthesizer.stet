@@ -22,8 +22,19 @@ var studio: Studio? = none
 fn perform(cue: Cue) {
   if @studio is none and window.supports("AudioContext") { @studio = build_studio() }
   ready = @studio else return
-  if ready.context.state != :running { wake(ready.context) }
+  if ready.context.state != :running {
+    wake(ready.context)
+
+    // After a reload, a rival can play before you've touched the page. Their notes would pile up,
+    // and all sound together at your first click.
+    if is_untouched() { return }
+  }
+
   for tone in tones(cue) { sound(ready, tone) }
+}
+
+fn is_untouched() -> Bool {
+  window.supports("UserActivation") and not window.navigator.user_activation.has_been_active
 }
 
 // The sound is heard both dry and through a small room, and a compressor keeps chords from

@@ -1,5 +1,5 @@
 import test_tabs { css, wait }
-import ../page_helpers { crank, open_game }
+import ../page_helpers { crank, expect_deal_41_to_come_round, open_deal_41, open_game }
 
 // If Web Audio refused a call, the handler would panic and fail this test.
 test "the real synthesizer plays a round through" with test_tabs {
@@ -9,4 +9,11 @@ test "the real synthesizer plays a round through" with test_tabs {
   tab.click("Gasp")
   wait(5s)
   expect tab.is_visible(css(".recap"))
+}
+
+test "the real synthesizer lets a rival play on after a reload" with test_tabs {
+  tab = open_deal_41()
+  tab.click("Stop")
+  tab.reload()
+  expect_deal_41_to_come_round(tab)
 }

@@ -23,11 +23,10 @@ fn perform(cue: Cue) {
   if @studio is none and window.supports("AudioContext") { @studio = build_studio() }
   ready = @studio else return
   if ready.context.state != :running {
-    wake(ready.context)
-
     // After a reload, a rival can play before you've touched the page. Their notes would pile up,
     // and all sound together at your first click.
     if is_untouched() { return }
+    wake(ready.context)
   }
 
   for tone in tones(cue) { sound(ready, tone) }

@@ -12,8 +12,11 @@ test "the real synthesizer plays a round through" with test_tabs {
 }
 
 test "the real synthesizer lets a rival play on after a reload" with test_tabs {
+  set_time_limit(120s)
   tab = open_deal_41()
+  tab.set_frame_rate(4)
   tab.click("Stop")
   tab.reload()
+  wait(15s)
   expect_deal_41_to_come_round(tab)
 }

@@ -92,6 +92,10 @@ test "on a small phone, all that you play by is in view together" {
   wait(3s)
   expect tab.is_visible("Next round") and tab.count(css(".slot")) == 32
   expect_all_in_view(tab, essentials, width, height)
+  tab.reload()
+  expect tab.is_visible("Next round")
+  expect_all_in_view(tab, essentials, width, height)
+  expect_at_least(tab, ".music-box", 110.0, 130.0)
 }
 
 const phones = [(360, 640), (375, 667), (667, 375), (740, 360), (844, 390), (932, 430)]

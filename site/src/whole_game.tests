@@ -1,8 +1,10 @@
 // These play whole games on the page, and compare them with the same games played by the rules.
-import test_tabs { BrowserTab, becomes_true, css, open_tab }
+import test_tabs { BrowserTab, becomes_true, css, open_tab, wait }
 import ./music/cues { Cue }
 import ./music/synthesizer { Speaker }
-import ./page_helpers { Earplugs, crank, open_game, open_ordinary_game, scores, wait_for_your_turn }
+import ./page_helpers {
+  Earplugs, crank, notes_played, open_game, open_ordinary_game, scores, wait_for_your_turn,
+}
 import ./rules/game { Game, Rivals }
 import ./rules/helpers { play_round }
 import ./rules/round { Outcome }
@@ -74,6 +76,51 @@ test "each round plays its own tune, and the rivals crank and stop exactly as th
     expect tab.texts(css(".roll h2")) == [ending.tune.title]
     expect scores(tab) == "{ending.scores.left} {ending.scores.right} {ending.scores.you}"
   }
+}
+
+fn moves_shown(tab: BrowserTab) -> Int { tab.count(css(".played")) + tab.count(css(".slot.stop")) }
+
+// Opens the rules for a while, reloads, or both, and expects to find everything as it was.
+fn interrupt(tab: BrowserTab, count: Int) {
+  table_top = css(".plate, .remark, .roll, .credibility")
+  before = tab.texts(table_top)
+  if count % 3 != 0 {
+    tab.press("?")
+    wait(5s)
+  }
+
+  if count % 3 == 1 { tab.press("escape") } else { tab.reload() }
+  expect tab.texts(table_top) == before
+}
+
+test "a game that's interrupted after every move goes just as it would have, and counts once" {
+  set_time_limit(120s)
+  tab = open_ordinary_game()
+  var sounds = List<Cue>()
+  for ending in endings_for(3) {
+    if ending.round_number > 1 { tab.click("Next round") }
+    interrupt(tab, 0)
+    tab.press("2")
+    for move in 0..ending.board.played + ending.board.stops.size {
+      interrupt(tab, move + ending.round_number)
+      if tab.is_enabled("Crank") {
+        stops =
+          ending.board.stops.any(turn => turn.seat == :you and turn.after == notes_played(tab))
+        tab.press(if stops { "g" } else { "c" })
+      }
+
+      expect becomes_true(5s, () => moves_shown(tab) == move + 1)
+    }
+
+    wait(2s)
+    interrupt(tab, 2)
+    sounds.append(sounds_of(ending))
+    expect Speaker.play.calls.map(call => call.args.cue) == sounds
+    expect scores(tab) == "{ending.scores.left} {ending.scores.right} {ending.scores.you}"
+  }
+
+  expect tab.is_visible("See who won")
+  expect open_tab("/").is_visible("You’ve won 0 of 1 game, and your best score is 90.")
 }
 
 test "two tabs that play side by side both count, and a shared top score is a win" {

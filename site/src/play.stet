@@ -86,7 +86,9 @@ fn crank_as(seat: Seat) {
   if not make(:crank(seat)) { return }
   audio.pluck(@melody, @in_view.played)
   if @outcome is not none { audio.play(:pop) }
-  if @scene.is_over and not @is_practice { career.add_game(@current.transcript.seed, @scene.scores.you, @is_leading) }
+  if @scene.is_over and not @is_practice {
+    career.add_game(@current.transcript.seed, @scene.scores.you, @is_leading)
+  }
 }
 
 fn stop_as(seat: Seat, manner: Manner) {

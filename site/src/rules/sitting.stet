@@ -80,6 +80,29 @@ pub fn Sitting.make(edit self, move: Move) -> Bool {
     identical(self, old self)
   }
 
+  // Your own moves are refused only where the game refuses them.
+  spec has_crank = old @game.round is some(was) and not was.has_popped and was.board.turn == :you
+  claim match move {
+    :arm(_) => result == (old @game.round is none)
+    :crank(:you) => result == has_crank
+    :stop(:you, _) => result == (has_crank and old @game.round?.board.run != 0)
+    :next_round => result == (old @game.outcome() is not none and not old @game.is_over())
+    else => true
+  }
+
+  // The move that's made is the one that was asked for.
+  claim if result {
+    match (move, old @game.round, @game.round) {
+      (:arm(card), _, some(now)) => now.hand_of(:you).armed == card
+      (:crank(seat), some(was), some(now)) =>
+        was.board.turn == seat and now.board.is_one_note_after(was.board)
+      (:stop(seat, manner), some(was), some(now)) =>
+        was.board.turn == seat and now.board.is_one_stop_after(was.board, manner)
+      (:next_round, _, none) => @game.round_number() == old @game.round_number() + 1
+      else => false
+    }
+  }
+
   // A rival can make the next move of their plan, and nothing else can happen until they do.
   claim if old @game.rival_plan() is some(plan) and old @game.round?.board is some(board) {
     next: Move = if board.run < plan.notes {

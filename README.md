@@ -12,9 +12,11 @@ Arm one of your three cards (keys 1, 2, 3). On your turn, press **Crank** (C) fo
 
 The browser remembers your results and the mute switch, and the page says so if it can't save them.
 
-From "Start the game" on, a reload brings back the game as it stood, or the round's recap if the box has popped. Each tab has its own game. **Closing the tab, or going to another deal's address in it, abandons the game uncounted.** If what was kept can't be read, or isn't a game that the rules could have produced, the page opens at the lobby with a new game, and your results stay. If the game can't be saved, play goes on, and the page says so once.
+From "Start the game" on, a reload brings back the game as it stood, or the round's recap if the box has popped. Each tab has its own game. **Closing the tab, or going to another deal's address in it, abandons the game uncounted.** If what was kept can't be read, or isn't a game that the rules could have produced, the page opens at the lobby with a new game, and your results stay. If the game can't be saved, play goes on, and the page says so once in that game. A reload then opens the lobby, and never an earlier move. A browser that duplicates a tab, or reopens a closed one, may bring its game along, but that game is only counted the first time that it's finished.
 
 An address such as `/?seed=7` always opens with the same tunes and cards, so you and a friend can try the same deal. That game is practice, and changes none of your results. "Play again" and "Change rivals" take the seed out of the address, and begin an ordinary game. A seed that isn't a whole number is ignored.
+
+On a phone as small as 360 by 640 or 844 by 390, a round is played without scrolling. The lobby, the rules and the score sheet may scroll.
 
 ## The rules that it keeps
 From the brief:
@@ -40,14 +42,14 @@ Decided here, where the brief is silent:
 - Players with equal top scores share the win.
 
 ## What's proved
-These hold for every deal and every order of moves, for calls that return. The rules' crank and stop are also proved never to panic, and so is counting a game in your results.
+These hold for every deal and every order of moves, for calls that return. The game's crank and stop are also proved never to panic, though checking them against a rival's plan isn't. Counting a game in your results is proved never to panic.
 
 **The moves**
 - No armed note is ever passed, and the box is open exactly when the last note played is armed.
 - No move changes a hand, and no move drops or restarts a round before its pop. Your trigger is the card that you chose.
-- A crank is accepted exactly when the tune has started, the box is shut and it's that player's turn. So is a stop, once they've played a note. A refused move changes nothing. These claims are on the functions that the page calls.
+- A crank is accepted exactly when the tune has started, the box is shut and it's that player's turn. So is a stop, once they've played a note. A rival's move must also be the next of their plan, and that one is always accepted. A refused move changes nothing. These claims reach the function that the page calls.
 - A crank plays one note, and pays what the rules above say to the player who cranked it, which is more than the turn's note before. A stop or a gasp is recorded as it was made, and passes the crank on without skipping anyone.
-- A rival has a plan exactly when it's their turn. It has at least one note, and doesn't reach their own trigger unless that's the very next note.
+- A rival has a plan exactly when it's their turn. It has at least one note, and doesn't reach their own trigger unless that's the turn's first note. No note changes the plan, so a turn that's broken off ends as it would have.
 
 **The game**
 - Everyone has an early, a middle and a late card. No note is dealt twice, and the box never pops in the first five notes or on a spare card.
@@ -56,6 +58,12 @@ These hold for every deal and every order of moves, for calls that return. The r
 - Each round starts with empty pots, the players take it in turn to go first, and the game is over exactly at the sixth pop.
 - Rivals can only be swapped until the game's first card is armed, and a new game can only begin after the sixth pop.
 - The records that rivals go by count each stop and gasp once, by the rule above, and the page is given the same records. One that's called a bluff before the pop really was one.
+- Only a calm stop, or a gasp that's believed, makes a note more suspect. That belief ends just under 35% is only tested.
+
+**Reloading and results**
+- Whatever has been played, making its written moves again brings back the very same game. A list of moves is refused exactly if one of them would have been refused in play.
+- The game after Play again or Change rivals is never practice.
+- A game that's added to your results counts as one, until the count reaches 4,294,967,295, and adding it again changes nothing. Games are told apart by their seeds, of which there are a billion.
 
 **The secrets**
 - Rivals can't peek. Given the same own hand, the same moves this round and the same stopping habits, a player has the same facts to estimate from, whatever the others hold. With the same random whim, a rival makes the same plan.
@@ -63,25 +71,31 @@ These hold for every deal and every order of moves, for calls that return. The r
 - The rivals choose which card to arm by their characters and their own dice, whichever you armed and whatever was dealt.
 - Until the pop, the *scene*, which is all that the views are told of a game, is the same whatever the rivals hold or have armed. Once you've armed a card, its roll marks your trigger and your two spares, and nothing else.
 
-The compiler also checks that the page asks a game for nothing but its scene, the moves and a rival's plan, and that it builds no game but the first and those that the rules let it start (package.stet and app.stet). The page can only ask for a plan in the task that acts it out, and can only arm or crank through `play.arm` and `play.play_note`. A view can't make a rival's move.
+The compiler also checks that the page asks a game for nothing but its scene and a rival's plan, and that it only builds or restores a game as it opens, or when the rules let it start over (package.stet and app.stet). The page can only ask for a plan in the task that acts it out, and can only move through `play.make`, which saves the game. A view can't make a rival's move, or read the kept game through kept_game.stet.
 
 ### Where the proofs stop
 - No claim covers what a view draws from the scene, or which of your moves a button asks for.
-- play.stet holds the game. It's trusted to make each move for the right seat, to show no more of a rival's plan than the moves, and never to put back an earlier copy of the game, which would undo a move.
+- play.stet holds the game. It's trusted to show no more of a rival's plan than the moves, and never to put back an earlier copy of the game, which would undo a move.
+- The kept game isn't signed. Someone who edits it into another game that the rules allow gets that game.
 - The deal, the rivals' choices of card, the tunes and the whims each have their own stream of one seed. That the streams look unrelated rests on Stet's generator, and is only spot-checked by a test. Someone who knows the seed, or opens the browser's debugger, can find the triggers.
 
 ## What's only tested
 - The danger estimate's figures and the "scared out of" count, each against a plain model, and that a trigger never shows a risk of 0%.
+- That a rival scoffs just when they ignore a gasp, and isn't then scared out of anything.
+- Writing the moves to the tab's storage and reading them back, which address a game belongs to, that the rivals wait for the rules, and that every finished game but a practice one is added to your results. One whole game is interrupted after every move.
 - The rivals' characters, that the deal is even and new at each visit, that tunes are well formed and differ between games, and that a few mindless strategies don't win most games.
-- All that the page shows and does: the buttons, keys and winding, hurried presses, saving from two tabs or with no room, and the layout at 13 widths. Whole games are played on the page, to see that each round plays its own tune and the rivals act out exactly their plans.
+- All that the page shows and does: the buttons, keys and winding, hurried presses, saving from two tabs or with no room, and the layout at 13 widths and on six phone screens. Whole games are played on the page, to see that each round plays its own tune and the rivals act out exactly their plans.
 - That the tune's pitches reach the speaker in order, and that Web Audio accepts them. No test judges how it sounds.
+
+Two things were only checked by hand, in Chromium: Back to a page that the browser had kept in memory, and that notes don't pile up while a reloaded page isn't yet allowed to make sound.
 
 ## The code
 | In site/src | What it has |
 |-|-|
-| rules/ | The game, with no vars or views. Start with round.stet, then danger.stet and tactics.stet. scene.stet is what the page may know, and secrecy.stet proves that nobody can peek |
+| rules/ | The game, with no vars or views. Start with round.stet, then danger.stet and tactics.stet. sitting.stet writes a game down and brings it back, scene.stet is what the page may know, and secrecy.stet proves that nobody can peek |
 | music/ | The composer, each sound as a list of tones, and the synthesizer |
 | play.stet | The game in progress, and the rivals' pacing |
+| kept_game.stet | The copy of the game in the tab's storage |
 | views/ | The stage, the roll and the controls, each with its own style sheet |
 
-It uses Stet's look, dialog, tooltips, shortcuts, icons and data table. The paper roll is a drawing of the tune, so it's a plain list and not a data table.
+It uses Stet's look, dialog, toasts, tooltips, shortcuts, icons and data table. The paper roll is a drawing of the tune, so it's a plain list and not a data table.

@@ -8,7 +8,7 @@ A bluffing game on a jack-in-the-box, for you and two toy rivals. The box compos
     stet release        # writes the site to site/dist
 
 ## How to play
-Arm one of your three cards (keys 1, 2, 3). On your turn, press **Crank** (C) for each note, or wind the handle clockwise. Then **Stop** (S), or stop with a **Gasp** (G) to make the others think that your trigger is close. Bank the most coins in six rounds. `?` shows the rules, and M mutes. The rivals wait while the rules are open, and M is the only shortcut that works there.
+Arm one of your three cards (keys 1, 2, 3). On your turn, press **Crank** (C) for each note, or wind the handle clockwise. Then **Stop** (S), or stop with a **Gasp** (G) to make the others think that your trigger is close. If the rival before you gasped, you may **Call the bluff** (B) before your first note. Bank the most coins in six rounds. `?` shows the rules, and M mutes. The rivals wait while the rules are open, and M is the only shortcut that works there.
 
 The browser remembers your results and the mute switch, and the page says so if it can't save them.
 
@@ -29,6 +29,13 @@ From the owner:
 - Reloading or opening the rules, at any moment and however often, never changes how a game goes. No move is undone or repeated, no trigger moves, and no rival plays differently.
 - A finished game is counted in your results exactly once, and a practice game never.
 - It's enough that the triggers are hidden from honest players.
+- Straight after a gasp, before their first note, the next player may call it, unless their own trigger is in the next four notes. The caller plays those four, at the usual pay, before they can stop or gasp, and may crank on. A calm stop can't be called, and a call can't be taken back.
+- If the box is still shut after the fourth note, the caller at once takes all that the gasper has this round, and 10 more. Those coins can be lost like any others of the round. If the box pops on any of the four, the caller takes nothing. Banked coins and card bonuses are never taken.
+- At the pop, a survivor banks 30 more if a true gasp of theirs was called, whoever's trigger popped, and 15 for each false gasp that wasn't called, believed or not. Each gasp is paid for once at most, and stakes multiply none of this.
+- A rival who may call does so exactly when their own estimate of getting through the four notes, before rounding, is at least 25% for Marzipan, 22% for Dr. Hoot, 20% for Baron Fox or 18% for Captain Tin. They play four notes, or as many as they'd have dared anyway if that's more, and choose how to stop for where they end.
+- Estimates and records read nothing into a call, and a turn with a call adds nothing to "scared out of".
+- Until the pop, no coin, offer or face tells you anything of a rival's cards beyond the moves made.
+- A game that was kept before there were calls opens the lobby, uncounted, and your results stay.
 
 Decided here, where the brief is silent:
 - A tune has 32 notes, and the first five are safe. Everyone gets an early, a middle and a late card, and no note is dealt twice.
@@ -36,9 +43,10 @@ Decided here, where the brief is silent:
 - A turn's notes pay 1, 2, 3 and so on, times the stakes, which rise by one after every three turns. That's the reason to leave some of the tune for later, and to scare the others off it.
 - A survivor gets 15 coins for having armed the middle card, or 25 for the late one. Without that, arming early won nearly every simulated game.
 - A stop or a gasp is true if the player's own trigger is in the next four notes. It goes on their record once everyone can tell, and the worse the record, the less it's believed.
-- While belief in a player's gasps is under 35%, before rounding, they count for nothing in any estimate, and scare nobody out of any coins. They still go on the record. A rival judges by the records at the start of their turn, and scoffs just if they're ignoring the gasp.
+- While belief in a player's gasps is under 35%, before rounding, they count for nothing in any estimate, and scare nobody out of any coins. They still go on the record. A rival judges by the records at the start of their turn, and scoffs just if they're ignoring the gasp and haven't called it.
 - Your hunch is the rivals' estimate, made from your cards. It takes every unknown note as equally likely before any stops, so it's a guess and not the true odds.
-- The recap's "scared out of" counts the coins that a surviving rival would have safely cranked for had they ignored your gasps, judging each turn by itself.
+- The recap's "scared out of" counts the coins that a surviving rival would have safely cranked for had they ignored your gasps, judging each turn by itself. It doesn't suppose a call that they didn't make.
+- A rival calls the moment that the gasp is made, so they never look scared first, and no face gives a call away before it's made.
 - Players with equal top scores share the win.
 
 ## What's proved

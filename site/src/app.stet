@@ -26,6 +26,7 @@ claim never uses sitting.restore except [play.resume]
 
 // Putting a new game in its place would get round every rule about the one that's being played.
 claim never uses Sitting.new except [play.current, play.resume, sitting.restore]
+claim never uses Game.new except [Sitting.new, Sitting.start_over]
 
 view Page() {
   <main class="theater dark" on.keydown={keys.press(event)}>

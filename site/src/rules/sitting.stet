@@ -17,6 +17,18 @@ pub Transcript is Json { is_saved = true }
 pub type Sitting { pub readonly game: Game, pub readonly transcript: Transcript }
   claim identical(replay(@transcript.seed, @transcript.rivals, @transcript.moves), some(@game))
   claim @game.rivals == @transcript.rivals
+  // Until a game is over, nothing deals it afresh or takes back a written move.
+  claim every method {
+    old @game.is_over() or @transcript.goes_on_from(old @transcript)
+  }
+
+spec fn Transcript.goes_on_from(self, earlier: Transcript) -> Bool {
+  @seed == earlier.seed
+    and @is_practice == earlier.is_practice
+    and (@rivals == earlier.rivals or @moves.is_empty())
+    and @moves.size >= earlier.moves.size
+    and @moves[..earlier.moves.size] == earlier.moves
+}
 
 // The game that these moves lead to, or none if one of them is refused.
 spec fn replay(seed: Int, rivals: Rivals, moves: [Move]) -> Game? {

@@ -137,6 +137,8 @@ pub fn Game.arm(edit self, yours: Stretch) {
   claim if old @round is none and @round is some(round) {
     round.board.played == 0
       and round.board.stops.is_empty()
+      and round.board.call is none
+      and round.board.earlier_calls.is_empty()
       and round.board.pots == PerSeat { you: 0, left: 0, right: 0 }
       and round.board.turn == [Seat.you, :left, :right, :you, :left, :right][@past.size]
   }
@@ -165,22 +167,35 @@ pub fn Game.crank(edit self, seat: Seat) -> Bool {
   claim result == old @has_crank(seat)
   claim if not result { identical(self, old self) }
   claim if result and old @round is some(was) {
-    @round is some(now) and now.board.is_one_note_after(was.board)
+    @round is some(now) and now.board.is_one_note_after(was.board, now.has_popped)
   }
 
   if edit @round is some(round) { round.crank(seat) } else { false }
 }
 
-// Passes the crank on, or returns false if this player hasn't got it, or has yet to play a note.
+// Passes the crank on, or returns false if this player hasn't got it, or still owes a note.
 pub fn Game.stop(edit self, seat: Seat, manner: Manner) -> Bool {
   claim never panics
-  claim result == (old @has_crank(seat) and old @round is some(was) and was.board.run >= 1)
+  claim result
+    == (old @has_crank(seat) and old @round is some(was) and was.board.has_played_enough())
   claim if not result { identical(self, old self) }
   claim if result and old @round is some(was) {
     @round is some(now) and now.board.is_one_stop_after(was.board, manner)
   }
 
   if edit @round is some(round) { round.stop(seat, manner) } else { false }
+}
+
+// Calls the gasp that has just been made, or returns false if this player may not.
+pub fn Game.call(edit self, seat: Seat) -> Bool {
+  claim never panics
+  claim result == (old @has_crank(seat) and old @round is some(was) and was.allows_call(seat))
+  claim if not result { identical(self, old self) }
+  claim if result and old @round is some(was) {
+    @round is some(now) and now.board.is_one_call_after(was.board)
+  }
+
+  if edit @round is some(round) { round.call(seat) } else { false }
 }
 
 internal fn Game.outcome(self) -> Outcome? {

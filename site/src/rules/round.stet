@@ -1,6 +1,7 @@
 // One tune, from its first note to the pop. The hands can't be read outside rules/ until then.
 import ./board { Board, Manner }
 import ./cards { Hand }
+import ./habits { warns_of }
 import ./seats { PerSeat, Seat, per_seat }
 
 pub type Round { hands: PerSeat<Hand>, pub readonly board: Board, pub readonly has_popped: Bool }
@@ -8,6 +9,17 @@ pub type Round { hands: PerSeat<Hand>, pub readonly board: Board, pub readonly h
   // open just when the last note played is an armed one.
   claim every seat: Seat { @board.played <= @hands.at(seat).trigger() }
   claim @has_popped == (any seat: Seat { @board.played == @hands.at(seat).trigger() })
+  // A caller has taken something just when they're through the four notes with the box shut.
+  claim if @board.call is some(call) {
+    if @board.run > 4 or (@board.run == 4 and not @has_popped) {
+      call.taken >= 10
+    } else {
+      call.taken == 0
+    }
+  }
+  claim every call in @board.earlier_calls { call.taken >= 10 }
+  // A call never forces anyone on to their own trigger.
+  claim if @board.call is some(call) { @hands.at(@board.turn).trigger() > call.gasp.after + 4 }
   // Triggers never move after the tune starts.
   claim every method { identical(@hands, old @hands) }
 
@@ -32,22 +44,45 @@ internal fn Round.hand_of(self, seat: Seat) -> Hand { @hands.at(seat) }
 // Plays the next note, or returns false if it isn't this player's to play.
 internal fn Round.crank(edit self, seat: Seat) -> Bool {
   claim result == (seat == old @board.turn and not old @has_popped)
-  claim if result { @board.played == old @board.played + 1 } else { identical(self, old self) }
-  claim @board.turn == old @board.turn
-  claim every other: Seat {
-    @board.pots.at(other) - old @board.pots.at(other)
-      == (if result and other == seat { old @board.pay(1) } else { 0 })
+  claim if result {
+    @board.is_one_note_after(old @board, @has_popped)
+  } else {
+    identical(self, old self)
   }
 
   if seat != @board.turn or @has_popped { return false }
-  @board.play_note()
-  @has_popped = owner_of(@hands, @board.played) is not none
+  pops = owner_of(@hands, @board.played + 1) is not none
+  @board.play_note(pops: pops)
+  @has_popped = pops
+  true
+}
+
+// Whether this player has the crank straight after a gasp, and their trigger isn't in its four
+// notes.
+pub spec fn Round.allows_call(self, seat: Seat) -> Bool {
+  @board.stops.last() is some(last)
+    and last.manner == :gasp
+    and seat == last.seat.next()
+    and last.after == @board.played
+    and @board.call is none
+    and @hands.at(seat).trigger() > @board.played + 4
+}
+
+// Calls the gasp that has just been made, or returns false if this player may not.
+internal fn Round.call(edit self, seat: Seat) -> Bool {
+  claim result == old @allows_call(seat)
+  claim if result { @board.is_one_call_after(old @board) } else { identical(self, old self) }
+
+  gasp = @board.open_gasp() else return false
+  if seat != @board.turn or warns_of(gasp, @hands.at(seat).trigger()) { return false }
+  @board.call_gasp()
   true
 }
 
 // Passes the crank on, or returns false if this player may not.
 internal fn Round.stop(edit self, seat: Seat, manner: Manner) -> Bool {
-  claim result == (seat == old @board.turn and old @board.run >= 1 and not old @has_popped)
+  claim result
+    == (seat == old @board.turn and old @board.has_played_enough() and not old @has_popped)
   claim if result { @board.turn == seat.next() } else { identical(self, old self) }
   claim @board.pots == old @board.pots and @board.played == old @board.played
 
@@ -89,11 +124,23 @@ fn owner_of(hands: PerSeat<Hand>, note: Int) -> Seat? {
 // board, whatever anyone holds.
 pub proof fn board_hides_the_hands(a: Round, b: Round, seat: Seat, manner: Manner) {
   require identical(a.board, b.board) and not a.has_popped and not b.has_popped
-  claim identical(after_move(a, seat, none).board, after_move(b, seat, none).board)
+  claim if after_move(a, seat, none).has_popped == after_move(b, seat, none).has_popped {
+    identical(after_move(a, seat, none).board, after_move(b, seat, none).board)
+  }
+
+  claim if a.allows_call(seat) and b.allows_call(seat) {
+    identical(after_call(a, seat).board, after_call(b, seat).board)
+  }
+
   claim identical(after_move(a, seat, manner).board, after_move(b, seat, manner).board)
 }
 
 fn after_move(take round: Round, seat: Seat, stop: Manner?) -> Round {
   _ = if stop is some(manner) { round.stop(seat, manner) } else { round.crank(seat) }
+  round
+}
+
+fn after_call(take round: Round, seat: Seat) -> Round {
+  _ = round.call(seat)
   round
 }

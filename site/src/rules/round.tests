@@ -40,3 +40,63 @@ test "nobody can stop before playing a note, or move out of turn" {
   expect round.crank(:you) and not round.stop(:right, :calm) and round.stop(:you, :gasp)
   expect not round.stop(:left, :calm) and not round.crank(:you)
 }
+
+// You play three notes and the left seat plays on to this note, and gasps.
+fn after_left_gasps(take round: Round, note: Int) -> Round {
+  take_turn(edit round, 3)
+  take_turn(edit round, note - 3, :gasp)
+  round
+}
+
+test "only the next player can call, only a gasp, only once, and only before their first note" {
+  var round = round_with(:late, :late, :late)
+  expect not round.call(:you)
+  take_turn(edit round, 2)
+  expect not round.call(:left)
+  take_turn(edit round, 2, :gasp)
+  expect not round.call(:you) and not round.call(:left)
+  var late = copy round
+  expect late.crank(:right) and not late.call(:right)
+  expect round.call(:right) and not round.call(:right) and round.board.played == 4
+}
+
+test "a trigger of your own in the next four notes rules out a call" {
+  // The right seat has armed 10.
+  note = each(4..=9)
+  var round = after_left_gasps(round_with(:late, :late, :early), note)
+  expect round.call(:right) == (note <= 5)
+}
+
+test "a caller can't stop before the fourth note, which takes the gasper's coins and 10 more" {
+  var round = after_left_gasps(round_with(:late, :late, :late), 8)
+  expect round.call(:right)
+  for earned in [0, 1, 3, 6] {
+    expect round.board.pots == PerSeat { you: 6, left: 15, right: earned }
+    expect not round.stop(:right, :calm) and not round.stop(:right, :gasp) and round.crank(:right)
+  }
+
+  expect round.board.pots == PerSeat { you: 6, left: 0, right: 10 + 15 + 10 }
+
+  // A fifth note takes nothing more. The next call takes it all, and the stakes don't double it.
+  take_turn(edit round, 1, :gasp)
+  expect round.board.pots == PerSeat { you: 6, left: 0, right: 40 } and round.call(:you)
+  take_turn(edit round, 4)
+  expect round.board.pots == PerSeat { you: 6 + 20 + 40 + 10, left: 0, right: 0 }
+}
+
+test "a caller who pops the box on any of the four notes takes nothing" {
+  // You've armed 17.
+  note = each(13..=16)
+  var round = after_left_gasps(round_with(:middle, :late, :late), note)
+  pot = round.board.pots.left
+  expect round.call(:right)
+  take_turn(edit round, 4)
+  expect round.outcome()?.winnings == PerSeat { you: 6 + 15, left: pot + 25, right: 0 }
+}
+
+test "a caller who cranks on into the pop loses what they took, and the gasper doesn't get it back" {
+  var round = after_left_gasps(round_with(:middle, :late, :late), 12)
+  expect round.call(:right)
+  take_turn(edit round, 5)
+  expect round.outcome()?.winnings == PerSeat { you: 6 + 15, left: 25, right: 0 }
+}

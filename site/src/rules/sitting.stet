@@ -97,7 +97,8 @@ pub fn Sitting.make(edit self, move: Move) -> Bool {
   claim match move {
     :arm(_) => result == (old @game.round is none)
     :crank(:you) => result == has_crank
-    :stop(:you, _) => result == (has_crank and old @game.round?.board.run != 0)
+    :stop(:you, _) =>
+      result == (has_crank and old @game.round is some(was) and was.board.has_played_enough())
     :next_round => result == (old @game.outcome() is not none and not old @game.is_over())
     else => true
   }
@@ -107,7 +108,7 @@ pub fn Sitting.make(edit self, move: Move) -> Bool {
     match (move, old @game.round, @game.round) {
       (:arm(card), _, some(now)) => now.hand_of(:you).armed == card
       (:crank(seat), some(was), some(now)) =>
-        was.board.turn == seat and now.board.is_one_note_after(was.board)
+        was.board.turn == seat and now.board.is_one_note_after(was.board, now.has_popped)
       (:stop(seat, manner), some(was), some(now)) =>
         was.board.turn == seat and now.board.is_one_stop_after(was.board, manner)
       (:next_round, _, none) => @game.round_number() == old @game.round_number() + 1

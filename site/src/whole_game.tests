@@ -120,21 +120,21 @@ test "a game that's interrupted after every move goes just as it would have, and
   }
 
   expect tab.is_visible("See who won")
-  expect open_tab("/").is_visible("You’ve won 0 of 1 game, and your best score is 90.")
+  expect open_tab("/").is_visible("You’ve won 0 of 1 game, and your best score is 135.")
 }
 
 test "two tabs that play side by side both count, and a shared top score is a win" {
   set_time_limit(120s)
-  (tied, lost) = (endings_for(734), endings_for(3))
-  expect tied[5].leaders == [Seat.you, :right] and tied[5].scores.you == 123
-  expect lost[5].leaders == [Seat.left] and lost[5].scores.you == 90
-  (one, other) = (open_ordinary_game(seed: 734), open_ordinary_game(seed: 3))
+  (tied, lost) = (endings_for(360), endings_for(3))
+  expect tied[5].leaders == [Seat.you, :right] and tied[5].scores.you == 131
+  expect lost[5].leaders == [Seat.right] and lost[5].scores.you == 135
+  (one, other) = (open_ordinary_game(seed: 360), open_ordinary_game(seed: 3))
   for i in 0..6 {
     play_your_part(one, tied[i])
     play_your_part(other, lost[i])
   }
 
-  expect open_tab("/").is_visible("You’ve won 1 of 2 games, and your best score is 123.")
+  expect open_tab("/").is_visible("You’ve won 1 of 2 games, and your best score is 135.")
 }
 
 test "the recap says when a rival played their own trigger" {

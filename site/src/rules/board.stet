@@ -119,6 +119,8 @@ pub fn Board.pay_for(self, notes: Int) -> Int {
   coins
 }
 
+pub fn Board.stops_by(self, seat: Seat) -> List<Stop> { @stops.filter(stop => stop.seat == seat) }
+
 // How many notes a caller has yet to play.
 pub fn Board.notes_owed(self) -> Int {
   if @call is none { 0 } else { max(0, warning_reach - @run) }

@@ -29,7 +29,11 @@ test "a game has six rounds, and its scores match a recount from the turns" (
       if outcome.victim == seat { continue }
       total += outcome.hands.at(seat).armed.bonus
       for turn, stop in outcome.board.stops {
-        if stop.seat == seat { total += (1 + turn / 3) * stop.notes * (stop.notes + 1) / 2 }
+        if stop.seat != seat { continue }
+        total += (1 + turn / 3) * stop.notes * (stop.notes + 1) / 2
+        if stop.manner == :gasp and outcome.hands.at(seat).trigger() > stop.after + 4 {
+          total += 15
+        }
       }
     }
 

@@ -1,5 +1,5 @@
 // One tune, from its first note to the pop. The hands can't be read outside rules/ until then.
-import ./board { Board, Manner }
+import ./board { Board, Call, Manner, Stop }
 import ./cards { Hand }
 import ./habits { warns_of }
 import ./seats { PerSeat, Seat, per_seat }
@@ -101,19 +101,62 @@ internal fn Round.outcome(self) -> Outcome? {
       and outcome.winnings.at(outcome.victim) == 0
   }
 
-  // Nobody else loses a coin. They keep what they earned, and get their card's bonus.
+  // Nobody else loses a coin. They keep what they have, and get their card's bonus and one reward
+  // for each stop.
   claim if result is some(outcome) {
     every seat: Seat {
       seat == outcome.victim
-        or outcome.winnings.at(seat) == @board.pots.at(seat) + @hands.at(seat).armed.bonus
+        or outcome.winnings.at(seat)
+          == @board.pots.at(seat)
+            + @hands.at(seat).armed.bonus
+            + @board.stops
+              .filter(stop => stop.seat == seat)
+              .sum(stop => reward(stop, @hands, @board))
     }
   }
 
   trapper = try owner_of(@hands, @board.played)
   victim = @board.turn
-  var winnings = per_seat(seat => @board.pots.at(seat) + @hands.at(seat).armed.bonus)
+  var winnings = per_seat(seat => {
+    rewards = @board.stops_by(seat).sum(stop => reward(stop, @hands, @board))
+    @board.pots.at(seat) + @hands.at(seat).armed.bonus + rewards
+  })
+
   winnings.at(victim) = 0
   Outcome { hands: @hands, board: @board, victim, trapper, winnings }
+}
+
+pub const called_truth_reward = 30
+pub const uncalled_bluff_reward = 15
+
+table gasp_reward(is_true: Bool, was_called: Bool) -> Int {
+  true  | true  => called_truth_reward
+  false | false => uncalled_bluff_reward
+  _     | _     => 0
+}
+
+// What a stop earns at the pop, if whoever made it survives.
+pub fn reward(stop: Stop, hands: PerSeat<Hand>, board: Board) -> Int {
+  spec is_true = 1 <= hands.at(stop.seat).trigger() - stop.after <= 4
+  spec was_called =
+    board.call?.gasp == stop or (any call in board.earlier_calls { call.gasp == stop })
+  claim result == match stop.manner {
+    :gasp if is_true and was_called => 30
+    :gasp if not is_true and not was_called => 15
+    else => 0
+  }
+
+  if stop.manner == :calm { return 0 }
+  gasp_reward(warns_of(stop, hands.at(stop.seat).trigger()), board.call_of(stop) is not none)
+}
+
+// No gasp is paid for twice. One that has paid its caller was a bluff, and earns its maker nothing.
+pub proof fn a_caught_gasp_earns_nothing(round: Round, call: Call) {
+  require round.board.call == call or round.board.earlier_calls.has(call)
+  claim if call.taken != 0 {
+    not warns_of(call.gasp, round.hands.at(call.gasp.seat).trigger())
+      and reward(call.gasp, round.hands, round.board) == 0
+  }
 }
 
 fn owner_of(hands: PerSeat<Hand>, note: Int) -> Seat? {

@@ -91,6 +91,8 @@ test "a caller who pops the box on any of the four notes takes nothing" {
   pot = round.board.pots.left
   expect round.call(:right)
   take_turn(edit round, 4)
+
+  // Nor does the bluff earn anything, since it was called.
   expect round.outcome()?.winnings == PerSeat { you: 6 + 15, left: pot + 25, right: 0 }
 }
 
@@ -99,4 +101,25 @@ test "a caller who cranks on into the pop loses what they took, and the gasper d
   expect round.call(:right)
   take_turn(edit round, 5)
   expect round.outcome()?.winnings == PerSeat { you: 6 + 15, left: 25, right: 0 }
+}
+
+test "a true gasp earns 30 if it's called, whoever's trigger pops, and otherwise nothing" {
+  // You gasp after note 6, having armed 8. The right seat has armed 10, or 7 in place of it.
+  (is_called, first_trigger) = (each(true, false), each(7, 8))
+  var hands = round_with(:early, :late, :early).hands
+  if first_trigger == 7 { hands.right.cards.early = 7 }
+  var round = Round(hands, :you)
+  take_turn(edit round, 6, :gasp)
+  if is_called { expect round.call(:left) }
+  take_turn(edit round, 4)
+  expect round.board.played == first_trigger
+  expect round.outcome()?.winnings.you == 21 + (if is_called { 30 } else { 0 })
+}
+
+test "each bluff that isn't called earns 15 at any stakes, but not for the victim" {
+  var round = round_with(:late, :late, :late)
+  for _ in 0..9 { take_turn(edit round, 1, :gasp) }
+  expect round.board.pots == PerSeat { you: 6, left: 6, right: 6 }
+  take_turn(edit round, 15)
+  expect round.outcome()?.winnings == PerSeat { you: 0, left: 6 + 25 + 45, right: 6 + 25 + 45 }
 }

@@ -22,18 +22,17 @@ small { color: var(--haze); }
 @media (max-width: 600px), (max-width: 1000px) and (max-height: 500px) {
   .recap { gap: 0.25rem; }
   .headline { font-size: 0.85rem; line-height: 1.2; }
-  ul { grid-template-columns: auto auto auto; gap: 0.15rem 0.4rem; }
+  ul { grid-template-columns: 1fr; gap: 0.15rem; }
   li {
-    grid-column: 1 / -1;
-    grid-template-columns: subgrid;
-    align-items: center;
+    display: block;
     padding: 0.12rem 0.45rem;
     border-radius: 6px;
     font-size: clamp(0.72rem, 1.5vw, 0.8rem);
     line-height: 1.15;
     text-align: start;
   }
-  li :is(b, span) { white-space: nowrap; }
-  small { font-size: inherit; }
+  li > :not(:last-child) { margin-inline-end: 0.45rem; }
+  li b { display: inline-block; }
+  small { display: inline-block; font-size: inherit; }
   .frights { font-size: 0.75rem; line-height: 1.2; }
 }

@@ -1,7 +1,7 @@
 // What came to light when the box popped.
 import ../play
 import ../rules/habits { was_true_warning }
-import ../rules/round { Outcome }
+import ../rules/round { Outcome, reward }
 import ../rules/seats { Seat }
 
 pub view Recap(outcome: Outcome) {
@@ -37,7 +37,16 @@ fn headline(outcome: Outcome) -> Text {
 fn takings(seat: Seat, outcome: Outcome) -> Text {
   (pot, bonus) = (outcome.board.pots.at(seat), outcome.hands.at(seat).armed.bonus)
   verb = if seat == outcome.victim { "Lost" } else { "Banked" }
-  if bonus == 0 { "{verb} {pot}" } else { "{verb} {pot} + {bonus} bonus" }
+  var parts: List<Text> = ["{verb} {pot}"]
+  if bonus > 0 { parts.push("{bonus} bonus") }
+  if seat == outcome.victim { return parts.join(" + ") }
+  for (is_true, label) in [(false, "for bluffing"), (true, "for being called")] {
+    stops = outcome.board.stops_by(seat).filter(stop => was_true_warning(stop, outcome) == is_true)
+    coins = stops.sum(stop => reward(stop, outcome.hands, outcome.board))
+    if coins > 0 { parts.push("{coins} {label}") }
+  }
+
+  parts.join(" + ")
 }
 
 fn gasps(seat: Seat, outcome: Outcome) -> Text {

@@ -3,7 +3,10 @@ import json
 import widgets/toasts
 import ./rules/sitting { Transcript }
 
-const key = "crank.game"
+const key = "crank.game.2"
+
+// Games were kept here before there were calls. Their moves would now bring back another game.
+const old_key = "crank.game"
 
 // You're told just once for each game that it can't be saved.
 var warned_of_seed: Int? = none
@@ -25,4 +28,6 @@ pub fn save(transcript: Transcript) {
   toasts.show("This game can’t be saved, so a reload would end it.", kind: :warning, duration: 10s)
 }
 
-pub fn forget() { _ = Storage.set(:session, key, none) }
+pub fn forget() {
+  for name in [key, old_key] { _ = Storage.set(:session, name, none) }
+}

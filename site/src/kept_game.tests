@@ -119,6 +119,22 @@ test "what isn't a game opens the lobby, and leaves your results alone" {
   expect pots(tab) == "0 0 1" and tab.stored(:local, "crank.career") == results
 }
 
+test "a game that was kept before there were calls opens the lobby, and your results stay" {
+  tab = open_tab("/")
+  results = `{"games":2,"wins":1,"best_score":300}`
+  tab.store(:local, "crank.career", results)
+  before = `{"seed":41,"is_practice":false,"rivals":{"left":"rabbit","right":"fox"},"moves":[{"arm":"late"},{"crank":"you"}]}`
+  tab.store(:session, "crank.game", before)
+  tab.reload()
+  expect tab.is_visible("Start the game") and tab.stored_keys(:session).is_empty()
+  expect tab.stored(:local, "crank.career") == results
+
+  // The same moves are a game if they were kept since.
+  tab.store(:session, key, before)
+  tab.reload()
+  expect pots(tab) == "0 0 1"
+}
+
 const warning = "This game can’t be saved, so a reload would end it."
 
 test "if the game can't be saved, play goes on, and you're told once" {

@@ -142,9 +142,9 @@ fn expect_fit_for_a_phone(tab: BrowserTab) {
 test "on any phone, the wordiest rounds fit from the deal to the recap" {
   set_time_limit(120s)
 
-  // The first has a long title. In the second, everyone has both true gasps and bluffs. In each,
+  // The first has a long title. In the second, two players have true gasps and bluffs. In each,
   // both rivals are scared out of some coins.
-  tab = open_tab("/?seed={each(17396, 24160)}")
+  tab = open_tab("/?seed={each(21968, 19615)}")
   tab.set_frame_rate(4)
   tab.click("Swap Marzipan")
   tab.click("Start the game")

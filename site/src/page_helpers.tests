@@ -24,7 +24,7 @@ pub fn open_game(seed: Int = 3) -> BrowserTab {
 pub fn open_ordinary_game(seed: Int = 3) -> BrowserTab {
   tab = open_blank_tab()
   rivals = Rivals { left: :rabbit, right: :fox }
-  tab.store(:session, "crank.game", json.encode(Transcript {
+  tab.store(:session, "crank.game.2", json.encode(Transcript {
     seed,
     is_practice: false,
     rivals,

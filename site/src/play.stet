@@ -82,6 +82,8 @@ pub fn arm(card: Stretch) {
 pub fn crank() { crank_as(:you) }
 pub fn stop(manner: Manner) { stop_as(:you, manner) }
 
+fn call_as(seat: Seat) { _ = make(:call(seat)) }
+
 fn crank_as(seat: Seat) {
   if not make(:crank(seat)) { return }
   audio.pluck(@melody, @in_view.played)
@@ -155,6 +157,8 @@ task take_rivals_turns {
 
 // The turn may have been broken off, so this plays what's left of it.
 fn act_out(seat: Seat, plan: Plan) {
+  // If they thought about it first, they'd have to look scared meanwhile, or give the call away.
+  if plan.calls { call_as(seat) }
   await sleep(thinking_time)
   for _ in @in_view.run..plan.notes {
     crank_as(seat)

@@ -120,25 +120,25 @@ test "a game that's interrupted after every move goes just as it would have, and
   }
 
   expect tab.is_visible("See who won")
-  expect open_tab("/").is_visible("You’ve won 0 of 1 game, and your best score is 135.")
+  expect open_tab("/").is_visible("You’ve won 0 of 1 game, and your best score is 123.")
 }
 
 test "two tabs that play side by side both count, and a shared top score is a win" {
   set_time_limit(120s)
-  (tied, lost) = (endings_for(360), endings_for(3))
-  expect tied[5].leaders == [Seat.you, :right] and tied[5].scores.you == 131
-  expect lost[5].leaders == [Seat.right] and lost[5].scores.you == 135
-  (one, other) = (open_ordinary_game(seed: 360), open_ordinary_game(seed: 3))
+  (tied, lost) = (endings_for(526), endings_for(3))
+  expect tied[5].leaders == [Seat.you, :left] and tied[5].scores.you == 165
+  expect lost[5].leaders == [Seat.right] and lost[5].scores.you == 123
+  (one, other) = (open_ordinary_game(seed: 526), open_ordinary_game(seed: 3))
   for i in 0..6 {
     play_your_part(one, tied[i])
     play_your_part(other, lost[i])
   }
 
-  expect open_tab("/").is_visible("You’ve won 1 of 2 games, and your best score is 135.")
+  expect open_tab("/").is_visible("You’ve won 1 of 2 games, and your best score is 165.")
 }
 
 test "the recap says when a rival played their own trigger" {
-  tab = open_game()
-  play_your_part(tab, endings_for(3)[0])
-  expect tab.texts(css(".headline")) == ["Pop! Baron Fox played note 17, their own trigger."]
+  tab = open_game(seed: 12)
+  play_your_part(tab, endings_for(12)[0])
+  expect tab.texts(css(".headline")) == ["Pop! Baron Fox played note 16, their own trigger."]
 }

@@ -35,6 +35,7 @@ test "all through a turn, a rival scoffs at a gasp just if their plan ignored it
         before = scene_of(game)
         seat = before.board.turn
         plan = game.rival_plan() else Plan { notes: 1, manner: :gasp }
+        if plan.calls { expect game.call(seat) }
         is_ignored = before.board.stops.last() is some(last)
           and last.manner == :gasp
           and not is_believed(before.habits.at(last.seat))

@@ -9,10 +9,10 @@ pub table Toy | title: Str    | reputation: Str {
 }
 
 pub table Toy.temperament(self) -> Temperament {
-  :rabbit => Temperament { daring: 0.6, candor: 0.95, bluffing: 0.03, haste: 0.1 }
-  :fox    => Temperament { daring: 0.75, candor: 0.3, bluffing: 0.55, haste: 0.25 }
-  :robot  => Temperament { daring: 1.0, candor: 0.6, bluffing: 0.08, haste: 0.15 }
-  :owl    => Temperament { daring: 0.85, candor: 0.75, bluffing: 0.2, haste: 0.15 }
+  :rabbit => Temperament { daring: 0.6, candor: 0.95, bluffing: 0.03, haste: 0.1, calls_from: 0.25 }
+  :fox    => Temperament { daring: 0.75, candor: 0.3, bluffing: 0.55, haste: 0.25, calls_from: 0.20 }
+  :robot  => Temperament { daring: 1.0, candor: 0.6, bluffing: 0.08, haste: 0.15, calls_from: 0.18 }
+  :owl    => Temperament { daring: 0.85, candor: 0.75, bluffing: 0.2, haste: 0.15, calls_from: 0.22 }
 }
 
 pub fn Toy.next_except(self, taken: Toy) -> Toy {

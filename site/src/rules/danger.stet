@@ -1,7 +1,7 @@
 // How dangerous each note looks to one player. The rivals decide by this, and it's also your hunch.
 import ./board { Board, Manner }
 import ./cards { Hand, Stretch, tune_length }
-import ./habits { Habit, Habits, warns_of }
+import ./habits { Habit, Habits, warning_reach, warns_of }
 import ./seats { Seat }
 
 // All that a player knows. Nobody else's cards are in it, so an estimate has nothing to peek at.
@@ -77,4 +77,13 @@ pub fn risk(sight: Sight, note: Int) -> F64 {
   }
 
   1.0 - safety
+}
+
+// The chance of getting through a call's four notes, or none if this player can't call just now.
+pub fn chance_of_call(sight: Sight) -> F64? {
+  gasp = try sight.board.open_gasp()
+  if sight.seat != sight.board.turn or warns_of(gasp, sight.hand.trigger()) { return none }
+  var survival = 1.0
+  for ahead in 1..=warning_reach { survival *= 1.0 - risk(sight, gasp.after + ahead) }
+  survival
 }

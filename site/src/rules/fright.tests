@@ -1,9 +1,9 @@
 import ./board { Manner }
 import ./danger { is_believed }
 import ./game { Rivals }
-import ./helpers { play_round }
+import ./helpers { follow, play_round }
 import ./seats { Seat }
-import ./tactics { Plan }
+import ./tactics { Plan, Temperament }
 
 test "only a gasp scares anyone, and never into earning more" (
   seed: Int,
@@ -51,24 +51,30 @@ fn earnings(game: Game, notes: Int) -> Int? {
   (try trial.round).board.pots.at(before.turn) - before.pots.at(before.turn)
 }
 
-// Plays a round in which you gasp after each note, and tries each rival's turn both ways.
+// Plays a round in which you gasp after each note, and tries each rival's turn both ways, unless
+// it has a call.
 fn play_and_count(edit game: Game) -> PerSeat<Int> {
   var coins = per_seat(_ => 0)
   game.arm(:late)
   while game.outcome() is none {
     board = game.round?.board else panic("a card was armed")
     plan = game.rival_plan() else Plan { notes: 1, manner: :gasp }
-    if game.rivals.at(board.turn) is some(toy) and game.sight(board.turn, board) is some(sight) {
+    if not plan.calls
+        and game.rivals.at(board.turn) is some(toy)
+        and game.sight(board.turn, board) is some(sight) {
       var deaf = sight
       deaf.habits.you.gasp = Tally { stops: 1_000_000 }
-      bold = tactics.plan_turn(deaf, toy.temperament(), game.whim(board))
+      bold = tactics.plan_turn(
+        deaf,
+        Temperament { ..toy.temperament(), calls_from: 2.0 },
+        game.whim(board),
+      )
       if earnings(game, bold.notes) is some(more) and earnings(game, plan.notes) is some(earned) {
         coins.at(board.turn) += more - earned
       }
     }
 
-    for _ in 0..plan.notes { _ = game.crank(board.turn) }
-    _ = game.stop(board.turn, plan.manner)
+    follow(edit game, board.turn, plan)
   }
 
   coins
@@ -91,12 +97,15 @@ test "the coins scared off are what the survivors' bolder turns would really hav
   expect total > 0
 }
 
-// The same roll, stakes and coins, with every gasp of yours made calmly.
+// The same roll, stakes and calls, with every gasp of yours that wasn't called made calmly. One
+// that was called has moved coins, and its four notes are all behind.
 fn without_your_gasps(board: Board, first: Seat) -> Board {
   var calm = Board(first)
   for stop in board.stops {
     for _ in 0..stop.notes { calm.play_note() }
-    calm.pass_crank(if stop.seat == :you { :calm } else { stop.manner })
+    is_called = board.call_of(stop) is not none
+    calm.pass_crank(if stop.seat == :you and not is_called { :calm } else { stop.manner })
+    if is_called { calm.call_gasp() }
   }
 
   calm
@@ -113,7 +122,9 @@ test "a rival who scoffs plays as if you hadn't gasped, and isn't scared out of 
       while game.outcome() is none {
         board = game.round?.board else panic("a card was armed")
         plan = game.rival_plan() else Plan { notes: 1, manner: :gasp }
-        if game.rivals.at(board.turn) is some(toy) and not is_believed(game.habits().you) {
+        if not plan.calls
+            and game.rivals.at(board.turn) is some(toy)
+            and not is_believed(game.habits().you) {
           // With this record, a calm stop hints at nothing.
           var sight = game.sight(board.turn, board) else panic("a card was armed")
           sight.board = without_your_gasps(board, game.first_player())
@@ -122,8 +133,7 @@ test "a rival who scoffs plays as if you hadn't gasped, and isn't scared out of 
           scoffs += 1
         }
 
-        for _ in 0..plan.notes { _ = game.crank(board.turn) }
-        _ = game.stop(board.turn, plan.manner)
+        follow(edit game, board.turn, plan)
       }
 
       outcome = game.outcome() else panic("the round was played out")

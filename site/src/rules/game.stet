@@ -299,7 +299,7 @@ internal fn Game.whim(self, board: Board) -> Whim {
   tactics.draw_whim(dice(@seed, @past.size, :whims, turn: board.stops.size))
 }
 
-// What the rival who has the crank means to do with it, counting from their turn's first note. It's
+// What the rival who has the crank means to do with it, counting from their turn's start. It's
 // none if that's you, or nobody.
 pub fn Game.rival_plan(self) -> Plan? {
   claim (result is not none) == (@has_crank(:left) or @has_crank(:right))
@@ -308,6 +308,11 @@ pub fn Game.rival_plan(self) -> Plan? {
   claim if result is some(plan) and @round is some(round) {
     trigger = round.hand_of(round.board.turn).trigger()
     plan.notes == 1 or 1 < plan.notes < trigger - (round.board.played - round.board.run)
+  }
+
+  // It only has a call if the turn began straight after a gasp, and then it has the four notes.
+  claim if result is some(plan) and plan.calls and @round is some(round) {
+    plan.notes >= 4 and round.board.stops.last()?.manner == Manner.gasp
   }
 
   round = try @round
@@ -322,6 +327,13 @@ pub proof fn plans_last_the_turn(game: Game, seat: Seat) {
   claim if after_crank(game, seat) returns later and later.outcome() is none {
     later.rival_plan() == game.rival_plan()
   }
+
+  claim if after_call(game, seat) returns later { later.rival_plan() == game.rival_plan() }
+}
+
+fn after_call(take game: Game, seat: Seat) -> Game {
+  _ = game.call(seat)
+  game
 }
 
 fn after_crank(take game: Game, seat: Seat) -> Game {

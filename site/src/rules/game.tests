@@ -12,6 +12,25 @@ fn play_game(seed: Int, rivals: Rivals, armed: Stretch, reach: Int) -> Game {
   game
 }
 
+// What the turns of a round come to, from who played how far, gasped and called.
+fn recount(outcome: Outcome) -> PerSeat<Int> {
+  var pots = per_seat(_ => 0), rewards = per_seat(_ => 0)
+  for turn, stop in outcome.board.stops {
+    pots.at(stop.seat) += (1 + turn / 3) * stop.notes * (stop.notes + 1) / 2
+    is_true = outcome.hands.at(stop.seat).trigger() <= stop.after + 4
+    is_called = outcome.board.calls().any(call => call.gasp.after == stop.after)
+    if is_called and outcome.board.played > stop.after + 4 {
+      pots.at(stop.seat.next()) += pots.at(stop.seat) + 10
+      pots.at(stop.seat) = 0
+    }
+
+    if is_called and is_true { rewards.at(stop.seat) += 30 }
+    if stop.manner == :gasp and not is_called and not is_true { rewards.at(stop.seat) += 15 }
+  }
+
+  per_seat(seat => pots.at(seat) + rewards.at(seat))
+}
+
 type Reach = Int where 1 <= it <= 32
 
 test "a game has six rounds, and its scores match a recount from the turns" (
@@ -19,22 +38,22 @@ test "a game has six rounds, and its scores match a recount from the turns" (
   rivals: Rivals,
   armed: Stretch,
   reach: Reach,
+  manner: Manner,
+  calls: Bool,
 ) {
-  var game = play_game(seed, rivals, armed, reach)
-  game.next_round()
+  var game = Game(seed, rivals)
+  for _ in 0..6 {
+    play_round(edit game, armed, reach, manner, calls: calls)
+    game.next_round()
+  }
+
   expect game.is_over() and game.outcomes().size == 6
   for seat in Seat.all {
     var total = 0
     for outcome in game.outcomes() {
       if outcome.victim == seat { continue }
       total += outcome.hands.at(seat).armed.bonus
-      for turn, stop in outcome.board.stops {
-        if stop.seat != seat { continue }
-        total += (1 + turn / 3) * stop.notes * (stop.notes + 1) / 2
-        if stop.manner == :gasp and outcome.hands.at(seat).trigger() > stop.after + 4 {
-          total += 15
-        }
-      }
+      total += recount(outcome).at(seat)
     }
 
     expect game.score(seat) == total
@@ -153,7 +172,10 @@ test "a toy keeps its character in either seat" {
   expect bluffs.at(fox) > 8 * bluffs.at(rabbit)
 }
 
-test "a rival's plan is the same after each note of their turn" (seed: Int, rivals: Rivals) {
+test "a rival's plan is the same after their call and each note of their turn" (
+  seed: Int,
+  rivals: Rivals,
+) {
   var game = Game(seed, rivals)
   for _ in 0..6 {
     game.next_round()
@@ -161,6 +183,7 @@ test "a rival's plan is the same after each note of their turn" (seed: Int, riva
     while game.round is some(round) and not round.has_popped {
       (seat, planned) = (round.board.turn, game.rival_plan())
       plan = planned else Plan { notes: 1, manner: :gasp }
+      if plan.calls { expect game.call(seat) and game.rival_plan() == planned }
       for _ in 0..plan.notes {
         _ = game.crank(seat)
         expect game.outcome() is not none or game.rival_plan() == planned

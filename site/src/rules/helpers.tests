@@ -2,7 +2,7 @@ import ./board { Manner }
 import ./cards { Cards, Hand, Stretch }
 import ./game { Game }
 import ./round { Round }
-import ./seats { PerSeat }
+import ./seats { PerSeat, Seat }
 import ./tactics { Plan }
 
 // Your cards are 8, 17 and 30. The left seat has 12, 15 and 24, and the right has 10, 20 and 32.
@@ -24,13 +24,30 @@ pub fn take_turn(edit round: Round, notes: Int, manner: Manner = :calm) {
 }
 
 // Plays until the pop. You crank up to `reach` notes a turn, but stay short of your own trigger.
-pub fn play_round(edit game: Game, armed: Stretch, reach: Int, manner: Manner = :calm) {
+// With `calls`, you call whenever you may.
+pub fn play_round(
+  edit game: Game,
+  armed: Stretch,
+  reach: Int,
+  manner: Manner = :calm,
+  calls: Bool = false,
+) {
   game.arm(armed)
   while game.outcome() is none {
     board = game.round?.board else panic("a card was armed")
     room = game.your_cards().at(armed) - board.played - 1
-    plan = game.rival_plan() else Plan { notes: room.clamp(1, reach), manner }
-    for _ in 0..plan.notes { _ = game.crank(board.turn) }
-    _ = game.stop(board.turn, plan.manner)
+    yours = if calls and room >= 4 and board.open_gasp() is not none {
+      Plan { calls, notes: max(4, min(room, reach)), manner }
+    } else {
+      Plan { notes: room.clamp(1, reach), manner }
+    }
+
+    follow(edit game, board.turn, game.rival_plan() else yours)
   }
+}
+
+pub fn follow(edit game: Game, seat: Seat, plan: Plan) {
+  if plan.calls { expect game.call(seat) }
+  for _ in 0..plan.notes { _ = game.crank(seat) }
+  _ = game.stop(seat, plan.manner)
 }

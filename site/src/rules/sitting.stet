@@ -6,7 +6,7 @@ import ./cards { Stretch }
 import ./game { Game, Rivals }
 import ./seats { Seat }
 
-pub type Move = arm(Stretch) | crank(Seat) | stop(Seat, Manner) | next_round
+pub type Move = arm(Stretch) | call(Seat) | crank(Seat) | stop(Seat, Manner) | next_round
 
 // A practice game is one whose seed came from the address.
 pub data Transcript { seed: Int, is_practice: Bool, rivals: Rivals, moves: List<Move> }
@@ -50,18 +50,21 @@ fn apply(edit game: Game, move: Move) -> Bool {
   match move {
     :arm(card) if game.round is none => game.arm(card)
     :next_round if game.outcome() is not none and not game.is_over() => game.next_round()
-    :crank(seat) => return is_planned(game, none) and game.crank(seat)
-    :stop(seat, manner) => return is_planned(game, manner) and game.stop(seat, manner)
+    :call(seat) => return is_planned(game, move) and game.call(seat)
+    :crank(seat) => return is_planned(game, move) and game.crank(seat)
+    :stop(seat, manner) => return is_planned(game, move) and game.stop(seat, manner)
     else => return false
   }
 
   true
 }
 
-// Whether a stop, or else one more note, keeps to the plan of any rival who has the crank.
-fn is_planned(game: Game, stop: Manner?) -> Bool {
+// Whether a move keeps to the plan of any rival who has the crank.
+fn is_planned(game: Game, move: Move) -> Bool {
   (some(plan), some(round)) = (game.rival_plan(), game.round) else return true
-  if round.board.run < plan.notes { stop is none } else { stop == plan.manner }
+  board = round.board
+  if plan.calls and board.call is none { return move is :call(_) }
+  if board.run < plan.notes { move is :crank(_) } else { move == :stop(board.turn, plan.manner) }
 }
 
 pub fn Sitting.new(seed: Int, is_practice: Bool, rivals: Rivals) -> Sitting {
@@ -96,6 +99,7 @@ pub fn Sitting.make(edit self, move: Move) -> Bool {
   spec has_crank = old @game.round is some(was) and not was.has_popped and was.board.turn == :you
   claim match move {
     :arm(_) => result == (old @game.round is none)
+    :call(:you) => result == (has_crank and old @game.round is some(was) and was.allows_call(:you))
     :crank(:you) => result == has_crank
     :stop(:you, _) =>
       result == (has_crank and old @game.round is some(was) and was.board.has_played_enough())
@@ -107,6 +111,8 @@ pub fn Sitting.make(edit self, move: Move) -> Bool {
   claim if result {
     match (move, old @game.round, @game.round) {
       (:arm(card), _, some(now)) => now.hand_of(:you).armed == card
+      (:call(seat), some(was), some(now)) =>
+        was.board.turn == seat and now.board.is_one_call_after(was.board)
       (:crank(seat), some(was), some(now)) =>
         was.board.turn == seat and now.board.is_one_note_after(was.board, now.has_popped)
       (:stop(seat, manner), some(was), some(now)) =>
@@ -118,7 +124,9 @@ pub fn Sitting.make(edit self, move: Move) -> Bool {
 
   // A rival can make the next move of their plan, and nothing else can happen until they do.
   claim if old @game.rival_plan() is some(plan) and old @game.round?.board is some(board) {
-    next: Move = if board.run < plan.notes {
+    next: Move = if plan.calls and board.call is none {
+      :call(board.turn)
+    } else if board.run < plan.notes {
       :crank(board.turn)
     } else {
       :stop(board.turn, plan.manner)

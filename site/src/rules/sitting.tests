@@ -11,7 +11,12 @@ fn notes(seat: Seat, count: Int) -> List<Move> { List.filled(count, Move.crank(s
 
 // Every move that there is, for finding those that are allowed.
 fn all_moves() -> List<Move> {
-  turns = Seat.all.flat_map(seat => [Move.crank(seat), :stop(seat, :calm), :stop(seat, :gasp)])
+  turns = Seat.all.flat_map(seat => [
+    Move.call(seat),
+    :crank(seat),
+    :stop(seat, :calm),
+    :stop(seat, :gasp),
+  ])
   Stretch.all.map(card => Move.arm(card)) + turns + [Move.next_round]
 }
 
@@ -61,6 +66,14 @@ test "nor is one in which a rival plays more, less or in another manner than the
   yours = [Move.arm(:late)] + notes(:you, 3) + [Move.stop(:you, :calm)]
   restored = restore(transcript_of(yours + notes(:left, count) + [Move.stop(:left, manner)]))
   expect (restored is not none) == (count == 9 and manner == :calm)
+}
+
+test "nor is one that leaves out a rival's call, repeats it or makes one up" {
+  // Marzipan calls a gasp after three notes, and not one after 13.
+  (count, calls) = (each(3, 13), each(0..=2))
+  yours = [Move.arm(:late)] + notes(:you, count) + [Move.stop(:you, :gasp)]
+  restored = restore(transcript_of(yours + List.filled(calls, Move.call(:left)) + notes(:left, 1)))
+  expect (restored is not none) == (calls == (if count == 3 { 1 } else { 0 }))
 }
 
 test "nor is one with the same toy in both seats" {

@@ -1,12 +1,15 @@
-// How a rival chooses what to arm, how far to crank and whether to gasp.
+// How a rival chooses what to arm, whether to call, how far to crank and whether to gasp.
 import random { Rng }
 import ./board { Manner }
 import ./cards { Stretch }
-import ./danger { Sight, risk }
+import ./danger { Sight, chance_of_call, risk }
 import ./habits { warning_reach }
 
 // A rival judges the stakes by what a turn of this many notes would pay.
 const long_turn = 7
+
+// A chance of exactly a quarter can be worked out as 0.24999999999999994, and has to count as 25%.
+const float_error = 1e-13
 
 pub data Temperament {
   // The chance of a pop that they'd accept in one turn, with nothing to lose.
@@ -16,6 +19,8 @@ pub data Temperament {
   bluffing: F64,
   // The chance of arming the early card.
   haste: F64,
+  // The least chance of getting through the four notes at which they call a gasp.
+  calls_from: F64,
 }
 
 // A turn's dose of chance, which keeps a rival from being read like a clock.
@@ -28,7 +33,7 @@ pub data Whim {
 
 pub type Gap = Int where 1 <= it <= warning_reach
 
-pub data Plan { notes: Int, manner: Manner }
+pub data Plan { calls: Bool = false, notes: Int, manner: Manner }
 
 pub fn draw_whim(fresh: Rng) -> Whim {
   var rng = fresh
@@ -42,17 +47,24 @@ pub fn choose_card(temperament: Temperament, edit rng: Rng) -> Stretch {
 }
 
 pub fn plan_turn(sight: Sight, temperament: Temperament, whim: Whim) -> Plan {
-  claim result.notes >= 1
+  claim result.notes >= (if result.calls { 4 } else { 1 })
 
   // A rival only plays their own trigger when it's the very next note, and they have no choice.
   claim result.notes == 1 or sight.board.played + result.notes < sight.hand.trigger()
 
+  calls = chance_of_call(sight) is some(chance) and chance >= temperament.calls_from - float_error
+  dared = notes_unforced(sight, temperament, whim)
+  notes = if calls { max(warning_reach, dared) } else { dared }
+  is_close = sight.hand.trigger() - sight.board.played - notes <= warning_reach
+  urge = if is_close { temperament.candor } else { temperament.bluffing }
+  Plan { calls, notes, manner: if whim.drama < urge { :gasp } else { :calm } }
+}
+
+// How far a rival would crank if no call obliged them.
+pub fn notes_unforced(sight: Sight, temperament: Temperament, whim: Whim) -> Int {
   to_trigger = sight.hand.trigger() - sight.board.played
   room = if to_trigger > whim.gap { to_trigger - whim.gap } else { max(1, to_trigger - 1) }
-  notes = notes_within(sight, room, temperament.daring * whim.courage * temptation(sight))
-  is_close = to_trigger - notes <= warning_reach
-  urge = if is_close { temperament.candor } else { temperament.bluffing }
-  Plan { notes, manner: if whim.drama < urge { :gasp } else { :calm } }
+  notes_within(sight, room, temperament.daring * whim.courage * temptation(sight))
 }
 
 // From 0 to 1. It rises with the stakes, and falls with what the player stands to lose.

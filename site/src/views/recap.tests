@@ -37,18 +37,18 @@ test "the recap says when the trigger was yours" {
 test "a false gasp scares the rivals out of coins, and the recap counts them" {
   tab = open_game()
   tab.click("Arm note 25")
-  crank(tab, 3)
+  crank(tab, 12)
   tab.click("Gasp")
   wait_for_your_turn(tab)
 
-  // Marzipan plays three notes. The test above has her play five after a calm stop.
-  expect pots(tab) == "6 21 6"
+  // Marzipan doesn't call, and plays just one note.
+  expect pots(tab) == "1 1 78"
   while tab.is_enabled("Crank") { crank(tab, 1) }
   wait(3s)
   expect tab.texts(css(".recap .seat-you small")) == ["1 bluff"]
 
-  // With no hint at all she'd have dared six, a 31% risk, for 21 coins in place of 6.
-  expect tab.texts(css(".frights")) == ["Your gasping scared Marzipan out of 15 coins."]
+  // With no hint at all she'd have dared three, for 6 coins in place of 1.
+  expect tab.texts(css(".frights")) == ["Your gasping scared Marzipan out of 5 coins."]
 }
 
 test "hurried presses neither skip the recap nor arm a card" {

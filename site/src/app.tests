@@ -42,7 +42,7 @@ test "you're told when the rival before you gasped" {
   crank(tab, 1)
   tab.click("Gasp")
   wait_for_your_turn(tab)
-  expect tab.is_visible("Baron Fox gasped after 6 notes. Your turn: play at least one note.")
+  expect tab.is_visible("Baron Fox gasped after 6 notes. Your turn: crank, or call the bluff.")
 }
 
 test "playing a rival's trigger loses your round, and the others bank their bonuses" {

@@ -2,11 +2,13 @@
 import test_tabs { BrowserTab, becomes_true, css, open_tab, wait }
 import ./music/synthesizer { Speaker }
 import ./page_helpers {
-  Earplugs, crank, notes_played, open_deal_41, open_game, pots, scores, wait_for_note,
+  Earplugs, crank, notes_played, open_at_his_gasp, open_deal_41, pots, scores, wait_for_note,
   wait_for_your_turn,
 }
 
 with test_tabs, Speaker = Earplugs {}
+
+fn prompt(tab: BrowserTab) -> Text { tab.texts(css(".prompt")).join("") }
 
 fn wait_for_recap(tab: BrowserTab) { expect becomes_true(1m, () => tab.is_visible(css(".recap"))) }
 
@@ -24,14 +26,14 @@ test "Marzipan calls your bluff and takes your coins, even if she's interrupted 
     else => {}
   }
 
-  expect notes_played(tab) == 3
+  expect notes_played(tab) == 3 and prompt(tab) == "Marzipan called your bluff! 4 notes to go."
   wait_for_note(tab, 6)
   expect pots(tab) == "6 0 6"
   wait_for_note(tab, 7)
-  expect pots(tab) == "26 0 0"
+  expect pots(tab) == "26 0 0" and prompt(tab) == "Marzipan took 16 coins: your 6, and 10 more."
   wait_for_your_turn(tab)
   expect tab.texts(css(".slot.stop .place")) == ["3", "9", "14"] and tab.count(css(".gasp")) == 1
-  expect pots(tab) == "37 15 0"
+  expect pots(tab) == "37 15 0" and tab.count(css(".call, .no-call")) == 0
 }
 
 test "a bluff that isn't called earns 15 at the pop, and a true gasp that can't be earns nothing" {
@@ -60,4 +62,80 @@ test "at 23% Captain Tin calls a true gasp, which earns 30, and Marzipan doesn't
   wait_for_recap(tab)
   expect notes_played(tab) == 12 and scores(tab) == banked
   expect tab.texts(css(".recap .seat-you span")) == [yours]
+}
+
+test "you call Baron Fox, play the four notes and take his coins, with or without reloads" {
+  reloads = each(false, true)
+  tab = open_at_his_gasp(7, 24)
+  expect pots(tab) == "15 21 6" and tab.is_visible("Stakes ×2")
+  expect tab.texts(css(".call small")) == ["Take 31 coins · 16% chance"]
+  tab.click("Call the bluff")
+  if reloads { tab.reload() }
+  expect notes_played(tab) == 14 and prompt(tab) == "You called Baron Fox’s bluff! 4 notes to go."
+  expect tab.is_focused("Crank") and tab.count(css(".call")) == 0
+  crank(tab, 3)
+  if reloads { tab.reload() }
+  for key in ["s", "g", "b"] { tab.press(key) }
+  expect pots(tab) == "15 21 18" and prompt(tab) == "You called Baron Fox’s bluff! 1 note to go."
+  expect tab.is_disabled("Stop") and tab.is_disabled("Gasp")
+  crank(tab, 1)
+  if reloads { tab.reload() }
+  expect pots(tab) == "15 0 57" and prompt(tab) == "You took 31 coins: Baron Fox’s 21, and 10 more."
+  tab.click("Stop")
+  wait_for_recap(tab)
+  expect tab.texts(css(".played.seat-left .place")).join(" ") == "4 5 6 7 8 19 20"
+  expect notes_played(tab) == 21 and scores(tab) == "46 0 82"
+}
+
+test "calling a true gasp pops the box on you, and earns the gasper 30" {
+  tab = open_at_his_gasp(1, 24)
+  expect pots(tab) == "10 28 6" and tab.texts(css(".call small")) == ["Take 38 coins · 22% chance"]
+  tab.press("b")
+  crank(tab, 2)
+  wait_for_recap(tab)
+  expect notes_played(tab) == 16 and scores(tab) == "35 73 0"
+  expect tab.texts(css(".recap .seat-right span")) == ["Banked 28 + 15 bonus + 30 for being called"]
+}
+
+test "you're told if your own trigger rules out a call, and B then does nothing" {
+  tab = open_at_his_gasp(1, 18)
+  expect tab.is_visible("Your own trigger rules out a call.") and tab.count(css(".call")) == 0
+  tab.press("b")
+  crank(tab, 1)
+  expect tab.count(css(".no-call")) == 0
+  tab.click("Stop")
+  expect tab.name_of(css("#note-15")) == "Note 15, played by you, stop"
+}
+
+test "a pop on the fourth note takes nothing, and the called bluff earns nothing" {
+  tab = open_at_his_gasp(17, 31)
+  expect notes_played(tab) == 16 and pots(tab) == "45 10 6"
+  tab.click("Call the bluff")
+  crank(tab, 4)
+  wait_for_recap(tab)
+  expect scores(tab) == "60 25 0"
+}
+
+test "hurried presses crank, and the offer goes with your first note" {
+  tab = open_at_his_gasp(7, 24)
+  expect tab.is_focused("Crank")
+  tab.press(each("enter", "space"))
+  tab.press("b")
+  expect notes_played(tab) == 15 and tab.count(css(".call")) == 0 and tab.is_enabled("Stop")
+}
+
+test "B does nothing while the rules are open, and they don't undo a call" {
+  tab = open_at_his_gasp(7, 24)
+  for key in ["?", "b", "escape"] { tab.press(key) }
+  expect tab.is_enabled("Call the bluff")
+  for key in ["b", "?", "escape"] { tab.press(key) }
+  expect prompt(tab) == "You called Baron Fox’s bluff! 4 notes to go."
+}
+
+test "a caller who's through the four notes is still warned of their own trigger" {
+  tab = open_at_his_gasp(219, 19)
+  tab.press("b")
+  crank(tab, 4)
+  expect prompt(tab)
+    == "You took 38 coins: Baron Fox’s 28, and 10 more. Your own trigger is next. Stop now!"
 }

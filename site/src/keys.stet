@@ -4,7 +4,7 @@ import ./audio
 import ./play
 import ./rules/cards { Stretch }
 
-pub type Action = arm(Stretch) | crank | stop | gasp | mute | help
+pub type Action = arm(Stretch) | crank | stop | gasp | call | mute | help
 
 pub const commands: List<Command<Action>> = [
   Command { id: :arm(:early), label: "Arm your early card", keys: "1" },
@@ -13,6 +13,7 @@ pub const commands: List<Command<Action>> = [
   Command { id: :crank, label: "Crank one note", keys: "c" },
   Command { id: :stop, label: "Stop", keys: "s" },
   Command { id: :gasp, label: "Stop with a gasp", keys: "g" },
+  Command { id: :call, label: "Call the bluff", keys: "b" },
   Command { id: :mute, label: "Mute", keys: "m" },
   Command { id: :help, label: "How to play", keys: "?" },
 ]
@@ -34,6 +35,7 @@ pub fn press(event: KeyEvent) {
     :crank => play.crank()
     :stop => play.stop(:calm)
     :gasp => play.stop(:gasp)
+    :call => play.call()
     :mute => audio.toggle()
     :help => play.open_rules()
   }

@@ -62,6 +62,16 @@ pub fn expect_deal_41_to_come_round(tab: BrowserTab) {
   expect tab.is_visible("Stakes ×2") and pots(tab) == "45 3 6"
 }
 
+// Plays three notes and stops. With these tests' deals, Baron Fox gasps as the crank comes back.
+pub fn open_at_his_gasp(seed: Int, armed: Int) -> BrowserTab {
+  tab = open_game(seed: seed)
+  tab.click("Arm note {armed}")
+  crank(tab, 3)
+  tab.click("Stop")
+  wait_for_your_turn(tab)
+  tab
+}
+
 pub fn wait_for_your_turn(tab: BrowserTab) {
   expect becomes_true(1m, () => tab.is_enabled("Crank"))
 }

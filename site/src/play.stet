@@ -60,6 +60,10 @@ pub fn object_name(seat: Seat) -> Text {
   if seat == :you { "you" } else { name_of(seat) }
 }
 
+pub fn possessive(seat: Seat) -> Text {
+  if seat == :you { "your" } else { "{name_of(seat)}’s" }
+}
+
 pub fn swap_rival(seat: Seat) { @current.swap_rival(seat) }
 
 pub fn begin() {
@@ -79,6 +83,7 @@ pub fn arm(card: Stretch) {
 }
 
 // A view can only make your moves. The rivals' are made in this file.
+pub fn call() { call_as(:you) }
 pub fn crank() { crank_as(:you) }
 pub fn stop(manner: Manner) { stop_as(:you, manner) }
 

@@ -3,12 +3,16 @@
 import ../music/tune { Tune }
 import ./board { Board }
 import ./cards { Cards }
+import ./danger { Sight, chance_of_call }
 import ./fright { coins_scared_off }
 import ./game { Game, Rivals }
 import ./habits { Habits }
 import ./roll { Slot }
 import ./round { Outcome }
 import ./seats { PerSeat, Seat, per_seat }
+
+// What you can do about the gasp that has just been made.
+pub type Offer = call(prize: Int, chance: F64) | ruled_out
 
 pub data Scene {
   rivals: Rivals,
@@ -20,6 +24,7 @@ pub data Scene {
   board: Board,
   slots: List<Slot>,
   habits: Habits,
+  offer: Offer?,
   // These two wait for this round's pop.
   outcome: Outcome?,
   scared_off: PerSeat<Int>,
@@ -55,8 +60,14 @@ pub fn scene_of(game: Game) -> Scene {
     next.note == result.board.played + 1 and next.risk is not none
   }
 
+  // You're offered a call just when the rules would accept it, for just what it would take.
+  claim (result.offer is some(:call(_, _)))
+    == (game.round is some(round) and round.allows_call(:you))
+  claim if result.offer is some(:call(prize, _)) { prize == result.board.pots.right + 10 }
+
   board = game.round?.board else Board(game.first_player())
   outcome = game.outcome()
+  sight = game.sight(:you, board)
   Scene {
     rivals: game.rivals,
     round_number: game.round_number(),
@@ -64,8 +75,9 @@ pub fn scene_of(game: Game) -> Scene {
     your_cards: game.your_cards(),
     has_started: game.round is not none,
     board,
-    slots: roll.slots(board, game.your_cards(), game.sight(:you, board), outcome),
+    slots: roll.slots(board, game.your_cards(), sight, outcome),
     habits: game.habits(),
+    offer: offer_to(sight),
     outcome,
     scared_off: outcome.map(ended => coins_scared_off(game, ended)) else per_seat(_ => 0),
     outcomes: game.outcomes(),
@@ -73,4 +85,12 @@ pub fn scene_of(game: Game) -> Scene {
     leaders: game.leaders(),
     is_over: game.is_over(),
   }
+}
+
+fn offer_to(yours: Sight?) -> Offer? {
+  sight = try yours
+  gasp = try sight.board.open_gasp()
+  if sight.board.turn != sight.seat { return none }
+  chance = chance_of_call(sight) else return Offer.ruled_out
+  Offer.call(sight.board.prize_for(gasp), chance)
 }

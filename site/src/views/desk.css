@@ -37,11 +37,13 @@
 .trigger-card small { font-size: 0.8rem; font-weight: 600; color: inherit; }
 
 .moves button { display: grid; justify-items: center; gap: 0.1rem; font-size: 1.4rem; }
-.moves small { font: 500 0.82rem/1.3 var(--font-sans); color: inherit; }
+.aside button.call { --edge: #650f1a; display: grid; justify-items: center; padding-inline: 0.4rem; background: var(--crimson); color: white; }
+.no-call { font-size: 0.85rem; line-height: 1.3; color: #ff8d8d; }
+.moves small, .call small { font: 500 0.82rem/1.3 var(--font-sans); color: inherit; }
 
 @media (hover: hover) and ((min-width: 1001px) or ((min-width: 601px) and (min-height: 501px))) {
-  .moves button { position: relative; }
-  .moves button::after {
+  .moves button, .call { position: relative; }
+  :is(.moves button, .call)::after {
     content: attr(aria-keyshortcuts);
     position: absolute;
     top: 0.4rem;
@@ -69,9 +71,11 @@
   .cards, .moves { gap: 0.5rem; }
   .moves button { align-content: start; padding: 0.7rem 0.4rem; font-size: 1.2rem; }
   .moves small { font-size: 0.75rem; }
+  .call small { font-size: 0.7rem; }
   .trigger-card { padding: 0.5rem 0.6rem 0.6rem; }
   .trigger-card span { display: none; }
   .trigger-card b { font-size: 2rem; }
   .trigger-card small { font-size: 0.72rem; line-height: 1.15; }
   .aside button { padding: 0.5rem 0.4rem; font-size: 0.95rem; }
+  .aside button.call { padding: 0.3rem 0.1rem; }
 }

@@ -2,6 +2,7 @@
 import icons { Icon }
 import ../play
 import ../preview
+import ../rules/board { Call, bounty }
 import ../rules/cards { Stretch }
 import ../rules/roll { percent }
 import ./credibility { Credibility }
@@ -33,7 +34,27 @@ view SideButton() {
     <button class="brass" autofocus on.click={play.open_finale()}>"See who won"</button>
   } else if play.shows_recap {
     <button class="brass" autofocus on.click={play.next_round()}>"Next round"</button>
+  } else if play.scene.offer is some(:call(prize, chance)) {
+    <CallButton prize={prize} chance={chance}/>
+  } else if play.scene.offer is some(:ruled_out) {
+    <p class="no-call" role="status">"Your own trigger rules out a call."</p>
   }
+}
+
+// A call can't be taken back, so this keeps well away from Crank, and never takes the focus.
+view CallButton(prize: Int, chance: F64) {
+  live terms = "Take {prize} coins · {percent(chance)}% chance"
+
+  <button
+    class="felt call"
+    aria-label="Call the bluff"
+    aria-description={@terms}
+    aria-keyshortcuts="b"
+    on.click={play.call()}
+  >
+    "Call the bluff"
+    <small>{@terms}</small>
+  </button>
 }
 
 view Arming() {
@@ -81,6 +102,8 @@ view Cranking() {
       class.dire={is_own_trigger_next()}
       aria-label="Crank"
       aria-keyshortcuts="c"
+      // This brings the focus back after a call.
+      key={@board.call is none}
       autofocus={play.is_your_turn}
       disabled={not play.is_your_turn}
       on.click={play.crank()}
@@ -126,13 +149,27 @@ fn is_own_trigger_next() -> Bool {
 fn prompt() -> Text {
   board = play.in_view
   if play.outcome is not none { return "Pop!" }
+  if board.call is some(call) { return call_so_far(call) }
   if not play.is_your_turn { return "{play.name_of(board.turn)} has the crank." }
   match (is_own_trigger_next(), board.can_stop()) {
     (true, true) => "Your own trigger is next. Stop now!"
     (true, false) => "Your own trigger is next, and you have to play it."
     (false, true) => "One more? Each extra note pays more."
+    (false, false) if play.scene.offer is some(:call(_, _)) =>
+      "{last_turn()}Your turn: crank, or call the bluff."
     (false, false) => "{last_turn()}Your turn: play at least one note."
   }
+}
+
+fn call_so_far(call: Call) -> Text {
+  (caller, whose) = (play.name_of(call.caller()), play.possessive(call.gasp.seat))
+  if not call.is_won() {
+    left = play.in_view.notes_owed().with_noun("note", "notes")
+    return "{caller} called {whose} bluff! {left} to go."
+  }
+
+  taking = "{caller} took {call.taken} coins: {whose} {call.taken - bounty}, and {bounty} more."
+  if is_own_trigger_next() { "{taking} Your own trigger is next. Stop now!" } else { taking }
 }
 
 fn last_turn() -> Text {

@@ -1,5 +1,7 @@
 // Calling a bluff, on the page. Coins are in the page's order: left, right and then yours.
+import sim { always }
 import test_tabs { BrowserTab, becomes_true, css, open_tab, wait }
+import ./music/cues { Cue }
 import ./music/synthesizer { Speaker }
 import ./page_helpers {
   Earplugs, crank, notes_played, open_at_his_gasp, open_deal_41, pots, scores, wait_for_note,
@@ -138,4 +140,38 @@ test "a caller who's through the four notes is still warned of their own trigger
   crank(tab, 4)
   expect prompt(tab)
     == "You took 38 coins: Baron Fox’s 28, and 10 more. Your own trigger is next. Stop now!"
+}
+
+fn cues_heard() -> List<Cue> {
+  Speaker.play.calls.map(call => call.args.cue).filter(cue => cue is not :pluck(_, _))
+}
+
+test "your call has its own sound, marks its four notes, and leaves the bluffer caught" {
+  tab = open_at_his_gasp(7, 24)
+  before = cues_heard()
+  expect tab.count(css(".called")) == 0
+  tab.press("b")
+  expect tab.texts(css(".called .place")) == ["15", "16", "17", "18"]
+  crank(tab, 3)
+  expect tab.name_of(css("#note-17")) == "Note 17, in your call, played by you"
+  expect cues_heard() == before + [Cue.call]
+    and tab.texts(css(".remark")) == ["My heart! No further!"]
+  crank(tab, 1)
+  expect cues_heard() == before + [Cue.call, :coins]
+  expect tab.texts(css(".remark")) == ["Unmasked! And robbed!"]
+}
+
+test "a rival who calls doesn't look scared even for a moment" {
+  tab = open_deal_41()
+  always(
+    () => tab.count(css(".portrait.scared")) == 0,
+    () => {
+      tab.click("Gasp")
+      expect tab.texts(css(".remark")) == ["Fibber! I call!"]
+      wait_for_note(tab, 9)
+    },
+  )
+
+  expect tab.count(css(".seat-left .portrait.calling")) == 1
+  expect cues_heard() == [Cue.latch, :gasp, :call, :coins]
 }

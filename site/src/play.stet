@@ -16,6 +16,9 @@ const eighth = 190ms
 const thinking_time = 1100ms
 const hesitation = 350ms
 
+// A rival lingers this much longer over making a call, and over winning it.
+const flourish = 900ms
+
 // Jack has the stage for this long. It also keeps one press too many from skipping the recap.
 const jacks_moment = 1500ms
 
@@ -87,12 +90,15 @@ pub fn call() { call_as(:you) }
 pub fn crank() { crank_as(:you) }
 pub fn stop(manner: Manner) { stop_as(:you, manner) }
 
-fn call_as(seat: Seat) { _ = make(:call(seat)) }
+fn call_as(seat: Seat) {
+  if make(:call(seat)) { audio.play(:call) }
+}
 
 fn crank_as(seat: Seat) {
   if not make(:crank(seat)) { return }
   audio.pluck(@melody, @in_view.played)
   if @outcome is not none { audio.play(:pop) }
+  if @in_view.has_just_won_call() { audio.play(:coins) }
   if @scene.is_over and not @is_practice {
     career.add_game(@current.transcript.seed, @scene.scores.you, @is_leading)
   }
@@ -163,11 +169,14 @@ task take_rivals_turns {
 // The turn may have been broken off, so this plays what's left of it.
 fn act_out(seat: Seat, plan: Plan) {
   // If they thought about it first, they'd have to look scared meanwhile, or give the call away.
+  // allow(stops-itself): a call leaves the crank where it is.
   if plan.calls { call_as(seat) }
   await sleep(thinking_time)
+  if @in_view.call is not none and @in_view.run == 0 { await sleep(flourish) }
   for _ in @in_view.run..plan.notes {
     crank_as(seat)
     await sleep(time_for(@in_view.played))
+    if @in_view.has_just_won_call() { await sleep(flourish) }
   }
 
   await sleep(hesitation)

@@ -52,8 +52,14 @@ fn sounds_of(ending: Scene) -> List<Cue> {
   var sounds: List<Cue> = [:latch]
   for i, pin in tune.pins[..ending.board.played] {
     sounds.push(:pluck(tune.pitch(pin.step), pin.bass.map(step => tune.pitch(step) - 12)))
+    if i + 1 < ending.board.played
+        and ending.board.calls().any(call => call.gasp.after + 4 == i + 1) {
+      sounds.push(:coins)
+    }
+
     if ending.board.stops.first_where(turn => turn.after == i + 1) is some(turn) {
       sounds.push(if turn.manner == :gasp { :gasp } else { :handover })
+      if ending.board.call_of(turn) is not none { sounds.push(:call) }
     }
   }
 
@@ -62,7 +68,7 @@ fn sounds_of(ending: Scene) -> List<Cue> {
   sounds
 }
 
-test "each round plays its own tune, and the rivals crank and stop exactly as they planned" {
+test "each round plays its own tune, and the rivals call, crank and stop exactly as they planned" {
   set_time_limit(120s)
 
   // The second seed's composer repeats itself in round 3.

@@ -6,6 +6,7 @@ pub type Cue =
   | latch
   | handover
   | gasp
+  | call
   | pop
   | coins
   | fanfare
@@ -32,6 +33,7 @@ pub fn tones(cue: Cue) -> List<Tone> {
     :latch => [click(1800.0, 0.5), click(900.0, 0.7, delay: 0.09), thud(0.3, delay: 0.09)]
     :handover => [click(700.0, 0.5), thud(0.2)]
     :gasp => gasp()
+    :call => challenge()
     :pop => pop()
     :coins => arpeggio([91, 96, 100, 103], 0.06, 0.09)
     :fanfare => arpeggio([72, 76, 79, 84, 79, 84, 88, 91, 96], 0.12, 0.22)
@@ -87,6 +89,16 @@ fn gasp() -> List<Tone> {
   })
 
   chord + [breath]
+}
+
+// A drum roll, which lets the gasp's breath be heard, and then two rising notes on a bugle.
+fn challenge() -> List<Tone> {
+  drum = List.filled_by(9, i => click(1500.0, 0.2 + 0.05 * F64(i), delay: 0.05 * F64(i)))
+  bugle = [(67, 0.5, 0.25), (74, 0.68, 1.1)].map(((pitch, delay, length)) => {
+    Tone { wave: :sawtooth, hertz: hertz_of(pitch), loudness: 0.22, delay, attack: 0.02, length }
+  })
+
+  drum + bugle + [thud(0.5, delay: 0.5)]
 }
 
 // The lid bangs, the spring twangs, and Jack cackles.

@@ -7,9 +7,26 @@ import ./round { Outcome }
 import ./scene { Scene }
 import ./seats { Seat }
 
-pub type Mood = watching | cranking | scared | doubting | content | gasping | popped | gloating
+pub type Mood =
+  | watching
+  | cranking
+  | scared
+  | doubting
+  | calling
+  | caught
+  | content
+  | gasping
+  | popped
+  | gloating
 
 pub fn mood_of(seat: Seat, scene: Scene) -> Mood {
+  // A caller never looks scared, and nobody looks like a caller before they've called.
+  claim (result == :calling)
+    == (scene.has_started
+      and scene.outcome is none
+      and scene.board.call is not none
+      and scene.board.turn == seat)
+
   if not scene.has_started { return :watching }
   if scene.outcome is some(outcome) { return mood_after(seat, outcome) }
 
@@ -19,12 +36,14 @@ pub fn mood_of(seat: Seat, scene: Scene) -> Mood {
 
 fn mood_in_play(seat: Seat, board: Board, habits: Habits) -> Mood {
   if seat == board.turn {
+    if board.call is not none { return :calling }
     last = board.stops.last() else return :cranking
     if last.manner == :calm { return :cranking }
     return if is_believed(habits.at(last.seat)) { :scared } else { :doubting }
   }
 
   own = board.stops.last_where(stop => stop.seat == seat) else return :watching
+  if board.call_of(own) is some(call) and call.is_won() { return :caught }
   if has_run_out(own, board) { return :watching }
   if own.manner == :gasp { :gasping } else { :content }
 }
@@ -44,24 +63,32 @@ table lines(toy: Toy, mood: Mood) -> List<Text> {
   _       | :watching or :cranking => []
   :rabbit | :scared                => ["Oh no. Oh dear. Must I?", "I don’t like this one bit."]
   :rabbit | :doubting              => ["You said that last time…", "I’m nearly sure that’s a fib."]
+  :rabbit | :calling               => ["Sorry, but I call!", "Fibber! I call!"]
+  :rabbit | :caught                => ["It was only a little fib!", "Oh, my ears are burning."]
   :rabbit | :content               => ["That’s plenty for me.", "There. All done.", "Your go, please."]
   :rabbit | :gasping               => ["Eek! Take it away!", "Not one more note!", "I can’t look!"]
   :rabbit | :popped                => ["My poor nerves!", "I knew it, I knew it!"]
   :rabbit | :gloating              => ["Oh! Was that mine? Sorry!", "Hee hee. I mean, oh dear."]
   :fox    | :scared                => ["Hm. That sounded real.", "Gently does it…"]
   :fox    | :doubting              => ["Amateur dramatics.", "I invented that gasp."]
+  :fox    | :calling               => ["I call, dear friend.", "Piffle! I call."]
+  :fox    | :caught                => ["Unmasked! And robbed!", "Everyone’s a critic."]
   :fox    | :content               => ["After you, dear friend.", "Perfectly safe, I’m sure.", "Do carry on."]
   :fox    | :gasping               => ["Heavens! I daren’t!", "Doom! Doom, I tell you!", "My heart! No further!"]
   :fox    | :popped                => ["This is an outrage.", "I meant to do that."]
   :fox    | :gloating              => ["Who could have done that?", "And… curtain."]
   :robot  | :scared                => ["Hazard noted. Advancing.", "Slight rattle in knees."]
   :robot  | :doubting              => ["False alarm. Charge!", "Warning ignored."]
+  :robot  | :calling               => ["I call! Forward march!", "Bluff detected. I call!"]
+  :robot  | :caught                => ["Cover blown.", "Supplies captured."]
   :robot  | :content               => ["Halt. Next soldier.", "Ground taken.", "At ease."]
   :robot  | :gasping               => ["Retreat! Retreat!", "Mines ahead!", "Alarm! Alarm!"]
   :robot  | :popped                => ["Man down. It is me.", "Does not compute."]
   :robot  | :gloating              => ["Direct hit.", "Ambush complete."]
   :owl    | :scared                => ["A credible witness.", "The odds have worsened."]
   :owl    | :doubting              => ["Your record says otherwise.", "Statistically, a fib."]
+  :owl    | :calling               => ["I call. Show your proof.", "Doubtful. I call."]
+  :owl    | :caught                => ["I stand corrected.", "Refuted. How vexing."]
   :owl    | :content               => ["That will suffice.", "As calculated.", "Next, please."]
   :owl    | :gasping               => ["Hoo! Too close!", "Most alarming!", "I must stop at once!"]
   :owl    | :popped                => ["A rounding error.", "Highly improbable!"]

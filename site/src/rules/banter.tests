@@ -24,9 +24,9 @@ test "a rival keeps up a gasp until its four notes have been played" {
   expect mood_in_play(:left, round.board, observe([], none)) == :watching
 }
 
-test "all through a turn, a rival scoffs at a gasp just if their plan ignored it" {
+test "all through a turn, a rival scoffs at a gasp just if their plan ignored it and didn't call it" {
   var scoffs = 0
-  for seed in 0..30 {
+  for seed in 0..120 {
     var game = Game(seed, Rivals { left: :fox, right: :robot })
     for _ in 0..6 {
       game.next_round()
@@ -36,7 +36,8 @@ test "all through a turn, a rival scoffs at a gasp just if their plan ignored it
         seat = before.board.turn
         plan = game.rival_plan() else Plan { notes: 1, manner: :gasp }
         if plan.calls { expect game.call(seat) }
-        is_ignored = before.board.stops.last() is some(last)
+        is_ignored = not plan.calls
+          and before.board.stops.last() is some(last)
           and last.manner == :gasp
           and not is_believed(before.habits.at(last.seat))
         for _ in 0..plan.notes {
@@ -52,4 +53,21 @@ test "all through a turn, a rival scoffs at a gasp just if their plan ignored it
   }
 
   expect scoffs > 100
+}
+
+test "a gasper only looks caught once the caller is through, and until their own next turn" {
+  var round = round_with(:late, :late, :late)
+  take_turn(edit round, 1)
+  take_turn(edit round, 1, :gasp)
+  habits = observe([], none)
+  expect round.call(:right)
+  for _ in 0..4 {
+    expect mood_in_play(:left, round.board, habits) == :gasping
+    expect mood_in_play(:right, round.board, habits) == :calling and round.crank(:right)
+  }
+
+  expect mood_in_play(:left, round.board, habits) == :caught and round.stop(:right, :calm)
+  expect mood_in_play(:left, round.board, habits) == :caught
+  take_turn(edit round, 1)
+  expect mood_in_play(:left, round.board, habits) == :cranking
 }

@@ -126,6 +126,10 @@ pub fn Board.notes_owed(self) -> Int {
   if @call is none { 0 } else { max(0, warning_reach - @run) }
 }
 
+pub fn Board.has_just_won_call(self) -> Bool {
+  @call is some(call) and call.is_won() and @run == warning_reach
+}
+
 pub fn Board.can_stop(self) -> Bool {
   claim result == @has_played_enough()
 

@@ -2,6 +2,7 @@
 import ./board { Board, Manner }
 import ./cards { Cards, Hand, Note, tune_length }
 import ./danger { Sight }
+import ./habits { warns_of }
 import ./round { Outcome }
 import ./seats { Seat }
 
@@ -13,6 +14,8 @@ pub data Slot {
   player: Seat?,
   // How the turn ended, if it ended on this note.
   stop: Manner?,
+  // Whose call has this among its four notes.
+  caller: Seat?,
   // Your hunch, for a note that's still to come.
   risk: F64?,
 }
@@ -41,6 +44,7 @@ internal fn slots(board: Board, yours: Cards, sight: Sight?, ending: Outcome?) -
       mark: mark_on(note, yours, sight, ending),
       player: player_of(board, note),
       stop: board.stops.first_where(stop => stop.after == note)?.manner,
+      caller: board.calls().first_where(call => warns_of(call.gasp, note))?.caller(),
       risk: if ending is none
           and sight is some(seen)
           and board.played < note <= seen.hand.trigger() {

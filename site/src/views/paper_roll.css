@@ -63,6 +63,10 @@ ol { display: grid; grid-template-columns: repeat(32, minmax(0, 1fr)); padding: 
 .place { font-size: 0.72rem; line-height: 1.7; text-align: center; color: #6b5140; }
 .next .place { font-weight: 800; color: var(--ink); }
 
+/* A call's four notes are a dark band, on which those still to play are lit. */
+.called .place { background: var(--ink); color: var(--haze); }
+.called:not(.played) .place { font-weight: 800; color: var(--gold); }
+
 .flag, .gasp {
   position: absolute;
   z-index: 2;

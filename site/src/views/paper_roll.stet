@@ -33,6 +33,7 @@ view NoteSlot(slot: Slot) {
     class.ringing={@is_latest or preview.note == slot.note}
     class.popped={@is_latest and play.outcome is not none}
     class.stop={slot.stop is not none}
+    class.called={slot.caller is not none}
     aria-label={describe(slot)}
   >
     <span class="staff">
@@ -66,6 +67,7 @@ fn describe(slot: Slot) -> Text {
     :armed(seat) => parts.push("armed by {play.object_name(seat)}")
   }
 
+  if slot.caller is some(seat) { parts.push("in {play.possessive(seat)} call") }
   if slot.player is some(seat) { parts.push("played by {play.object_name(seat)}") }
   if slot.stop is some(manner) {
     parts.push(if manner == :gasp { "gasp" } else { "stop" })

@@ -15,8 +15,9 @@
 .pupil { fill: var(--ink); translate: var(--gaze, 0) 1px; }
 
 .head { transform-origin: 0 45px; animation: sway 2.6s var(--lag, 0s) infinite alternate ease-in-out; }
-:is(.cranking, .doubting, .gloating) .head { animation-duration: 450ms; }
+:is(.cranking, .doubting, .calling, .gloating) .head { animation-duration: 450ms; }
 :is(.scared, .gasping) .head { animation: tremble 140ms infinite; }
+.caught .head { rotate: -8deg; animation: reel 700ms; }
 .popped .head { rotate: 14deg; animation: reel 700ms; }
 
 @keyframes blink { 0%, 95%, 100% { scale: 1; } 97% { scale: 1 0.1; } }

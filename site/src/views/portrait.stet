@@ -16,7 +16,7 @@ pub view Portrait(toy: Toy, mood: Mood) {
       for x in [-19, 19] { <Eye x={x} mood={mood}/> }
       <path class="line" d={brows(mood)}/>
       <path class="line mouth" d={mouth(mood)}/>
-      if mood is :scared | :gasping {
+      if mood is :scared | :gasping | :caught {
         <path class="sweat" d="M44 -30q-9 14 0 15q9 -1 0 -15Z"/>
       }
     </g>
@@ -39,10 +39,11 @@ view Eye(x: Int, mood: Mood) {
 }
 
 table brows(mood: Mood) -> Str {
-  :cranking                      => "M-29 -23L-11 -18M29 -23L11 -18"
-  :scared or :gasping or :popped => "M-30 -22L-12 -28M30 -22L12 -28"
-  :doubting                      => "M-29 -17L-10 -16M10 -24Q20 -32 30 -24"
-  else                           => "M-27 -21Q-19 -25 -12 -22M27 -21Q19 -25 12 -22"
+  :calling                                  => "M-31 -26L-9 -15M31 -26L9 -15"
+  :cranking                                 => "M-29 -23L-11 -18M29 -23L11 -18"
+  :scared or :gasping or :caught or :popped => "M-30 -22L-12 -28M30 -22L12 -28"
+  :doubting                                 => "M-29 -17L-10 -16M10 -24Q20 -32 30 -24"
+  else                                      => "M-27 -21Q-19 -25 -12 -22M27 -21Q19 -25 12 -22"
 }
 
 table mouth(mood: Mood) -> Str {
@@ -50,6 +51,8 @@ table mouth(mood: Mood) -> Str {
   :cranking             => "M-7 32H7"
   :scared               => "M-12 33l6 -4l6 4l6 -4l6 4"
   :doubting             => "M-9 33Q3 34 11 28"
+  :calling              => "M-12 30Q2 40 14 26"
+  :caught               => "M-10 36Q0 27 10 36"
   :gasping              => "M0 27a7 9 0 1 0 0.1 0Z"
   :popped               => "M-11 38Q0 22 11 38Z"
   :gloating             => "M-15 27Q0 50 15 27Z"

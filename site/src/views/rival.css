@@ -35,6 +35,7 @@
   border-top-color: var(--paper);
 }
 .remark.loud { --paper: #d92b3c; color: white; font-weight: 800; rotate: -3deg; }
+.remark.bold { --paper: var(--gold); font-weight: 800; }
 
 @keyframes speak { from { opacity: 0; scale: 0.6; } }
 

@@ -13,7 +13,14 @@ pub view Rival(seat: Seat, toy: Toy) {
   <div class="rival seat-{seat.name}" class.waiting={play.is_in_lobby}>
     <div class="figure">
       if banter.remark(toy, @mood, play.scene.round_number + @turns_taken) is some(remark) {
-        <p class="remark" class.loud={@mood == :gasping} key={remark}>{remark}</p>
+        <p
+          class="remark"
+          class.loud={@mood == :gasping}
+          class.bold={@mood == :calling}
+          key={remark}
+        >
+          {remark}
+        </p>
       }
       <Portrait toy={toy} mood={@mood}/>
     </div>

@@ -87,6 +87,11 @@ test "you call Baron Fox, play the four notes and take his coins, with or withou
   wait_for_recap(tab)
   expect tab.texts(css(".played.seat-left .place")).join(" ") == "4 5 6 7 8 19 20"
   expect notes_played(tab) == 21 and scores(tab) == "46 0 82"
+  expect tab.texts(css(".recap li")) == [
+    "You armed 24 Banked 57 + 25 bonus No gasps Called Baron Fox, took 31",
+    "Marzipan armed 25 Banked 21 + 25 bonus No gasps",
+    "Baron Fox armed 21 Lost 2 + 15 bonus 1 bluff",
+  ]
 }
 
 test "calling a true gasp pops the box on you, and earns the gasper 30" {
@@ -115,7 +120,7 @@ test "a pop on the fourth note takes nothing, and the called bluff earns nothing
   tab.click("Call the bluff")
   crank(tab, 4)
   wait_for_recap(tab)
-  expect scores(tab) == "60 25 0"
+  expect scores(tab) == "60 25 0" and tab.texts(css(".calls")) == ["Called Baron Fox, took nothing"]
 }
 
 test "hurried presses crank, and the offer goes with your first note" {

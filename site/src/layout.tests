@@ -1,6 +1,6 @@
 import test_tabs { BrowserTab, css, open_blank_tab, open_tab, wait }
 import ./music/synthesizer { Speaker }
-import ./page_helpers { Earplugs, crank, open_game }
+import ./page_helpers { Earplugs, crank, open_at_his_gasp, open_game, wait_for_your_turn }
 
 with test_tabs, Speaker = Earplugs {}
 
@@ -110,17 +110,19 @@ fn expect_fit_for_a_phone(tab: BrowserTab) {
   for (width, height) in phones {
     tab.resize(width, height)
     wait(1s)
-    expect_all_in_view(tab, "main, {essentials}, .remark, .prompt, .recap", width, height)
+    expect_all_in_view(tab, "main, {essentials}, .remark, .prompt, .no-call, .recap", width, height)
 
     // A remark's tail touches its speaker, so those two are each compared with the rest.
     for speaker in [".figure", ".remark"] {
       parts = tab.bounding_boxes(
-        css("{speaker}, button, .plate, .handle, .roll, .prompt, .recap, .credibility")
+        css("{speaker}, button, .plate, .handle, .roll, .prompt, .no-call, .recap, .credibility")
       )
       for i, part in parts { expect not parts[..i].any(other => other.overlaps(part)) }
     }
 
-    expect not tab.overflows_horizontally(css("html, .plate, .roll, .desk button, .recap li"))
+    expect not tab.overflows_horizontally(
+      css("html, .plate, .roll, .desk button, .aside button, .recap li")
+    )
 
     // Nothing is made to fit by shrinking it until it can't be read or pressed.
     expect_at_least(tab, ".music-box", 110.0, 130.0)
@@ -142,9 +144,10 @@ fn expect_fit_for_a_phone(tab: BrowserTab) {
 test "on any phone, the wordiest rounds fit from the deal to the recap" {
   set_time_limit(120s)
 
-  // The first has a long title. In the second, two players have true gasps and bluffs. In each,
-  // both rivals are scared out of some coins.
-  tab = open_tab("/?seed={each(21968, 19615)}")
+  // These have the longest recaps of 60,000 deals, and the first has a long title too. In each,
+  // both rivals are scared out of some coins. In the last, you call whenever you may.
+  (seed, calls) = each((21968, false), (26519, false), (11494, true))
+  tab = open_tab("/?seed={seed}")
   tab.set_frame_rate(4)
   tab.click("Swap Marzipan")
   tab.click("Start the game")
@@ -153,6 +156,10 @@ test "on any phone, the wordiest rounds fit from the deal to the recap" {
   while not tab.is_visible(css(".recap")) {
     if tab.is_enabled("Crank") {
       if tab.is_visible("Stakes ×2") { expect_fit_for_a_phone(tab) }
+      if calls and tab.is_visible(css(".call")) {
+        for key in ["b", "c", "c", "c"] { tab.press(key) }
+      }
+
       tab.press("c")
       tab.press("g")
     }
@@ -162,6 +169,40 @@ test "on any phone, the wordiest rounds fit from the deal to the recap" {
 
   expect tab.has_text(css(".frights"), ", and Baron Fox out of")
   expect_fit_for_a_phone(tab)
+}
+
+test "on any phone, a call fits from the offer to the taking, as does one that's ruled out" {
+  set_time_limit(120s)
+  expect_fit_for_a_phone(open_at_his_gasp(1, 18))
+
+  // This one ends just before your own trigger, which makes for the longest prompt.
+  tab = open_at_his_gasp(219, 19)
+  expect_fit_for_a_phone(tab)
+  tab.click("Call the bluff")
+  expect_fit_for_a_phone(tab)
+  crank(tab, 4)
+  expect_fit_for_a_phone(tab)
+}
+
+test "at any size, Call the bluff keeps clear of where Crank is, was and will be" {
+  set_time_limit(120s)
+  (width, height) = each((360, 640), (844, 390), (768, 1024), (960, 800), (1366, 680))
+  tab = open_game(seed: 7)
+  tab.resize(width, height)
+  tab.click("Arm note 24")
+  crank(tab, 3)
+  tab.click("Stop")
+  waiting = tab.bounding_box("Crank")
+  wait_for_your_turn(tab)
+  (call, offered) = (tab.bounding_box("Call the bluff"), tab.bounding_box("Crank"))
+
+  // The stakes have just risen, and their badge swells past the roll's edge for a moment.
+  wait(1s)
+  expect_in_view(tab, "Call the bluff", height)
+  crank(tab, 1)
+  for box in [waiting, offered, tab.bounding_box("Crank")] {
+    expect call.x >= box.x + box.width + 20.0 or call.y >= box.y + box.height + 20.0
+  }
 }
 
 test "the lobby shows its title and the box, however low the window" {

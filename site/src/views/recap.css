@@ -10,29 +10,30 @@ li {
   border-radius: 10px;
   background: var(--velvet);
   font-size: 0.9rem;
-  line-height: 1.4;
+  line-height: 1.3;
 }
 b { color: var(--seat); }
 small { color: var(--haze); }
+small.calls { color: var(--gold); }
 .frights { font-style: italic; }
 
 @keyframes rise { from { opacity: 0; translate: 0 0.6rem; } }
 
 /* Three boxes side by side would be too narrow for their words, so each player gets a row. */
 @media (max-width: 600px), (max-width: 1000px) and (max-height: 500px) {
-  .recap { gap: 0.25rem; }
-  .headline { font-size: 0.85rem; line-height: 1.2; }
+  .recap { gap: 0.15rem; margin-block: -0.2rem; }
+  .headline { font-size: 0.85rem; line-height: 1.1; }
   ul { grid-template-columns: 1fr; gap: 0.15rem; }
   li {
     display: block;
-    padding: 0.12rem 0.45rem;
+    padding: 0.06rem 0.28rem;
     border-radius: 6px;
     font-size: clamp(0.72rem, 1.5vw, 0.8rem);
     line-height: 1.15;
     text-align: start;
   }
-  li > :not(:last-child) { margin-inline-end: 0.45rem; }
+  li > :not(:last-child) { margin-inline-end: 0.1rem; }
   li b { display: inline-block; }
   small { display: inline-block; font-size: inherit; }
-  .frights { font-size: 0.75rem; line-height: 1.2; }
+  .frights { font-size: 0.75rem; line-height: 1.1; }
 }

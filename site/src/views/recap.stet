@@ -11,8 +11,9 @@ pub view Recap(outcome: Outcome) {
       for seat in Seat.all {
         <li class="seat-{seat.name}">
           <b>"{play.name_of(seat)} armed {outcome.hands.at(seat).trigger()}"</b>
-          <span>{takings(seat, outcome)}</span>
+          <span>" {takings(seat, outcome)} "</span>
           <small>{gasps(seat, outcome)}</small>
+          if calls(seat, outcome) is some(summary) { " " <small class="calls">{summary}</small> }
         </li>
       }
     </ul>
@@ -56,6 +57,20 @@ fn gasps(seat: Seat, outcome: Outcome) -> Text {
   if honest > 0 { parts.push(honest.with_noun("true gasp", "true gasps")) }
   if honest < all.size { parts.push((all.size - honest).with_noun("bluff", "bluffs")) }
   if parts.is_empty() { "No gasps" } else { parts.join(", ") }
+}
+
+// A player can only call whoever goes before them, so one line tells all of their calls.
+fn calls(seat: Seat, outcome: Outcome) -> Text? {
+  made = outcome.board.calls().filter(call => call.caller() == seat)
+  gasper = play.object_name((try made.first()).gasp.seat)
+  times = match made.size {
+    1 => ""
+    2 => " twice"
+    else => " {made.size} times"
+  }
+
+  taken = made.sum(call => call.taken)
+  "Called {gasper}{times}, took {if taken == 0 { "nothing" } else { "{taken}" }}"
 }
 
 fn frights() -> Text? {

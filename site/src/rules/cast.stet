@@ -2,10 +2,10 @@
 import ./tactics { Temperament }
 
 pub table Toy | title: Str    | reputation: Str {
-  rabbit      | "Marzipan"    | "Scares easily, and can hardly tell a lie."
-  fox         | "Baron Fox"   | "Gasps for sport. Worry when he goes quiet."
-  robot       | "Captain Tin" | "Cranks first and thinks later."
-  owl         | "Dr. Hoot"    | "Counts the odds, and bluffs just enough."
+  rabbit      | "Marzipan"    | "Scares easily, can hardly lie, and is the last to call."
+  fox         | "Baron Fox"   | "Gasps for sport, and is quick to call. Fear his silence."
+  robot       | "Captain Tin" | "Cranks first, thinks later, and calls at long odds."
+  owl         | "Dr. Hoot"    | "Counts the odds, bluffs just enough, and calls with care."
 }
 
 pub table Toy.temperament(self) -> Temperament {

@@ -3,8 +3,10 @@ import widgets/dialog
 import widgets/shortcuts
 import ../keys
 import ../play
+import ../rules/board { bounty }
 import ../rules/cards { Stretch, safe_notes }
 import ../rules/game { round_count }
+import ../rules/round { called_truth_reward, uncalled_bluff_reward }
 
 pub view Help() {
   if play.shows_rules {
@@ -41,6 +43,18 @@ pub view Help() {
         "A stop hints that your trigger is in the next four notes, and a gasp shouts it. Your rivals "
         "can’t see your cards, but they count how often your warnings were true, and so can you. "
         "The red on the roll is your hunch: the same estimate that they make, from your own cards."
+      </p>
+      <h3>"Call"</h3>
+      <p>
+        "Straight after a gasp, before their first note, the next player may call it, unless their own "
+        "trigger is in the next four notes. The caller must play all four, at the usual pay, before "
+        "they can stop or gasp. If the box stays shut, they take all of the gasper’s coins for this "
+        "round, and {bounty} more, which a later pop can still cost them. If it pops, they take nothing."
+      </p>
+      <h3>"Every gasp is a wager"</h3>
+      <p>
+        "If you survive the round, you bank {called_truth_reward} more if a true gasp of yours was called, and "
+        "{uncalled_bluff_reward} for each false one that wasn’t. The stakes multiply neither these nor what a call takes."
       </p>
       <h3>"Keys"</h3>
       <shortcuts.Sheet commands={keys.commands}/>

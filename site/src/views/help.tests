@@ -46,3 +46,16 @@ test "no key arms, cranks, stops or gasps while the rules are open" {
   expect arming.count(css(".trigger-card")) == 3
   expect pots(cranking) == "0 0 6" and cranking.is_enabled("Stop")
 }
+
+test "the rules explain calling, with its coins and its key" {
+  tab = open_game()
+  tab.press("?")
+  for words in [
+    "and 10 more",
+    "bank 30 more if a true gasp",
+    "15 for each false one",
+    "Call the bluff",
+  ] {
+    expect tab.has_text(role(:dialog, "How to play"), words)
+  }
+}

@@ -12,14 +12,14 @@ h1 small { font-size: 0.5em; font-style: italic; color: var(--cream); }
   display: grid;
   justify-items: center;
   gap: 1.4rem;
-  width: min(100% - 1.25rem, 66rem);
+  width: min(100% - 1.25rem, 76rem);
   margin-inline: auto;
   padding-bottom: 2rem;
 }
 
 ol {
   display: grid;
-  grid-template-columns: repeat(auto-fit, minmax(14rem, 1fr));
+  grid-template-columns: repeat(4, 1fr);
   gap: 0.8rem 2rem;
   box-sizing: border-box;
   width: 100%;
@@ -37,9 +37,13 @@ li p { margin-top: 0.25rem; font-size: 0.95rem; line-height: 1.45; }
 .lobby button { padding: 0.9rem 3rem; font-size: 1.4rem; }
 .career { margin-top: -0.4rem; font-size: 0.9rem; text-align: center; color: var(--haze); }
 
+@media (max-width: 1000px) {
+  ol { grid-template-columns: 1fr 1fr; }
+}
+
 @media (max-width: 600px) {
   .lobby { gap: 1rem; padding-bottom: 1.4rem; }
-  ol { gap: 0.55rem; padding: 0.8rem 1.4rem; }
+  ol { grid-template-columns: 1fr; gap: 0.55rem; padding: 0.8rem 1.4rem; }
   h2 { font-size: 1rem; }
   li p { margin-top: 0; font-size: 0.85rem; line-height: 1.35; }
 }

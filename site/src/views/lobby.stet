@@ -22,6 +22,9 @@ pub view Lobby() {
       <Step icon={icons.drama} title="Bluff as you stop">
         "Stopping short hints that your trigger is near. Gasp as you stop, true or not, and they may be too scared to earn."
       </Step>
+      <Step icon={icons.megaphone} title="Call a bluff">
+        "Doubt a gasp? Call it, and you must play the next four notes. Get through, and you take the gasper’s coins for the round."
+      </Step>
     </ol>
     <button class="brass" autofocus on.click={play.begin()}>"Start the game"</button>
     if career.summary is some(summary) { <p class="career">{summary}</p> }

@@ -39,3 +39,12 @@ test "without a seed that makes sense, each visit has its own deal" {
 
   expect deals.size == 4
 }
+
+test "the lobby explains calling, and says how readily each toy does it" {
+  tab = open_tab("/")
+  expect tab.texts(css(".lobby h2")).last() == "Call a bluff"
+  for toy in ["Marzipan", "Baron Fox", "Captain Tin"] {
+    expect tab.count(css(".introduction p"), showing: "call") == 2
+    tab.click("Swap {toy}")
+  }
+}

@@ -49,6 +49,12 @@ pub type Board {
   // notes.
   claim if @call is some(call) { @stops.last() == call.gasp and call.gasp.manner == :gasp }
   claim every call in @earlier_calls { call.gasp.after + 4 <= @played - @run }
+  // No gasp is called twice.
+  claim every later in 0..@earlier_calls.size {
+    every earlier in 0..later {
+      @earlier_calls[earlier].gasp.after < @earlier_calls[later].gasp.after
+    }
+  }
 
 spec fn total(pots: PerSeat<Int>) -> Int { pots.you + pots.left + pots.right }
 
@@ -97,6 +103,8 @@ pub spec fn Board.is_one_call_after(self, before: Board) -> Bool {
     and call.taken == 0
     and identical(before, Board { ..self, call: none })
 }
+
+pub spec fn Board.has_turn_begun(self) -> Bool { @run > 0 or @call is not none }
 
 // A turn needs one note, or four if it began with a call.
 pub spec fn Board.has_played_enough(self) -> Bool {
@@ -154,7 +162,7 @@ pub fn Board.call_of(self, stop: Stop) -> Call? { @calls().first_where(call => c
 
 // The board as it was before the current turn's call or first note.
 pub fn Board.at_turn_start(self) -> Board {
-  claim if @run == 0 and @call is none { identical(result, self) }
+  claim if not @has_turn_begun() { identical(result, self) }
 
   Board { ..self, played: @played - @run, run: 0, call: none, pots: @pots_before_turn }
 }

@@ -81,8 +81,16 @@ pub fn risk(sight: Sight, note: Int) -> F64 {
 
 // The chance of getting through a call's four notes, or none if this player can't call just now.
 pub fn chance_of_call(sight: Sight) -> F64? {
+  claim (result is not none)
+    == (sight.board.open_gasp() is not none
+      and sight.seat == sight.board.turn
+      and sight.hand.trigger() > sight.board.played + 4)
+
   gasp = try sight.board.open_gasp()
-  if sight.seat != sight.board.turn or warns_of(gasp, sight.hand.trigger()) { return none }
+  if sight.seat != sight.board.turn or sight.hand.trigger() <= gasp.after + warning_reach {
+    return none
+  }
+
   var survival = 1.0
   for ahead in 1..=warning_reach { survival *= 1.0 - risk(sight, gasp.after + ahead) }
   survival

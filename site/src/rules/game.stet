@@ -310,9 +310,9 @@ pub fn Game.rival_plan(self) -> Plan? {
     plan.notes == 1 or 1 < plan.notes < trigger - (round.board.played - round.board.run)
   }
 
-  // It only has a call if the turn began straight after a gasp, and then it has the four notes.
+  // It only has a call that the rules allow at the turn's start, and then it has the four notes.
   claim if result is some(plan) and plan.calls and @round is some(round) {
-    plan.notes >= 4 and round.board.stops.last()?.manner == Manner.gasp
+    plan.notes >= 4 and (round.board.has_turn_begun() or round.allows_call(round.board.turn))
   }
 
   round = try @round

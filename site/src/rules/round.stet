@@ -9,6 +9,7 @@ pub type Round { hands: PerSeat<Hand>, pub readonly board: Board, pub readonly h
   // open just when the last note played is an armed one.
   claim every seat: Seat { @board.played <= @hands.at(seat).trigger() }
   claim @has_popped == (any seat: Seat { @board.played == @hands.at(seat).trigger() })
+  claim if @has_popped { @board.run >= 1 }
   // A caller has taken something just when they're through the four notes with the box shut.
   claim if @board.call is some(call) {
     if @board.run > 4 or (@board.run == 4 and not @has_popped) {

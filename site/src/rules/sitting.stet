@@ -17,6 +17,12 @@ pub Transcript is Json { is_saved = true }
 pub type Sitting { pub readonly game: Game, pub readonly transcript: Transcript }
   claim identical(replay(@transcript.seed, @transcript.rivals, @transcript.moves), some(@game))
   claim @game.rivals == @transcript.rivals
+  // A rival's turn began with a call just if their plan has one.
+  claim if @game.round is some(round)
+      and round.board.has_turn_begun()
+      and @game.rival_plan() returns some(plan) {
+        plan.calls == (round.board.call is not none)
+      }
   // Until a game is over, nothing deals it afresh or takes back a written move.
   claim every method {
     old @game.is_over() or @transcript.goes_on_from(old @transcript)
@@ -135,6 +141,7 @@ pub fn Sitting.make(edit self, move: Move) -> Bool {
     result == (move == next)
   }
 
+  proof game.plans_last_the_turn(@game, @game.round?.board.turn else :you)
   if not apply(edit @game, move) { return false }
   @transcript.moves.push(move)
   true

@@ -49,6 +49,8 @@ pub fn choose_card(temperament: Temperament, edit rng: Rng) -> Stretch {
 pub fn plan_turn(sight: Sight, temperament: Temperament, whim: Whim) -> Plan {
   claim result.notes >= (if result.calls { 4 } else { 1 })
 
+  claim if result.calls { sight.board.open_gasp() is not none }
+
   // A rival only plays their own trigger when it's the very next note, and they have no choice.
   claim result.notes == 1 or sight.board.played + result.notes < sight.hand.trigger()
 

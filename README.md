@@ -4,7 +4,7 @@ A bluffing game on a jack-in-the-box, for you and two toy rivals. The box compos
 
     stet run --watch    # serves it at http://127.0.0.1:8080
     stet prove          # proves the claims
-    stet test           # runs the tests, which need Node 22.15 or later and Chromium
+    stet test --scripts # runs the tests, which need Node 22.15 or later and Chromium
     stet release        # writes the site to site/dist
 
 ## How to play
@@ -50,19 +50,26 @@ Decided here, where the brief is silent:
 - Players with equal top scores share the win.
 
 ## What's proved
-These hold for every deal and every order of moves, for calls that return. The game's crank and stop are also proved never to panic, though checking them against a rival's plan isn't. Counting a game in your results is proved never to panic.
+These hold for every deal and every order of moves, for calls that return. The game's call, crank and stop are also proved never to panic, though checking them against a rival's plan isn't. Counting a game in your results is proved never to panic.
 
 **The moves**
 - No armed note is ever passed, and the box is open exactly when the last note played is armed.
 - No move changes a hand, and no move drops or restarts a round before its pop. Your trigger is the card that you chose.
-- A crank is accepted exactly when the tune has started, the box is shut and it's that player's turn. So is a stop, once they've played a note. A rival's move must also be the next of their plan, and that one is always accepted. A refused move changes nothing. These claims reach the function that the page calls.
-- A crank plays one note, and pays what the rules above say to the player who cranked it, which is more than the turn's note before. A stop or a gasp is recorded as it was made, and passes the crank on without skipping anyone.
-- A rival has a plan exactly when it's their turn. It has at least one note, and doesn't reach their own trigger unless that's the turn's first note. No note changes the plan, so a turn that's broken off ends as it would have.
+- A crank is accepted exactly when the tune has started, the box is shut and it's that player's turn. So is a stop, once they've played a note, or four if they called. A rival's move must also be the next of their plan, and that one is always accepted. A refused move changes nothing. These claims reach the function that the page calls.
+- A crank plays one note, and pays what the rules above say to the player who cranked it. Its pay is more than that of the turn's note before. A stop or a gasp is recorded as it was made, and passes the crank on without skipping anyone.
+- A rival has a plan exactly when it's their turn. It has at least one note, and doesn't reach their own trigger unless that's the turn's first note. No call or note changes the plan, so a turn that's broken off ends as it would have.
+
+**Calls**
+- A call is accepted exactly from the player after a gasp, before their first note, if they haven't called it already and their own trigger isn't in the next four notes. It plays no note and moves no coin, and no move takes it back. You're offered one just when it would be accepted, for just the coins that it would take.
+- A caller plays all four notes unless the box pops first, and none of them is their own trigger.
+- The fourth note takes the gasper's coins for the round and 10 more, just if the box stays shut. No other move takes a coin from anyone before the pop.
+- No gasp is called twice. One that has paid its caller really was a bluff, and earns its maker nothing.
+- A rival's turn begins with a call just if their plan has one, and they look like a caller from that move to the turn's end or the pop, and at no other time. Which gasps they call is only tested.
 
 **The game**
 - Everyone has an early, a middle and a late card. No note is dealt twice, and the box never pops in the first five notes or on a spare card.
 - No two rounds of a game have the same melody, even in another key or rhythm. The composer checks each tune against the earlier ones, and tries again if it repeats one. That it always finds a new one is only tested.
-- The player who pops the box banks nothing, and the other two bank their earnings and their card's bonus. A score is the sum of what was banked, and the winners are those whom nobody beats.
+- The player who pops the box banks nothing, and the other two bank their coins, their card's bonus, 30 for a true gasp that was called and 15 for each false one that wasn't, and nothing else. A score is the sum of what was banked, and the winners are those whom nobody beats.
 - Each round starts with empty pots, the players take it in turn to go first, and the game is over exactly at the sixth pop.
 - Rivals can only be swapped until the game's first card is armed, and a new game can only begin after the sixth pop.
 - The records that rivals go by count each stop and gasp once, by the rule above, and the page is given the same records. One that's called a bluff before the pop really was one.
@@ -70,16 +77,17 @@ These hold for every deal and every order of moves, for calls that return. The g
 
 **Reloading and results**
 - Whatever has been played, making its written moves again brings back the very same game. A list of moves is refused exactly if one of them would have been refused in play.
+- Until a game is over, no method of the sitting deals it afresh or drops a written move, including any that's added later.
 - The game after Play again or Change rivals is never practice.
 - A game that's added to your results counts as one, until the count reaches 4,294,967,295, and adding it again changes nothing. Games are told apart by their seeds, of which there are a billion.
 
 **The secrets**
-- Rivals can't peek. Given the same own hand, the same moves this round and the same stopping habits, a player has the same facts to estimate from, whatever the others hold. With the same random whim, a rival makes the same plan.
+- Rivals can't peek. Given the same own hand, the same moves this round and the same stopping habits, a player has the same facts to estimate from, whatever the others hold. With the same random whim, a rival makes the same plan, and so the same call.
 - A whim is drawn from that turn's dice alone, and doesn't depend on anyone's hand.
 - The rivals choose which card to arm by their characters and their own dice, whichever you armed and whatever was dealt.
-- Until the pop, the *scene*, which is all that the views are told of a game, is the same whatever the rivals hold or have armed. Once you've armed a card, its roll marks your trigger and your two spares, and nothing else.
+- Until the pop, the *scene*, which is all that the views are told of a game, is the same after the same moves, whatever the rivals hold or have armed. The coins, the offer of a call and the faces all come from it. Once you've armed a card, its roll marks your trigger and your two spares, and nothing else.
 
-The compiler also checks that the page asks a game for nothing but its scene and a rival's plan, and that it only builds or restores a game as it opens, or when the rules let it start over (package.stet and app.stet). The page can only ask for a plan in the task that acts it out, and can only move through `play.make`, which saves the game. A view can't make a rival's move, or read the kept game through kept_game.stet.
+The compiler also checks that the page asks a game for nothing but its scene and a rival's plan, and that it only builds or restores a game as it opens, or when the rules let it start over (package.stet and app.stet). It may use just five named functions of sitting.stet, so it can't reach a new way of replacing a game, and test/redeal.sh tries three. The page can only ask for a plan in the task that acts it out, and can only move through `play.make`, which saves the game. A view can't make a rival's move, or read the kept game through kept_game.stet.
 
 ### Where the proofs stop
 - No claim covers what a view draws from the scene, or which of your moves a button asks for.
@@ -89,10 +97,11 @@ The compiler also checks that the page asks a game for nothing but its scene and
 
 ## What's only tested
 - The danger estimate's figures and the "scared out of" count, each against a plain model, and that a trigger never shows a risk of 0%.
-- That a rival scoffs just when they ignore a gasp, and isn't then scared out of anything.
-- Writing the moves to the tab's storage and reading them back, which address a game belongs to, that the rivals wait for the rules, and that every finished game but a practice one is added to your results. One whole game is interrupted after every move.
+- That a rival scoffs just when they ignore a gasp without calling it, and isn't then scared out of anything.
+- The chance of getting through a call, that each toy calls from exactly their own figure up, and how far a caller then goes. The first two are compared with exact fractions, since a chance within 10⁻¹³ of the figure counts as reaching it.
+- Writing the moves to the tab's storage and reading them back, which address a game belongs to, that a game from before calls opens the lobby, that the rivals wait for the rules, and that every finished game but a practice one is added to your results. One whole game is interrupted after every move.
 - The rivals' characters, that the deal is even and new at each visit, that tunes are well formed and differ between games, and that a few mindless strategies don't win most games.
-- All that the page shows and does: the buttons, keys and winding, hurried presses, saving from two tabs or with no room, and the layout at 13 widths and on six phone screens. Whole games are played on the page, to see that each round plays its own tune and the rivals act out exactly their plans.
+- All that the page shows and does: the buttons, keys and winding, the recap's sums, hurried presses, saving from two tabs or with no room, and the layout at 13 widths and on six phone screens. Whole games are played on the page, to see that each round plays its own tune and the rivals act out exactly their plans.
 - That the tune's pitches reach the speaker in order, and that Web Audio accepts them. No test judges how it sounds.
 
 Two things were only checked by hand, in Chromium: Back to a page that the browser had kept in memory, and that notes don't pile up while a reloaded page isn't yet allowed to make sound.

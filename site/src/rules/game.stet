@@ -62,11 +62,14 @@ pub type Game {
   claim if @round is some(round) {
     every seat: Seat { round.hand_of(seat).cards == @dealt.at(seat) }
   }
-  // Once the tune has started, nothing swaps the hands or throws the round away before the pop.
+  // Once the cards are armed, nothing throws the round away or changes a hand before the pop,
+  // except that yours can change until the tune starts.
   claim every method {
-    if old @round is some(was) {
-      was.has_popped
-        or (@round is some(now) and (every seat: Seat { now.hand_of(seat) == was.hand_of(seat) }))
+    if old @round is some(was) and not was.has_popped {
+      @round is some(now)
+        and (every seat: Seat {
+          now.hand_of(seat) == was.hand_of(seat) or (seat == :you and was.board.played == 0)
+        })
     }
   }
   // Only these three can touch anything but the round in play, and each says just when and how.
@@ -125,7 +128,7 @@ pub fn Game.swap_rival(edit self, seat: Seat) {
   if @round is none and @past.is_empty() { @rivals = @rivals.swapped(seat) }
 }
 
-// Arms your card and has the rivals arm theirs, unless the tune has already started.
+// Arms your card and has the rivals arm theirs, unless that's been done this round.
 pub fn Game.arm(edit self, yours: Stretch) {
   claim if old @round is none {
     @round is some(round) and round.hand_of(:you) == Hand { cards: @your_cards(), armed: yours }
@@ -156,7 +159,12 @@ pub fn Game.arm(edit self, yours: Stretch) {
   @round = Round(hands, @first_player())
 }
 
-// Whether the tune has started, the box is still shut, and it's this player's turn.
+// Arms one of your spare cards instead, or returns false if it isn't one, or the tune has started.
+pub fn Game.switch_card(edit self, card: Stretch) -> Bool {
+  if edit @round is some(round) { round.switch_card(card) } else { false }
+}
+
+// Whether the cards are armed, the box is still shut, and it's this player's turn.
 spec fn Game.has_crank(self, seat: Seat) -> Bool {
   @round is some(round) and not round.has_popped and round.board.turn == seat
 }

@@ -193,3 +193,36 @@ test "a rival's plan is the same after their call and each note of their turn" (
     }
   }
 }
+
+test "whoever goes first, switching is the same as arming the last card at once" (
+  seed: Int,
+  first: Stretch,
+  switches: List<Stretch>,
+) {
+  var game = Game(seed, usual_rivals)
+  for _ in 0..3 {
+    var direct = copy game, armed = first
+    game.arm(first)
+    for card in switches {
+      expect game.switch_card(card) == (card != armed)
+      armed = card
+    }
+
+    direct.arm(armed)
+    expect game == direct
+    play_round(edit game, armed, 3)
+    game.next_round()
+  }
+}
+
+test "you can't switch before you've armed, nor once anyone has played a note" {
+  var game = Game(3, usual_rivals)
+  for first in Seat.all {
+    expect not game.switch_card(:late)
+    game.arm(:early)
+    expect game.crank(first) and not game.switch_card(:late)
+    while game.crank(first) {}
+    expect not game.switch_card(:late) and game.outcome()?.hands.you.armed == Stretch.early
+    game.next_round()
+  }
+}

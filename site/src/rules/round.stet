@@ -1,6 +1,6 @@
 // One tune, from its first note to the pop. The hands can't be read outside rules/ until then.
 import ./board { Board, Call, Manner, Stop }
-import ./cards { Hand }
+import ./cards { Hand, Stretch }
 import ./habits { warns_of }
 import ./seats { PerSeat, Seat, per_seat }
 
@@ -22,7 +22,9 @@ pub type Round { hands: PerSeat<Hand>, pub readonly board: Board, pub readonly h
   // A call never forces anyone on to their own trigger.
   claim if @board.call is some(call) { @hands.at(@board.turn).trigger() > call.gasp.after + 4 }
   // Triggers never move after the tune starts.
-  claim every method { identical(@hands, old @hands) }
+  claim every method { old @board.played == 0 or identical(@hands, old @hands) }
+  // Even before that, only a switch moves one.
+  claim every method except [switch_card] { identical(@hands, old @hands) }
 
 // How a round ended, with everything that was secret.
 pub data Outcome {
@@ -41,6 +43,18 @@ internal fn Round.new(hands: PerSeat<Hand>, first: Seat) -> Round {
 }
 
 internal fn Round.hand_of(self, seat: Seat) -> Hand { @hands.at(seat) }
+
+// Whether this is a spare card of yours, and nobody has played a note.
+internal fn Round.allows_switch(self, card: Stretch) -> Bool {
+  @board.played == 0 and card != @hands.you.armed
+}
+
+// Arms another of your cards in place of the one that's armed, or returns false if you may not.
+internal fn Round.switch_card(edit self, card: Stretch) -> Bool {
+  if not @allows_switch(card) { return false }
+  @hands.you.armed = card
+  true
+}
 
 // Plays the next note, or returns false if it isn't this player's to play.
 internal fn Round.crank(edit self, seat: Seat) -> Bool {

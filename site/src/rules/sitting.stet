@@ -6,7 +6,13 @@ import ./cards { Stretch }
 import ./game { Game, Rivals }
 import ./seats { Seat }
 
-pub type Move = arm(Stretch) | call(Seat) | crank(Seat) | stop(Seat, Manner) | next_round
+pub type Move =
+  | arm(Stretch)
+  | switch_card(Stretch)
+  | call(Seat)
+  | crank(Seat)
+  | stop(Seat, Manner)
+  | next_round
 
 // A practice game is one whose seed came from the address.
 pub data Transcript { seed: Int, is_practice: Bool, rivals: Rivals, moves: List<Move> }
@@ -55,6 +61,7 @@ fn apply(edit game: Game, move: Move) -> Bool {
 
   match move {
     :arm(card) if game.round is none => game.arm(card)
+    :switch_card(card) => return game.switch_card(card)
     :next_round if game.outcome() is not none and not game.is_over() => game.next_round()
     :call(seat) => return is_planned(game, move) and game.call(seat)
     :crank(seat) => return is_planned(game, move) and game.crank(seat)
@@ -116,7 +123,7 @@ pub fn Sitting.make(edit self, move: Move) -> Bool {
   // The move that's made is the one that was asked for.
   claim if result {
     match (move, old @game.round, @game.round) {
-      (:arm(card), _, some(now)) => now.hand_of(:you).armed == card
+      (:arm(card) | :switch_card(card), _, some(now)) => now.hand_of(:you).armed == card
       (:call(seat), some(was), some(now)) =>
         was.board.turn == seat and now.board.is_one_call_after(was.board)
       (:crank(seat), some(was), some(now)) =>
@@ -128,8 +135,11 @@ pub fn Sitting.make(edit self, move: Move) -> Bool {
     }
   }
 
-  // A rival can make the next move of their plan, and nothing else can happen until they do.
-  claim if old @game.rival_plan() is some(plan) and old @game.round?.board is some(board) {
+  // A rival can make the next move of their plan, and nothing but a switch can happen until they
+  // do.
+  claim if old @game.rival_plan() is some(plan)
+      and old @game.round?.board is some(board)
+      and move is not :switch_card(_) {
     next: Move = if plan.calls and board.call is none {
       :call(board.turn)
     } else if board.run < plan.notes {

@@ -17,7 +17,7 @@ fn all_moves() -> List<Move> {
     :stop(seat, :calm),
     :stop(seat, :gasp),
   ])
-  Stretch.all.map(card => Move.arm(card)) + turns + [Move.next_round]
+  Stretch.all.flat_map(card => [Move.arm(card), :switch_card(card)]) + turns + [Move.next_round]
 }
 
 test "after any move of any game, its saved text brings the same game back" (
@@ -32,7 +32,9 @@ test "after any move of any game, its saved text brings the same game back" (
 
     // A game can always go on until it's over, and a rival never has a choice.
     expect allowed.is_empty() == sitting.game.is_over()
-    if sitting.game.rival_plan() is not none { expect allowed.size == 1 }
+    switches = allowed.count(move => move is :switch_card(_))
+    expect switches == (if sitting.game.round?.board.played == 0 { 2 } else { 0 })
+    if sitting.game.rival_plan() is not none { expect allowed.size - switches == 1 }
     expect sitting.make(rng.choice(allowed) else break)
   }
 
@@ -54,6 +56,9 @@ test "a transcript with a move that the rules refuse isn't a game" {
     [Move.next_round].list(),
     [Move.arm(:late), :stop(:you, :calm)].list(),
     armed + [Move.arm(:early)],
+    [Move.switch_card(:early)].list(),
+    [Move.arm(:late), :switch_card(:late)].list(),
+    armed + [Move.switch_card(:early)],
     armed + [Move.next_round],
     armed + notes(:left, 1),
   ] {

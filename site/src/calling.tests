@@ -5,14 +5,12 @@ import ./music/cues { Cue }
 import ./music/synthesizer { Speaker }
 import ./page_helpers {
   Earplugs, crank, notes_played, open_at_his_gasp, open_deal_41, pots, scores, wait_for_note,
-  wait_for_your_turn,
+  wait_for_recap, wait_for_your_turn,
 }
 
 with test_tabs, Speaker = Earplugs {}
 
 fn prompt(tab: BrowserTab) -> Text { tab.texts(css(".prompt")).join("") }
-
-fn wait_for_recap(tab: BrowserTab) { expect becomes_true(1m, () => tab.is_visible(css(".recap"))) }
 
 test "Marzipan calls your bluff and takes your coins, even if she's interrupted before her first note" {
   tab = open_deal_41()

@@ -7,9 +7,9 @@ import ./rules/cards { Stretch }
 pub type Action = arm(Stretch) | crank | stop | gasp | call | mute | help
 
 pub const commands: List<Command<Action>> = [
-  Command { id: :arm(:early), label: "Arm your early card", keys: "1" },
-  Command { id: :arm(:middle), label: "Arm your middle card", keys: "2" },
-  Command { id: :arm(:late), label: "Arm your late card", keys: "3" },
+  Command { id: :arm(:early), label: "Arm or switch to your early card", keys: "1" },
+  Command { id: :arm(:middle), label: "Arm or switch to your middle card", keys: "2" },
+  Command { id: :arm(:late), label: "Arm or switch to your late card", keys: "3" },
   Command { id: :crank, label: "Crank one note", keys: "c" },
   Command { id: :stop, label: "Stop", keys: "s" },
   Command { id: :gasp, label: "Stop with a gasp", keys: "g" },
@@ -31,7 +31,8 @@ pub fn press(event: KeyEvent) {
   chosen = @listener.press(event, commands) else return
   if play.shows_rules and chosen != :mute { return }
   match chosen {
-    :arm(card) => play.arm(card)
+    :arm(card) if play.is_arming => play.arm(card)
+    :arm(card) => play.switch_card(card)
     :crank => play.crank()
     :stop => play.stop(:calm)
     :gasp => play.stop(:gasp)

@@ -1,12 +1,8 @@
 import test_tabs { css, open_tab, role, wait }
 import ./music/synthesizer { Speaker }
-import ./page_helpers { Earplugs, open_game, pots }
+import ./page_helpers { Earplugs, open_game, pots, press_all }
 
 with test_tabs, Speaker = Earplugs {}
-
-fn press_all(tab: test_tabs.BrowserTab, keys: Str) {
-  for key in keys.split(' ') { tab.press(key) }
-}
 
 test "a turn can be played by keys alone" {
   (key, said) = each(("s", "stop"), ("g", "gasp"))
@@ -18,10 +14,11 @@ test "a turn can be played by keys alone" {
 
 test "keys can't move a trigger, pass without playing or crank out of turn" {
   tab = open_game()
-  press_all(tab, "c s 3 1 s g")
+  press_all(tab, "c s 3 s g")
   expect tab.texts(css(".slot:has(.armed) .place")) == ["25"]
   expect tab.is_visible("Your turn: play at least one note.")
-  press_all(tab, "c s c c")
+  press_all(tab, "c 1 s 2 c c")
+  expect tab.texts(css(".slot:has(.armed) .place")) == ["25"]
   expect pots(tab) == "0 0 1"
 
   // Nor can they cut a rival's turn short.

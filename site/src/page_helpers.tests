@@ -39,6 +39,10 @@ pub fn crank(tab: BrowserTab, notes: Int) {
   for _ in 0..notes { tab.click("Crank") }
 }
 
+pub fn press_all(tab: BrowserTab, keys: Str) {
+  for key in keys.split(' ') { tab.press(key) }
+}
+
 pub fn notes_played(tab: BrowserTab) -> Int { tab.count(css(".played")) }
 
 pub fn wait_for_note(tab: BrowserTab, note: Int) {
@@ -74,6 +78,10 @@ pub fn open_at_his_gasp(seed: Int, armed: Int) -> BrowserTab {
 
 pub fn wait_for_your_turn(tab: BrowserTab) {
   expect becomes_true(1m, () => tab.is_enabled("Crank"))
+}
+
+pub fn wait_for_recap(tab: BrowserTab) {
+  expect becomes_true(1m, () => tab.is_visible(css(".recap")))
 }
 
 // You arm the early card, and crank on until the box pops. If you're careful, you stop before

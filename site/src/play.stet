@@ -85,6 +85,10 @@ pub fn arm(card: Stretch) {
   if @is_arming and make(:arm(card)) { audio.play(:latch) }
 }
 
+pub fn switch_card(card: Stretch) {
+  if make(:switch_card(card)) { audio.play(:latch) }
+}
+
 // A view can only make your moves. The rivals' are made in this file.
 pub fn call() { call_as(:you) }
 pub fn crank() { crank_as(:you) }

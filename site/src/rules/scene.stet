@@ -2,7 +2,7 @@
 // and secrecy.stet proves that none gets in here before the pop.
 import ../music/tune { Tune }
 import ./board { Board }
-import ./cards { Cards }
+import ./cards { Cards, Stretch }
 import ./danger { Sight, chance_of_call }
 import ./fright { coins_scared_off }
 import ./game { Game, Rivals }
@@ -25,6 +25,8 @@ pub data Scene {
   slots: List<Slot>,
   habits: Habits,
   offer: Offer?,
+  // The cards that you may switch to.
+  switches: List<Stretch>,
   // These two wait for this round's pop.
   outcome: Outcome?,
   scared_off: PerSeat<Int>,
@@ -78,6 +80,7 @@ pub fn scene_of(game: Game) -> Scene {
     slots: roll.slots(board, game.your_cards(), sight, outcome),
     habits: game.habits(),
     offer: offer_to(sight),
+    switches: Stretch.all.filter(card => game.round is some(round) and round.allows_switch(card)),
     outcome,
     scared_off: outcome.map(ended => coins_scared_off(game, ended)) else per_seat(_ => 0),
     outcomes: game.outcomes(),

@@ -39,6 +39,9 @@
 .moves button { display: grid; justify-items: center; gap: 0.1rem; font-size: 1.4rem; }
 .aside button.call { --edge: #650f1a; display: grid; justify-items: center; padding-inline: 0.4rem; background: var(--crimson); color: white; }
 .no-call { font-size: 0.85rem; line-height: 1.3; color: #ff8d8d; }
+.switches { display: grid; grid-template-columns: auto 1fr 1fr; align-items: center; gap: 0.4rem; }
+.switches span { width: min-content; min-width: 3rem; font-size: 0.85rem; line-height: 1.15; }
+.switches button.felt { min-height: 2.6rem; padding: 0; color: var(--gold); font-size: 1.2rem; }
 .moves small, .call small { font: 500 0.82rem/1.3 var(--font-sans); color: inherit; }
 
 @media (hover: hover) and ((min-width: 1001px) or ((min-width: 601px) and (min-height: 501px))) {

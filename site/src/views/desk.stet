@@ -34,11 +34,49 @@ view SideButton() {
     <button class="brass" autofocus on.click={play.open_finale()}>"See who won"</button>
   } else if play.shows_recap {
     <button class="brass" autofocus on.click={play.next_round()}>"Next round"</button>
+  } else if not play.scene.switches.is_empty() {
+    <Switches/>
   } else if play.scene.offer is some(:call(prize, chance)) {
     <CallButton prize={prize} chance={chance}/>
   } else if play.scene.offer is some(:ruled_out) {
     <p class="no-call" role="status">"Your own trigger rules out a call."</p>
   }
+}
+
+// This keeps well away from Crank and the cards, so that no press meant for them lands here.
+view Switches() {
+  // Someone who tabbed to a button here has just seen it go.
+  task return_focus {
+    restart on play.scene.switches
+
+    Window.focus("crank")
+  }
+
+  <div
+    class="switches"
+    role="group"
+    aria-label="Switch your card"
+    // Even a press that's ignored would take the focus, and the next Enter would then switch.
+    on.mousedown={event.prevent_default()}
+  >
+    <span>"Switch card to"</span>
+    for stretch in play.scene.switches { <SwitchButton stretch={stretch}/> }
+  </div>
+}
+
+view SwitchButton(stretch: Stretch) {
+  live note = play.scene.your_cards.at(stretch)
+
+  <button
+    class="felt"
+    aria-label="Switch to note {@note}"
+    aria-description={reward_for(stretch)}
+    aria-keyshortcuts="{Int(stretch) + 1}"
+    // The second half of a double click would switch again, to the card that took this one's place.
+    on.click={if event.click_count < 2 { play.switch_card(stretch) }}
+  >
+    {@note}
+  </button>
 }
 
 // A call can't be taken back, so this keeps well away from Crank, and never takes the focus.
@@ -70,13 +108,13 @@ view Arming() {
   </div>
 }
 
+fn reward_for(stretch: Stretch) -> Text {
+  if stretch.bonus == 0 { "Quick trap, no bonus" } else { "+{stretch.bonus} if you survive" }
+}
+
 view Card(stretch: Stretch) {
   live note = play.scene.your_cards.at(stretch)
-  live reward = if stretch.bonus == 0 {
-    "Quick trap, no bonus"
-  } else {
-    "+{stretch.bonus} if you survive"
-  }
+  live reward = reward_for(stretch)
 
   <button
     class="trigger-card plain"
@@ -98,6 +136,7 @@ view Cranking() {
   <p class="prompt" class.dire={is_own_trigger_next()} role="status">{prompt()}</p>
   <div class="moves">
     <button
+      id="crank"
       class="brass"
       class.dire={is_own_trigger_next()}
       aria-label="Crank"

@@ -1,0 +1,171 @@
+// Switching your card, on the page. Coins are in the page's order: left, right and then yours.
+import test_tabs { BrowserTab, css, open_tab, wait }
+import ./music/cues { Cue }
+import ./music/synthesizer { Speaker }
+import ./page_helpers {
+  Earplugs, crank, notes_played, open_game, play_round, press_all, scores, wait_for_recap,
+  wait_for_your_turn,
+}
+
+with test_tabs, Speaker = Earplugs {}
+
+fn armed(tab: BrowserTab) -> Text { tab.texts(css(".slot:has(.armed) .place")).join(" ") }
+fn spares(tab: BrowserTab) -> Text { tab.texts(css(".slot:has(.spare) .place")).join(" ") }
+fn offered(tab: BrowserTab) -> Text { tab.texts(css(".switches button")).join(" ") }
+fn heard() -> List<Cue> { Speaker.play.calls.map(call => call.args.cue) }
+
+test "a click switches your card, which is then armed, with its bonus" {
+  tab = open_game(seed: 41)
+  expect offered(tab) == ""
+  tab.click("Arm note 12")
+  expect offered(tab) == "21 30"
+  tab.click("Switch to note 30")
+  expect armed(tab) == "30" and spares(tab) == "12 21" and offered(tab) == "12 21"
+  expect tab.name_of(css("#note-12")) == "Note 12, your spare card, 0% risk"
+  expect heard() == [Cue.latch, :latch] and tab.is_focused("Crank")
+  crank(tab, 13)
+  tab.click("Gasp")
+  wait_for_recap(tab)
+  expect tab.texts(css(".headline")) == ["Pop! Baron Fox played note 16, their own trigger."]
+  expect tab.texts(css(".recap .seat-you b")) == ["You armed 30"] and scores(tab) == "18 0 131"
+}
+
+test "a key switches it too, and your gasp is judged by the card that you ended with" {
+  tab = open_game(seed: 41)
+  tab.click("Arm note 30")
+  tab.press("1")
+  crank(tab, 8)
+  tab.click("Gasp")
+  wait_for_recap(tab)
+  expect tab.texts(css(".headline")) == ["Pop! Baron Fox played note 12, your trigger."]
+  expect tab.texts(css(".recap .seat-you")) == ["You armed 12 Banked 36 1 true gasp"]
+  expect scores(tab) == "18 0 36"
+}
+
+test "switches outlast a reload, and the offer ends with your first note" {
+  tab = open_game()
+  tab.click("Arm note 12")
+  press_all(tab, "3 2 2")
+  tab.reload()
+  expect armed(tab) == "19" and offered(tab) == "12 25" and heard() == [Cue.latch, :latch, :latch]
+  crank(tab, 1)
+  for _ in 0..2 {
+    press_all(tab, "1 3")
+    expect armed(tab) == "19" and tab.count(css(".switches")) == 0 and heard().size == 4
+    tab.reload()
+  }
+
+  crank(tab, 16)
+  wait_for_recap(tab)
+  expect tab.texts(css(".headline")) == ["Pop! You played note 17, Baron Fox’s trigger."]
+  expect scores(tab) == "25 15 0"
+}
+
+test "the card that you switched to can rule out a call" {
+  tab = open_game(seed: 1)
+  tab.click("Arm note 24")
+  tab.click("Switch to note 18")
+  crank(tab, 3)
+  tab.click("Stop")
+  wait_for_your_turn(tab)
+  expect notes_played(tab) == 14 and tab.is_visible("Your own trigger rules out a call.")
+}
+
+test "a double click on a card switches nothing, and nor does a key while the rules are open" {
+  set_time_limit(120s)
+  (width, height) = each((1280, 800), (360, 640), (844, 390))
+  for note in ["12", "19", "25"] {
+    tab = open_game()
+    tab.resize(width, height)
+    wait(1s)
+    tab.double_click("Arm note {note}")
+    expect armed(tab) == note and notes_played(tab) == 0
+    press_all(tab, "? 1 2 3 1 escape")
+    expect armed(tab) == note
+  }
+
+  expect heard() == [Cue.latch, :latch, :latch]
+}
+
+test "you can switch in a later round" {
+  tab = open_game()
+  for _ in 0..3 {
+    play_round(tab, false)
+    tab.click("Next round")
+  }
+
+  expect scores(tab) == "50 40 0"
+  tab.click("Arm note 10")
+  expect offered(tab) == "15 26"
+  tab.click("Switch to note 26")
+  crank(tab, 20)
+  wait_for_recap(tab)
+  expect tab.texts(css(".headline")) == ["Pop! You played note 20, Baron Fox’s trigger."]
+  expect scores(tab) == "65 55 0"
+}
+
+fn open_round_2() -> BrowserTab {
+  tab = open_game()
+  play_round(tab, false)
+  tab.click("Next round")
+  tab
+}
+
+test "when a rival goes first, the offer ends with their first note, which a switch doesn't delay" {
+  (switched, direct) = (open_round_2(), open_round_2())
+  switched.press("1")
+  direct.press("3")
+  wait(1s)
+  expect switched.is_visible("Marzipan has the crank.") and notes_played(switched) == 0
+  switched.click(css(".switches button:last-child"))
+  expect offered(switched) != "" and switched.screen() == direct.screen()
+  wait(150ms)
+  expect notes_played(switched) == 1 and switched.count(css(".switches")) == 0
+
+  // Nor does it come back with your own first turn.
+  for _ in 0..40 {
+    press_all(switched, "1 2")
+    expect armed(switched) == armed(direct) and switched.screen() == direct.screen()
+    wait(500ms)
+  }
+
+  expect switched.is_focused("Crank") and switched.count(css(".switches")) == 0
+}
+
+test "a double click on the offer switches once, and leaves the focus on Crank" {
+  (note, left) = each(("19", "12 25"), ("25", "12 19"))
+  tab = open_game()
+  tab.click("Arm note 12")
+  tab.double_click("Switch to note {note}")
+  expect armed(tab) == note and offered(tab) == left and heard().size == 2
+  expect tab.is_focused("Crank")
+}
+
+test "a tap switches, and so does Enter on the offer, after which Enter cranks" {
+  tab = open_game()
+  tab.click("Arm note 12")
+  tab.tap("Switch to note 25")
+  expect armed(tab) == "25" and tab.is_focused("Crank")
+  wait(1s)
+  tab.focus("Switch to note 19")
+  press_all(tab, "enter enter")
+  expect armed(tab) == "19" and notes_played(tab) == 1
+}
+
+test "hurried presses after arming crank, and never switch" {
+  key = each("enter", "space")
+  tab = open_game()
+  tab.focus("Arm note 19")
+  for _ in 0..4 { tab.press(key) }
+  expect armed(tab) == "19" and notes_played(tab) == 3
+}
+
+test "a game that was kept before there were switches opens as it stood" {
+  (notes, played, offer) = each(("", 0, "12 21"), (`,{"crank":"you"}`, 1, ""))
+  tab = open_tab("/?seed=41")
+  opening =
+    `{"seed":41,"is_practice":true,"rivals":{"left":"rabbit","right":"fox"},"moves":[{"arm":"late"}`
+  tab.store(:session, "crank.game.2", opening + notes + "]}")
+  tab.reload()
+  expect armed(tab) == "30" and notes_played(tab) == played and offered(tab) == offer
+}

@@ -1,4 +1,4 @@
-import test_tabs { BrowserTab, css, open_blank_tab, open_tab, wait }
+import test_tabs { BoundingBox, BrowserTab, css, open_blank_tab, open_tab, wait }
 import ./music/synthesizer { Speaker }
 import ./page_helpers { Earplugs, crank, open_at_his_gasp, open_game, wait_for_your_turn }
 
@@ -58,8 +58,10 @@ test "at any width, nothing that you play by is covered or cut off" {
   tab.click("Start the game")
   expect_room_for_everything(tab)
 
-  // The Crank button's words are at their longest just before your own trigger.
   tab.click("Arm note 12")
+  expect_room_for_everything(tab)
+
+  // The Crank button's words are at their longest just before your own trigger.
   crank(tab, 11)
   expect_room_for_everything(tab)
   crank(tab, 1)
@@ -203,6 +205,45 @@ test "at any size, Call the bluff keeps clear of where Crank is, was and will be
   for box in [waiting, offered, tab.bounding_box("Crank")] {
     expect call.x >= box.x + box.width + 20.0 or call.y >= box.y + box.height + 20.0
   }
+}
+
+test "on any phone, a round fits with the offer of a switch" {
+  set_time_limit(120s)
+  tab = open_game()
+  tab.click("Arm note 12")
+  expect_fit_for_a_phone(tab)
+  expect tab.is_visible("Switch to note 19") and tab.is_visible("Switch to note 25")
+}
+
+test "at any size, the offer of a switch keeps clear of Crank and the cards, and moves nothing" {
+  set_time_limit(120s)
+  tab = open_game()
+  sizes = phones.list() + widths.map(width => (width, 920))
+
+  // Only the words above Crank change with the first note, so the desk shows where it would be.
+  choosing = boxes_at(tab, sizes, ".cards")
+  tab.press("1")
+  (offers, cranks) = (boxes_at(tab, sizes, ".switches"), boxes_at(tab, sizes, "#crank"))
+  desks = boxes_at(tab, sizes, ".desk")
+  tab.press("3")
+  expect boxes_at(tab, sizes, "#crank") == cranks
+  tab.press("c")
+  expect boxes_at(tab, sizes, ".desk") == desks
+  for i, offer in offers {
+    expect not offer.overlaps(choosing[i])
+    box = cranks[i]
+    expect offer.x >= box.x + box.width + 20.0 or offer.y >= box.y + box.height + 20.0
+  }
+}
+
+fn boxes_at(tab: BrowserTab, sizes: [(Int, Int)], selector: Str) -> List<BoundingBox> {
+  var boxes = List<BoundingBox>()
+  for (width, height) in sizes {
+    tab.resize(width, height)
+    boxes.push(tab.bounding_box(css(selector)))
+  }
+
+  boxes
 }
 
 test "the lobby shows its title and the box, however low the window" {

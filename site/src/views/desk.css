@@ -81,4 +81,8 @@
   .trigger-card small { font-size: 0.72rem; line-height: 1.15; }
   .aside button { padding: 0.5rem 0.4rem; font-size: 0.95rem; }
   .aside button.call { padding: 0.3rem 0.1rem; }
+
+  /* The offer takes the room that's left beside your plate. Any more would move Crank. */
+  .aside:has(.switches) { align-self: stretch; grid-template-rows: auto 1fr; }
+  .switches button.felt { align-self: stretch; min-height: 2rem; }
 }

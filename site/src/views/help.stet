@@ -28,6 +28,12 @@ pub view Help() {
         "spares, marked with shields, are safe, and so are the first {safe_notes} notes. The middle card pays "
         "{Stretch.middle.bonus} coins if you survive the round, and the late card {Stretch.late.bonus}."
       </p>
+      <h3>"Change your card"</h3>
+      <p>
+        "Armed the wrong card? Switch to either spare, as often as you like and at no cost, until the "
+        "tune’s first note is played. Your rivals learn nothing of it. If one of them goes first, be "
+        "quick: once the tune has started, no trigger can move."
+      </p>
       <h3>"Crank"</h3>
       <p>
         "Press Crank, or wind the handle clockwise. You must play at least one note. A turn’s notes "

@@ -59,3 +59,15 @@ test "the rules explain calling, with its coins and its key" {
     expect tab.has_text(role(:dialog, "How to play"), words)
   }
 }
+
+test "the rules explain switching, with its end and its keys" {
+  tab = open_game()
+  tab.press("?")
+  for words in [
+    "Switch to either spare",
+    "until the tune’s first note",
+    "switch to your late card",
+  ] {
+    expect tab.has_text(role(:dialog, "How to play"), words)
+  }
+}

@@ -159,8 +159,25 @@ pub fn Game.arm(edit self, yours: Stretch) {
   @round = Round(hands, @first_player())
 }
 
+// Whether you've armed some other card than this, and nobody has played a note.
+pub spec fn Game.allows_switch(self, card: Stretch) -> Bool {
+  @round is some(round) and round.board.played == 0 and round.hand_of(:you).armed != card
+}
+
 // Arms one of your spare cards instead, or returns false if it isn't one, or the tune has started.
 pub fn Game.switch_card(edit self, card: Stretch) -> Bool {
+  claim never panics
+  claim result == old @allows_switch(card)
+  claim if not result { identical(self, old self) }
+  claim if result and old @round is some(was) {
+    @round is some(now)
+      and now.hand_of(:you) == Hand { cards: @your_cards(), armed: card }
+      and identical(now.board, was.board)
+  }
+
+  // A rival who's about to play goes on with the plan that they had.
+  claim @rival_plan() == old @rival_plan()
+
   if edit @round is some(round) { round.switch_card(card) } else { false }
 }
 

@@ -67,6 +67,9 @@ pub fn scene_of(game: Game) -> Scene {
     == (game.round is some(round) and round.allows_call(:you))
   claim if result.offer is some(:call(prize, _)) { prize == result.board.pots.right + 10 }
 
+  // The same goes for a switch.
+  claim every card: Stretch { result.switches.has(card) == game.allows_switch(card) }
+
   board = game.round?.board else Board(game.first_player())
   outcome = game.outcome()
   sight = game.sight(:you, board)

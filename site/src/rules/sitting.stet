@@ -112,6 +112,7 @@ pub fn Sitting.make(edit self, move: Move) -> Bool {
   spec has_crank = old @game.round is some(was) and not was.has_popped and was.board.turn == :you
   claim match move {
     :arm(_) => result == (old @game.round is none)
+    :switch_card(card) => result == old @game.allows_switch(card)
     :call(:you) => result == (has_crank and old @game.round is some(was) and was.allows_call(:you))
     :crank(:you) => result == has_crank
     :stop(:you, _) =>
@@ -133,6 +134,11 @@ pub fn Sitting.make(edit self, move: Move) -> Bool {
       (:next_round, _, none) => @game.round_number() == old @game.round_number() + 1
       else => false
     }
+  }
+
+  // Nothing can come between arming and a switch but other switches.
+  claim if result and old @game.round is not none and @game.round?.board.played == 0 {
+    move is :switch_card(_)
   }
 
   // A rival can make the next move of their plan, and nothing but a switch can happen until they
@@ -194,6 +200,15 @@ proof fn a_refusal_is_final(seed: Int, rivals: Rivals, moves: [Move], count: Int
 
   if count < moves.size {
     a_refusal_is_final(seed, rivals, moves[..moves.size - 1], count)
+  }
+}
+
+// A switch leaves the very game that arming that card at once would have. So does a run of them,
+// since each one starts from such a game.
+pub proof fn a_switch_leaves_no_trace(game: Game, first: Stretch, last: Stretch) {
+  require first != last
+  claim if after(game, :arm(first)) returns some(armed) and after(game, :arm(last)) returns direct {
+    identical(after(armed, :switch_card(last)), direct)
   }
 }
 

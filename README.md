@@ -58,14 +58,18 @@ Decided here, where the brief is silent:
 - Players with equal top scores share the win.
 
 ## What's proved
-These hold for every deal and every order of moves, for calls that return. The game's call, crank and stop are also proved never to panic, though checking them against a rival's plan isn't. Counting a game in your results is proved never to panic.
+These hold for every deal and every order of moves, for calls that return. The game's switch, call, crank and stop are also proved never to panic, though checking them against a rival's plan isn't. Counting a game in your results is proved never to panic.
 
 **The moves**
 - No armed note is ever passed, and the box is open exactly when the last note played is armed.
-- No move changes a hand, and no move drops or restarts a round before its pop. Your trigger is the card that you chose.
-- A crank is accepted exactly when the tune has started, the box is shut and it's that player's turn. So is a stop, once they've played a note, or four if they called. A rival's move must also be the next of their plan, and that one is always accepted. A refused move changes nothing. These claims reach the function that the page calls.
+- Once a note has been played, no move changes a hand. Before that, only yours can change, by a switch. No move drops or restarts a round before its pop. Your trigger is the card that you last chose.
+- A crank is accepted exactly when the cards are armed, the box is shut and it's that player's turn. So is a stop, once they've played a note, or four if they called. A rival's move must also be the next of their plan, and that one is always accepted. A refused move changes nothing. These claims reach the function that the page calls.
 - A crank plays one note, and pays what the rules above say to the player who cranked it. Its pay is more than that of the turn's note before. A stop or a gasp is recorded as it was made, and passes the crank on without skipping anyone.
 - A rival has a plan exactly when it's their turn. It has at least one note, and doesn't reach their own trigger unless that's the turn's first note. No call or note changes the plan, so a turn that's broken off ends as it would have.
+
+**Switches**
+- A switch is accepted exactly when you've armed another card and nobody has played a note. The scene offers just those cards.
+- After any run of switches, the game is the very one that arming your last card at once would have made. So the rivals' cards and plans, the bonus, the records and the recap are the same too. Only the written moves differ, and they bring it back after a reload.
 
 **Calls**
 - A call is accepted exactly from the player after a gasp, before their first note, if they haven't called it already and their own trigger isn't in the next four notes. It plays no note and moves no coin, and no move takes it back. You're offered one just when it would be accepted, for just the coins that it would take.
@@ -107,7 +111,8 @@ The compiler also checks that the page asks a game for nothing but its scene and
 - The danger estimate's figures and the "scared out of" count, each against a plain model, and that a trigger never shows a risk of 0%.
 - That a rival scoffs just when they ignore a gasp without calling it, and isn't then scared out of anything.
 - The chance of getting through a call, that each toy calls from exactly their own figure up, and how far a caller then goes. The first two are compared with exact fractions, since a chance within 10⁻¹³ of the figure counts as reaching it.
-- Writing the moves to the tab's storage and reading them back, which address a game belongs to, that a game from before calls opens the lobby, that the rivals wait for the rules, and that every finished game but a practice one is added to your results. One whole game is interrupted after every move.
+- Writing the moves to the tab's storage and reading them back, which address a game belongs to, that a game from before calls opens the lobby and one from before switches opens as it stood, that the rivals wait for the rules, and that every finished game but a practice one is added to your results. One whole game is interrupted after every move.
+- That a switch makes its sound, leaves Crank in place with the focus, doesn't delay a rival, and isn't made by a double click or a hurried press.
 - The rivals' characters, that the deal is even and new at each visit, that tunes are well formed and differ between games, and that a few mindless strategies don't win most games.
 - All that the page shows and does: the buttons, keys and winding, the recap's sums, hurried presses, saving from two tabs or with no room, and the layout at 13 widths and on six phone screens. Whole games are played on the page, to see that each round plays its own tune and the rivals act out exactly their plans.
 - That the tune's pitches reach the speaker in order, and that Web Audio accepts them. No test judges how it sounds.

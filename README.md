@@ -58,48 +58,56 @@ Decided here, where the brief is silent:
 - Players with equal top scores share the win.
 
 ## What's proved
-These hold for every deal and every order of moves, for calls that return. The game's switch, call, crank and stop are also proved never to panic, though checking them against a rival's plan isn't. Counting a game in your results is proved never to panic.
+These hold for every deal and every order of moves. They're about the game's rules. What the page draws, plays and saves is only tested.
+
+They don't promise that the page never panics or stalls. Only the rules' own switch, call, crank and stop, and counting a game in your results, are proved never to panic. Working out a rival's turn and acting it out aren't.
+
+Below, a rival's *plan* is what they decide at the start of their turn: whether to call, how many notes to play, and how to stop.
 
 **The moves**
 - No armed note is ever passed, and the box is open exactly when the last note played is armed.
 - Once a note has been played, no move changes a hand. Before that, only yours can change, by a switch. No move drops or restarts a round before its pop. Your trigger is the card that you last chose.
-- A crank is accepted exactly when the cards are armed, the box is shut and it's that player's turn. So is a stop, once they've played a note, or four if they called. A rival's move must also be the next of their plan, and that one is always accepted. A refused move changes nothing. These claims reach the function that the page calls.
-- A crank plays one note, and pays what the rules above say to the player who cranked it. Its pay is more than that of the turn's note before. A stop or a gasp is recorded as it was made, and passes the crank on without skipping anyone.
+- A crank is accepted exactly when the cards are armed, the box is shut and it's that player's turn. So is a stop, once they've played a note, or four if they called. A rival's move must also be the next of their plan, and that one is always accepted. A refused move changes nothing.
+- A crank plays one note, and pays what the rules above say to the player who cranked it. Each note of a turn pays more than the one before. A stop or a gasp is recorded as it was made, and passes the crank on without skipping anyone.
 - A rival has a plan exactly when it's their turn. It has at least one note, and doesn't reach their own trigger unless that's the turn's first note. No call or note changes the plan, so a turn that's broken off ends as it would have.
 
 **Switches**
-- A switch is accepted exactly when you've armed another card and nobody has played a note. The scene offers just those cards.
-- After any run of switches, the game is the very one that arming your last card at once would have made. So the rivals' cards and plans, the bonus, the records and the recap are the same too. Only the written moves differ, and they bring it back after a reload.
+- You can switch to a card exactly when you've armed a different one and nobody has played a note. You're offered just those cards.
+- After any run of switches, the game is the very one that arming your last card at once would have made. So the rivals' cards and plans, the bonus, the records and the recap are the same too. Only the list of moves that's kept for a reload shows the switches.
 
 **Calls**
 - A call is accepted exactly from the player after a gasp, before their first note, if they haven't called it already and their own trigger isn't in the next four notes. It plays no note and moves no coin, and no move takes it back. You're offered one just when it would be accepted, for just the coins that it would take.
 - A caller plays all four notes unless the box pops first, and none of them is their own trigger.
 - The fourth note takes the gasper's coins for the round and 10 more, just if the box stays shut. No other move takes a coin from anyone before the pop.
 - No gasp is called twice. One that has paid its caller really was a bluff, and earns its maker nothing.
-- A rival's turn begins with a call just if their plan has one, and they look like a caller from that move to the turn's end or the pop, and at no other time. Which gasps they call is only tested.
+- A rival calls exactly when their plan says to. They wear a caller's face only from the call until their turn ends or the box pops. Which gasps they call is only tested.
 
 **The game**
 - Everyone has an early, a middle and a late card. No note is dealt twice, and the box never pops in the first five notes or on a spare card.
 - No two rounds of a game have the same melody, even in another key or rhythm. The composer checks each tune against the earlier ones, and tries again if it repeats one. That it always finds a new one is only tested.
 - The player who pops the box banks nothing, and the other two bank their coins, their card's bonus, 30 for a true gasp that was called and 15 for each false one that wasn't, and nothing else. A score is the sum of what was banked, and the winners are those whom nobody beats.
 - Each round starts with empty pots, the players take it in turn to go first, and the game is over exactly at the sixth pop.
-- Rivals can only be swapped until the game's first card is armed, and a new game can only begin after the sixth pop.
-- The records that rivals go by count each stop and gasp once, by the rule above, and the page is given the same records. One that's called a bluff before the pop really was one.
-- Only a calm stop, or a gasp that's believed, makes a note more suspect. That belief ends just under 35% is only tested.
+- Rivals can only be swapped until the game's first card is armed. Play again and Change rivals only work after the sixth pop.
+- The records count each stop and gasp once, by the rule above. One that's recorded as false before the pop really was false. You're shown the records that the rivals are given, though a rival goes by them as they stood when their turn began.
+- A note is only suspected more than usual if a calm stop or a believed gasp came in the four notes before it. The rest is only tested: how that becomes a risk, that an ignored gasp adds nothing to it, and that belief ends just under 35%.
 
 **Reloading and results**
-- Whatever has been played, making its written moves again brings back the very same game. A list of moves is refused exactly if one of them would have been refused in play.
-- Until a game is over, no method of the sitting deals it afresh or drops a written move, including any that's added later.
+- Whatever has been played, making the game's list of moves again brings back the very same game. A list of moves is refused exactly if one of them would have been refused in play.
+- Until a game is over, the rules never deal it afresh or drop a move from that list. Any method that's added to `Sitting` later has to keep this too.
 - The game after Play again or Change rivals is never practice.
-- A game that's added to your results counts as one, until the count reaches 4,294,967,295, and adding it again changes nothing. Games are told apart by their seeds, of which there are a billion.
+- A game that's added to your results counts as one, until the count reaches 4,294,967,295, and adding it again changes nothing. Games are told apart by their seeds, of which there are a billion. Your wins and best score are only tested.
 
 **The secrets**
-- Rivals can't peek. Given the same own hand, the same moves this round and the same stopping habits, a player has the same facts to estimate from, whatever the others hold. With the same random whim, a rival makes the same plan, and so the same call.
-- A whim is drawn from that turn's dice alone, and doesn't depend on anyone's hand.
-- The rivals choose which card to arm by their characters and their own dice, whichever you armed and whatever was dealt.
+- Rivals can't peek. Given the same own hand, the same moves this round and the same stopping habits, a player has the same facts to estimate from, whatever the others hold. With the same *whim*, the dash of chance that a rival gets each turn, they make the same plan, and so the same call.
+- A whim comes from the seed, the round and the turn alone, and doesn't depend on anyone's hand.
+- The rivals choose which card to arm by their characters and by chance, whichever you armed and whatever was dealt.
 - Until the pop, the *scene*, which is all that the views are told of a game, is the same after the same moves, whatever the rivals hold or have armed. The coins, the offer of a call and the faces all come from it. Once you've armed a card, its roll marks your trigger and your two spares, and nothing else.
 
-The compiler also checks that the page asks a game for nothing but its scene and a rival's plan, and that it only builds or restores a game as it opens, or when the rules let it start over (package.stet and app.stet). It may use just five named functions of sitting.stet, so it can't reach a new way of replacing a game, and test/redeal.sh tries three. The page can only ask for a plan in the task that acts it out, and can only move through `play.make`, which saves the game. A view can't make a rival's move, or read the kept game through kept_game.stet.
+**What the page may do.** The compiler checks these, by package.stet and app.stet.
+- It asks a game for nothing but the scene and a rival's plan, and asks for a plan only where it acts it out.
+- It builds or restores a game only when it's opened or returned to, or when the rules let it start over. It may use just five named functions of sitting.stet, so it can't reach a new way of replacing a game. test/redeal.sh tries three such ways.
+- Every move goes through `play.make`. That this saves the game is only tested.
+- A view can't make a rival's move, or read the kept game through kept_game.stet.
 
 ### Where the proofs stop
 - No claim covers what a view draws from the scene, or which of your moves a button asks for.

@@ -1,6 +1,8 @@
 import test_tabs { BoundingBox, BrowserTab, css, open_blank_tab, open_tab, wait }
 import ./music/synthesizer { Speaker }
-import ./page_helpers { Earplugs, crank, open_at_his_gasp, open_game, wait_for_your_turn }
+import ./page_helpers {
+  Earplugs, crank, open_at_his_gasp, open_game, pots, wait_for_recap, wait_for_your_turn,
+}
 
 with test_tabs, Speaker = Earplugs {}
 
@@ -98,6 +100,55 @@ test "on a small phone, all that you play by is in view together" {
   expect tab.is_visible("Next round")
   expect_all_in_view(tab, essentials, width, height)
   expect_at_least(tab, ".music-box", 110.0, 130.0)
+}
+
+// If `main` is in view, there's nothing to scroll to.
+fn expect_whole(tab: BrowserTab, selector: Str, width: Int, height: Int) {
+  wait(1s)
+  expect_all_in_view(tab, selector, width, height)
+  expect_all_in_view(tab, "main", width, height)
+  expect not tab.overflows_horizontally(css("html, .desk button, .aside button"))
+}
+
+test "in half of a laptop's screen, or a low window, each move of a round is in sight" {
+  set_time_limit(120s)
+  (width, height) = each(
+    (683, 650),
+    (800, 600),
+    (768, 720),
+    (900, 700),
+    (601, 600),
+    (1280, 600),
+    (360, 640),
+    (844, 390),
+    (1280, 800),
+  )
+  tab = open_tab("/?seed=7")
+  tab.set_frame_rate(4)
+  tab.resize(width, height)
+  tab.click("Start the game")
+  expect tab.texts(css(".trigger-card b")) == ["12", "23", "24"]
+  expect_whole(tab, ".trigger-card", width, height)
+  tab.click("Arm note 24")
+  expect_whole(tab, "#crank, .switches button", width, height)
+  place = tab.bounding_box("Crank")
+  for note in [23, 24] {
+    tab.click("Switch to note {note}")
+    expect_whole(tab, "#crank, .switches button", width, height)
+    expect tab.bounding_box("Crank") == place
+  }
+
+  crank(tab, 3)
+  tab.click("Stop")
+  wait_for_your_turn(tab)
+  expect_whole(tab, ".call", width, height)
+  tab.click("Call the bluff")
+  crank(tab, 4)
+  expect pots(tab) == "15 0 57"
+  while tab.is_enabled("Crank") { crank(tab, 1) }
+  wait_for_recap(tab)
+  expect tab.is_visible("Next round")
+  expect_whole(tab, ".recap, .aside button", width, height)
 }
 
 const phones = [(360, 640), (375, 667), (667, 375), (740, 360), (844, 390), (932, 430)]

@@ -1,8 +1,11 @@
+import random
 import test_tabs { BoundingBox, BrowserTab, css, open_blank_tab, open_tab, wait }
 import ./music/synthesizer { Speaker }
 import ./page_helpers {
-  Earplugs, crank, open_at_his_gasp, open_game, pots, wait_for_recap, wait_for_your_turn,
+  Earplugs, crank, open_at_his_gasp, open_game, open_kept_game, pots, wait_for_recap,
+  wait_for_your_turn,
 }
+import ./rules/helpers { first_moves, random_game }
 
 with test_tabs, Speaker = Earplugs {}
 
@@ -159,42 +162,71 @@ fn expect_at_least(tab: BrowserTab, selector: Str, width: F64, height: F64) {
   }
 }
 
-fn expect_fit_for_a_phone(tab: BrowserTab) {
-  for (width, height) in phones {
-    tab.resize(width, height)
-    wait(1s)
-    expect_all_in_view(tab, "main, {essentials}, .remark, .prompt, .no-call, .recap", width, height)
+fn expect_fit(tab: BrowserTab, width: Int, height: Int) {
+  tab.resize(width, height)
+  wait(1s)
+  expect_all_in_view(tab, "main, {essentials}, .remark, .prompt, .no-call, .recap", width, height)
 
-    // A remark's tail touches its speaker, so those two are each compared with the rest.
-    for speaker in [".figure", ".remark"] {
-      parts = tab.bounding_boxes(
-        css("{speaker}, button, .plate, .handle, .roll, .prompt, .no-call, .recap, .credibility")
-      )
-      for i, part in parts { expect not parts[..i].any(other => other.overlaps(part)) }
-    }
-
-    expect not tab.overflows_horizontally(
-      css("html, .plate, .roll, .desk button, .aside button, .recap li")
+  // A remark's tail touches its speaker, so those two are each compared with the rest.
+  for speaker in [".figure", ".remark"] {
+    parts = tab.bounding_boxes(
+      css("{speaker}, button, .plate, .handle, .roll, .prompt, .no-call, .recap, .credibility")
     )
+    for i, part in parts { expect not parts[..i].any(other => other.overlaps(part)) }
+  }
 
-    // Nothing is made to fit by shrinking it until it can't be read or pressed.
-    expect_at_least(tab, ".music-box", 110.0, 130.0)
-    expect_at_least(tab, ".portrait", 50.0, 50.0)
-    expect_at_least(tab, "button", 32.0, 32.0)
-    expect_at_least(tab, ".place, dt, dd", 0.0, 14.0)
+  expect not tab.overflows_horizontally(
+    css("html, .plate, .roll, .desk button, .aside button, .recap li")
+  )
 
-    // The recap's words keep clear of the sides of their boxes.
-    if not tab.is_visible(css(".recap")) { continue }
-    for seat in ["you", "left", "right"] {
-      box = tab.bounding_box(css(".recap .seat-{seat}"))
-      for words in tab.bounding_boxes(css(".recap .seat-{seat} > *")) {
-        expect words.x >= box.x + 4.0 and words.x + words.width <= box.x + box.width - 4.0
-      }
+  // Nothing is made to fit by shrinking it until it can't be read or pressed.
+  expect_at_least(tab, ".music-box", 110.0, 130.0)
+  expect_at_least(tab, ".portrait", 50.0, 50.0)
+  expect_at_least(tab, "button", 32.0, 32.0)
+  expect_at_least(tab, ".place, dt, dd", 0.0, 14.0)
+
+  // The recap's words keep clear of the sides of their boxes.
+  if not tab.is_visible(css(".recap")) { return }
+  for seat in ["you", "left", "right"] {
+    box = tab.bounding_box(css(".recap .seat-{seat}"))
+    for words in tab.bounding_boxes(css(".recap .seat-{seat} > *")) {
+      expect words.x >= box.x + 4.0 and words.x + words.width <= box.x + box.width - 4.0
     }
   }
 }
 
-test "on any phone, the wordiest rounds fit from the deal to the recap" {
+// For each layout, the smallest window of at least 601 by 600 that gets it.
+const tightest_windows = [(601, 600), (901, 600), (1121, 600), (1700, 920)]
+
+fn expect_fit_anywhere(tab: BrowserTab) {
+  for (width, height) in phones.list() + tightest_windows.list() { expect_fit(tab, width, height) }
+}
+
+test "any moment of any game fits any window of at least 601 by 600" (seed: Int, choices: u32) {
+  set_time_limit(120s)
+  var rng = random.new(choices)
+  game = random_game(seed, edit rng)
+
+  // Most of a game is notes, so this also goes back to the latest deal, offers and recap.
+  moves = game.moves[..rng.between(0, game.moves.size)]
+  for moment in [
+    some(moves.size),
+    moves.find_last_where(move => move is :arm(_)),
+    moves.find_last_where(move => move is :switch_card(_)),
+    moves.find_last_where(move => move == :call(:you)),
+    moves.find_last_where(move => move == :next_round),
+  ] {
+    tab = open_kept_game(first_moves(game, moment else continue))
+    tab.set_frame_rate(4)
+    for spare in [150, 400, 800] {
+      expect_fit(tab, 601 + rng.below(spare * 2), 600 + rng.below(spare))
+    }
+
+    tab.close()
+  }
+}
+
+test "on any phone or in any window, the wordiest rounds fit from the deal to the recap" {
   set_time_limit(120s)
 
   // These have the longest recaps of 60,000 deals, and the first has a long title too. In each,
@@ -204,11 +236,11 @@ test "on any phone, the wordiest rounds fit from the deal to the recap" {
   tab.set_frame_rate(4)
   tab.click("Swap Marzipan")
   tab.click("Start the game")
-  expect_fit_for_a_phone(tab)
+  expect_fit_anywhere(tab)
   tab.press("2")
   while not tab.is_visible(css(".recap")) {
     if tab.is_enabled("Crank") {
-      if tab.is_visible("Stakes ×2") { expect_fit_for_a_phone(tab) }
+      if tab.is_visible("Stakes ×2") { expect_fit_anywhere(tab) }
       if calls and tab.is_visible(css(".call")) {
         for key in ["b", "c", "c", "c"] { tab.press(key) }
       }
@@ -221,25 +253,26 @@ test "on any phone, the wordiest rounds fit from the deal to the recap" {
   }
 
   expect tab.has_text(css(".frights"), ", and Baron Fox out of")
-  expect_fit_for_a_phone(tab)
+  expect_fit_anywhere(tab)
 }
 
-test "on any phone, a call fits from the offer to the taking, as does one that's ruled out" {
+test "on any phone or in any window, a call fits from the offer to the taking, as does one that's ruled out" {
   set_time_limit(120s)
-  expect_fit_for_a_phone(open_at_his_gasp(1, 18))
+  expect_fit_anywhere(open_at_his_gasp(1, 18))
 
   // This one ends just before your own trigger, which makes for the longest prompt.
   tab = open_at_his_gasp(219, 19)
-  expect_fit_for_a_phone(tab)
+  expect_fit_anywhere(tab)
   tab.click("Call the bluff")
-  expect_fit_for_a_phone(tab)
+  expect_fit_anywhere(tab)
   crank(tab, 4)
-  expect_fit_for_a_phone(tab)
+  expect_fit_anywhere(tab)
 }
 
 test "at any size, Call the bluff keeps clear of where Crank is, was and will be" {
   set_time_limit(120s)
-  (width, height) = each((360, 640), (844, 390), (768, 1024), (960, 800), (1366, 680))
+  (width, height) =
+    each((360, 640), (844, 390), (601, 600), (901, 600), (768, 1024), (960, 800), (1366, 680))
   tab = open_game(seed: 7)
   tab.resize(width, height)
   tab.click("Arm note 24")
@@ -258,18 +291,18 @@ test "at any size, Call the bluff keeps clear of where Crank is, was and will be
   }
 }
 
-test "on any phone, a round fits with the offer of a switch" {
+test "on any phone or in any window, a round fits with the offer of a switch" {
   set_time_limit(120s)
   tab = open_game()
   tab.click("Arm note 12")
-  expect_fit_for_a_phone(tab)
+  expect_fit_anywhere(tab)
   expect tab.is_visible("Switch to note 19") and tab.is_visible("Switch to note 25")
 }
 
 test "at any size, the offer of a switch keeps clear of Crank and the cards, and moves nothing" {
   set_time_limit(120s)
   tab = open_game()
-  sizes = phones.list() + widths.map(width => (width, 920))
+  sizes = phones.list() + tightest_windows.list() + widths.map(width => (width, 920))
 
   // Only the words above Crank change with the first note, so the desk shows where it would be.
   choosing = boxes_at(tab, sizes, ".cards")

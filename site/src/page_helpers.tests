@@ -22,15 +22,13 @@ pub fn open_game(seed: Int = 3) -> BrowserTab {
 
 // The same deal as an ordinary game, which counts. It's put where a reload would find it.
 pub fn open_ordinary_game(seed: Int = 3) -> BrowserTab {
-  tab = open_blank_tab()
   rivals = Rivals { left: :rabbit, right: :fox }
-  tab.store(:session, "crank.game.2", json.encode(Transcript {
-    seed,
-    is_practice: false,
-    rivals,
-    moves: [],
-  }))
+  open_kept_game(Transcript { seed, is_practice: false, rivals, moves: [] })
+}
 
+pub fn open_kept_game(game: Transcript) -> BrowserTab {
+  tab = open_blank_tab()
+  tab.store(:session, "crank.game.2", json.encode(game))
   tab.visit("/")
   tab
 }

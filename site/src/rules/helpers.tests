@@ -1,8 +1,10 @@
+import random { Rng }
 import ./board { Manner }
 import ./cards { Cards, Hand, Stretch }
-import ./game { Game }
+import ./game { Game, Rivals }
 import ./round { Round }
 import ./seats { PerSeat, Seat }
+import ./sitting { Move, Sitting, Transcript }
 import ./tactics { Plan }
 
 // Your cards are 8, 17 and 30. The left seat has 12, 15 and 24, and the right has 10, 20 and 32.
@@ -50,4 +52,28 @@ pub fn follow(edit game: Game, seat: Seat, plan: Plan) {
   if plan.calls { expect game.call(seat) }
   for _ in 0..plan.notes { _ = game.crank(seat) }
   _ = game.stop(seat, plan.manner)
+}
+
+// Every move that there is, for finding those that are allowed.
+pub fn all_moves() -> List<Move> {
+  turns = Seat.all.flat_map(seat => [
+    Move.call(seat),
+    :crank(seat),
+    :stop(seat, :calm),
+    :stop(seat, :gasp),
+  ])
+  Stretch.all.flat_map(card => [Move.arm(card), :switch_card(card)]) + turns + [Move.next_round]
+}
+
+// A whole game, in which your moves and your rivals are chosen at random.
+pub fn random_game(seed: Int, edit rng: Rng) -> Transcript {
+  var sitting = Sitting(seed, false, Rivals { left: :rabbit, right: :fox })
+  for _ in 0..rng.below(6) { sitting.swap_rival(Seat.all[rng.below(3)]) }
+  moves = all_moves()
+  while not sitting.game.is_over() { _ = sitting.make(moves[rng.below(moves.size)]) }
+  sitting.transcript
+}
+
+pub fn first_moves(game: Transcript, count: Int) -> Transcript {
+  Transcript { ..game, moves: game.moves[..count] }
 }

@@ -1,4 +1,5 @@
 import random
+import ./helpers { all_moves }
 import ./scene { scene_of }
 
 const usual_rivals = Rivals { left: :rabbit, right: :fox }
@@ -8,17 +9,6 @@ fn transcript_of(moves: List<Move>) -> Transcript {
 }
 
 fn notes(seat: Seat, count: Int) -> List<Move> { List.filled(count, Move.crank(seat)) }
-
-// Every move that there is, for finding those that are allowed.
-fn all_moves() -> List<Move> {
-  turns = Seat.all.flat_map(seat => [
-    Move.call(seat),
-    :crank(seat),
-    :stop(seat, :calm),
-    :stop(seat, :gasp),
-  ])
-  Stretch.all.flat_map(card => [Move.arm(card), :switch_card(card)]) + turns + [Move.next_round]
-}
 
 test "after any move of any game, its saved text brings the same game back" (
   seed: Int,

@@ -19,7 +19,7 @@ From "Start the game" on, a reload brings back the game as it stood, or the roun
 
 An address such as `/?seed=7` always opens with the same tunes and cards, so you and a friend can try the same deal. That game is practice, and changes none of your results. "Play again" and "Change rivals" take the seed out of the address, and begin an ordinary game. A seed that isn't a whole number is ignored.
 
-On a phone as small as 360 by 640 or 844 by 390, a round is played without scrolling. The lobby, the rules and the score sheet may scroll.
+A round is played without scrolling, with every move that you're offered wholly in sight, in any window at least 601 wide and 600 high, and on a phone as small as 360 by 640 or 844 by 390. The lobby, the rules and the score sheet may scroll.
 
 ## The rules that it keeps
 From the brief:
@@ -122,7 +122,7 @@ Below, a rival's *plan* is what they decide at the start of their turn: whether 
 - Writing the moves to the tab's storage and reading them back, which address a game belongs to, that a game from before calls opens the lobby and one from before switches opens as it stood, that the rivals wait for the rules, and that every finished game but a practice one is added to your results. One whole game is interrupted after every move.
 - That a switch makes its sound, leaves Crank in place with the focus, doesn't delay a rival, and isn't made by a double click or a hurried press.
 - The rivals' characters, that the deal is even and new at each visit, that tunes are well formed and differ between games, and that a few mindless strategies don't win most games.
-- All that the page shows and does: the buttons, keys and winding, the recap's sums, hurried presses, saving from two tabs or with no room, and the layout at 13 widths and on six phone screens. Whole games are played on the page, to see that each round plays its own tune and the rivals act out exactly their plans.
+- All that the page shows and does: the buttons, keys and winding, the recap's sums, hurried presses, saving from two tabs or with no room, and the layout at 13 widths, on six phone screens, and in windows from 601 by 600 up, both the tightest ones and others drawn at random. Whole games are played on the page, to see that each round plays its own tune and the rivals act out exactly their plans.
 - That the tune's pitches reach the speaker in order, and that Web Audio accepts them. No test judges how it sounds.
 
 Two things were only checked by hand, in Chromium: Back to a page that the browser had kept in memory, and that notes don't pile up while a reloaded page isn't yet allowed to make sound.

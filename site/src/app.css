@@ -2,7 +2,7 @@
   display: grid;
   grid-template: auto minmax(17rem, 1fr) auto auto / minmax(0, 1fr);
   min-height: 100dvh;
-  overflow-x: clip;
+  overflow: clip;
   background: var(--night);
   color: var(--cream);
 }
@@ -73,8 +73,14 @@
   }
 }
 
-/* A phone, either way up. The other sheets use this query and the next too. */
-@media (max-width: 600px), (max-width: 1000px) and (max-height: 500px) {
+/* A wide window that's low. The other sheets use this query and the next two as well. */
+@media (width > 900px) and (max-height: 720px) {
+  .theater { grid-template-rows: auto minmax(15rem, 1fr) auto auto; }
+  .front { min-height: 11rem; }
+}
+
+/* A phone, either way up, or half of a laptop's screen. */
+@media (max-width: 600px), (max-width: 1000px) and (max-height: 500px), (max-width: 900px) and (max-height: 900px) {
   .theater { grid-template-rows: auto minmax(11.75rem, 1fr) auto auto; }
   .players { inset: 0 0.3rem 0.9rem; gap: 0; }
   .front {

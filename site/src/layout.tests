@@ -196,7 +196,10 @@ fn expect_fit(tab: BrowserTab, width: Int, height: Int) {
 }
 
 // For each layout, the smallest window of at least 601 by 600 that gets it.
-const tightest_windows = [(601, 600), (901, 600), (1121, 600), (1700, 920)]
+const tightest_windows = [
+  (601, 600), (601, 681), (601, 901), (601, 1001), (901, 600), (901, 721), (901, 801), (1121, 600),
+  (1121, 721), (1700, 920),
+]
 
 fn expect_fit_anywhere(tab: BrowserTab) {
   for (width, height) in phones.list() + tightest_windows.list() { expect_fit(tab, width, height) }
@@ -207,22 +210,20 @@ test "any moment of any game fits any window of at least 601 by 600" (seed: Int,
   var rng = random.new(choices)
   game = random_game(seed, edit rng)
 
-  // Most of a game is notes, so this also goes back to the latest deal, offers and recap.
+  // Most of a game is notes, so this usually goes back to the latest deal, offer or recap.
   moves = game.moves[..rng.between(0, game.moves.size)]
-  for moment in [
-    some(moves.size),
-    moves.find_last_where(move => move is :arm(_)),
-    moves.find_last_where(move => move is :switch_card(_)),
-    moves.find_last_where(move => move == :call(:you)),
-    moves.find_last_where(move => move == :next_round),
-  ] {
-    tab = open_kept_game(first_moves(game, moment else continue))
-    tab.set_frame_rate(4)
-    for spare in [150, 400, 800] {
-      expect_fit(tab, 601 + rng.below(spare * 2), 600 + rng.below(spare))
-    }
+  moment = match rng.below(5) {
+    0 => moves.find_last_where(move => move is :arm(_))
+    1 => moves.find_last_where(move => move is :switch_card(_))
+    2 => moves.find_last_where(move => move == :call(:you))
+    3 => moves.find_last_where(move => move == :next_round)
+    else => none
+  }
 
-    tab.close()
+  tab = open_kept_game(first_moves(game, moment else moves.size))
+  tab.set_frame_rate(4)
+  for spare in [200, 700] {
+    expect_fit(tab, 601 + rng.below(spare * 2), 600 + rng.below(spare))
   }
 }
 

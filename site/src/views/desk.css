@@ -67,7 +67,14 @@
   .aside { gap: 0.45rem; }
 }
 
-@media (max-width: 600px), (max-width: 1000px) and (max-height: 500px) {
+@media (width > 900px) and (max-height: 720px) {
+  .desk { gap: 0.5rem; padding-block: 0.35rem; }
+  .prompt { line-height: 1.3; }
+  .trigger-card { padding-block: 0.5rem 0.6rem; }
+  .trigger-card b { font-size: 2.1rem; }
+}
+
+@media (max-width: 600px), (max-width: 1000px) and (max-height: 500px), (max-width: 900px) and (max-height: 900px) {
   .desk { grid-area: 1 / 1 / auto / -1; align-content: center; gap: 0.5rem; padding-block: 0.35rem; }
   .aside { gap: 0.45rem; }
   .prompt { font-size: 0.92rem; line-height: 1.3; }

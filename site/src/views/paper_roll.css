@@ -104,11 +104,14 @@ ol { display: grid; grid-template-columns: repeat(32, minmax(0, 1fr)); padding: 
   h2 { font-size: 0.9rem; }
 }
 
-@media (max-width: 600px), (max-width: 1000px) and (max-height: 500px) {
+@media (width > 900px) and (max-height: 720px) {
+  .staff { height: clamp(2rem, 100dvh - 37rem, 4rem); }
+}
+
+@media (max-width: 600px), (max-width: 1000px) and (max-height: 500px), (max-width: 900px) and (max-height: 900px) {
   .roll { padding: 0.3rem 0.6rem 0.15rem; }
   header { column-gap: 0.4rem; }
   h2 { font-size: 0.75rem; font-weight: 500; }
-  .legend { display: none; }
   .stakes { padding: 0 0.5rem; font-size: 0.72rem; }
   .slot { padding-top: 1.2rem; }
   .staff { height: 1.7rem; }
@@ -118,7 +121,15 @@ ol { display: grid; grid-template-columns: repeat(32, minmax(0, 1fr)); padding: 
   .spare { font-size: 0.95rem; }
 }
 
+@media (max-width: 600px), (max-width: 1000px) and (max-height: 500px) {
+  .legend { display: none; }
+}
+
 @media (601px <= width <= 1000px) and (max-height: 500px) {
   .roll { grid-column: 1 / -1; margin-bottom: 0.35rem; }
+}
+
+/* There's no room for a second row of notes. */
+@media (min-width: 601px) and (max-height: 680px) {
   ol { grid-template-columns: repeat(32, minmax(0, 1fr)); }
 }

@@ -19,21 +19,21 @@ small.calls { color: var(--gold); }
 
 @keyframes rise { from { opacity: 0; translate: 0 0.6rem; } }
 
-/* Three boxes side by side would be too narrow for their words, so each player gets a row. */
-@media (max-width: 600px), (max-width: 1000px) and (max-height: 500px) {
-  .recap { gap: 0.15rem; margin-block: -0.2rem; }
-  .headline { font-size: 0.85rem; line-height: 1.1; }
+/* Three boxes side by side would be too narrow or too tall, so each player gets a row. */
+@media (max-width: 600px), (max-width: 900px) and (max-height: 1000px), (max-width: 1120px) and (max-height: 800px), (max-height: 720px) {
+  .recap { gap: 0.25rem; margin-block: -0.2rem; }
+  .headline { font-size: clamp(0.9rem, 1.45vw, 1.15rem); line-height: 1.1; }
   ul { grid-template-columns: 1fr; gap: 0.15rem; }
-  li {
-    display: block;
-    padding: 0.06rem 0.28rem;
-    border-radius: 6px;
-    font-size: clamp(0.72rem, 1.5vw, 0.8rem);
-    line-height: 1.15;
-    text-align: start;
-  }
+  li, .frights { font-size: clamp(0.8rem, 1.2vw, 0.9rem); line-height: 1.15; }
+  li { display: block; padding: 0.15rem 0.4rem; border-radius: 6px; text-align: start; }
   li > :not(:last-child) { margin-inline-end: 0.1rem; }
   li b { display: inline-block; }
   small { display: inline-block; font-size: inherit; }
+}
+
+@media (max-width: 600px), (max-width: 1000px) and (max-height: 500px) {
+  .recap { gap: 0.15rem; }
+  .headline { font-size: 0.85rem; }
+  li { padding: 0.06rem 0.28rem; font-size: clamp(0.72rem, 1.5vw, 0.8rem); }
   .frights { font-size: 0.75rem; line-height: 1.1; }
 }

@@ -1,8 +1,8 @@
-import test_tabs { css, open_tab, role, wait }
+import test_tabs { BrowserTab, css, open_tab, role, wait }
 import ./music/synthesizer { Speaker }
 import ./page_helpers {
   Earplugs, crank, expect_deal_41_to_come_round, notes_played, open_deal_41, open_game, pots,
-  scores, wait_for_note,
+  press_all, scores, wait_for_note, wait_for_recap, wait_for_your_turn,
 }
 
 with test_tabs, Speaker = Earplugs {}
@@ -91,6 +91,39 @@ test "Back neither revives an abandoned game nor undoes a move" {
   crank(played_on, 1)
   for tab in [abandoned, played_on] { tab.back() }
   expect abandoned.is_visible("Start the game") and pots(played_on) == "0 0 10"
+}
+
+// A test's Back loads the page afresh. This is Back to a page that the browser kept in memory, just
+// as it was left, while a later visit played on.
+fn come_back(tab: BrowserTab, kept: Text?) {
+  tab.store(:session, key, kept, is_heard: false)
+  tab.fire_event(css("main"), "pageshow")
+}
+
+fn open_at_note_9() -> BrowserTab {
+  tab = open_game()
+  press_all(tab, "3 c c c s")
+  wait_for_note(tab, 9)
+  tab
+}
+
+test "Back to a page that was left in Baron Fox's turn lets Marzipan start the next round" {
+  later = open_at_note_9()
+  later.reload()
+  wait_for_your_turn(later)
+  crank(later, 4)
+  wait_for_recap(later)
+  expect scores(later) == "40 30 0"
+  later.click("Next round")
+  later.click("Arm note 10")
+  later.press("?")
+
+  tab = open_at_note_9()
+  come_back(tab, later.stored(:session, key))
+  expect tab.is_visible("Round 2 of 6") and notes_played(tab) == 0
+  wait_for_recap(tab)
+  expect tab.texts(css(".played.seat-left .place")).join(" ") == "1 2 3 4 5 6 7 8 9 10"
+  expect scores(tab) == "40 55 0" and not tab.is_visible(role(:alert))
 }
 
 test "what isn't a game opens the lobby, and leaves your results alone" {

@@ -1,9 +1,11 @@
+import random
 import test_tabs { BrowserTab, css, open_tab, role, wait }
 import ./music/synthesizer { Speaker }
 import ./page_helpers {
-  Earplugs, crank, expect_deal_41_to_come_round, notes_played, open_deal_41, open_game, pots,
-  press_all, scores, wait_for_note, wait_for_recap, wait_for_your_turn,
+  Earplugs, crank, expect_deal_41_to_come_round, notes_played, open_deal_41, open_game,
+  open_kept_game, pots, press_all, scores, wait_for_note, wait_for_recap, wait_for_your_turn,
 }
+import ./rules/helpers { first_moves, random_game }
 
 with test_tabs, Speaker = Earplugs {}
 
@@ -124,6 +126,31 @@ test "Back to a page that was left in Baron Fox's turn lets Marzipan start the n
   wait_for_recap(tab)
   expect tab.texts(css(".played.seat-left .place")).join(" ") == "1 2 3 4 5 6 7 8 9 10"
   expect scores(tab) == "40 55 0" and not tab.is_visible(role(:alert))
+}
+
+test "whenever a page was left, and however far its game has gone since, Back is like a reload" (
+  seed: Int,
+  choices: u32,
+) {
+  var rng = random.new(choices)
+  game = random_game(seed, edit rng)
+  tab = open_kept_game(first_moves(game, rng.between(0, game.moves.size)))
+  wait(Duration.from_ms(rng.below(3000)))
+  left = json.decode<Transcript>(tab.stored(:session, key) else panic("a game was opened"))
+
+  // The game may be where it was left, a few moves on, or in another round.
+  since = rng.below(rng.choice([1, 20, 200]) else panic("there are three"))
+  now = first_moves(game, min(left.moves.size + since, game.moves.size))
+  come_back(tab, json.encode(now))
+  reloaded = open_kept_game(now)
+  while not (tab.is_visible(css(".cards, .recap")) or tab.is_enabled("Crank")) {
+    expect tab.screen() == reloaded.screen()
+    wait(700ms)
+  }
+
+  wait(5s)
+  expect tab.screen() == reloaded.screen()
+  expect tab.stored(:session, key) == reloaded.stored(:session, key)
 }
 
 test "what isn't a game opens the lobby, and leaves your results alone" {

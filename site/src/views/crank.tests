@@ -48,6 +48,16 @@ test "a hand left on the crank doesn't play into your next turn" {
   expect pots(tab) == before
 }
 
+test "a page that's left with the crank in hand has let go when you come back" {
+  tab = open_game()
+  tab.click("Arm note 25")
+  take_hold(tab)
+  expect tab.count(css(".held")) == 1
+  tab.fire_event(css("main"), "pageshow")
+  circle(tab)
+  expect pots(tab) == "0 0 0" and tab.count(css(".held")) == 0
+}
+
 test "a finger winds the crank, and an interrupted touch lets go" {
   tab = open_game()
   tab.click("Arm note 25")

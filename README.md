@@ -15,7 +15,7 @@ Arm one of your three cards (keys 1, 2, 3). Until the round's first note is play
 
 The browser remembers your results and the mute switch, and the page says so if it can't save them.
 
-From "Start the game" on, a reload brings back the game as it stood, or the round's recap if the box has popped. Each tab has its own game. **Closing the tab, or going to another deal's address in it, abandons the game uncounted.** If what was kept can't be read, or isn't a game that the rules could have produced, the page opens at the lobby with a new game, and your results stay. If the game can't be saved, play goes on, and the page says so once in that game. A reload then opens the lobby, and never an earlier move. A browser that duplicates a tab, or reopens a closed one, may bring its game along, but that game is only counted the first time that it's finished.
+From "Start the game" on, a reload brings back the game as it stood, or the round's recap if the box has popped. So do Back and Forward, even if you've played on in a later visit. Each tab has its own game. **Closing the tab, or going to another deal's address in it, abandons the game uncounted.** If what was kept can't be read, or isn't a game that the rules could have produced, the page opens at the lobby with a new game, and your results stay. If the game can't be saved, play goes on, and the page says so once in that game. A reload then opens the lobby, and never an earlier move. A browser that duplicates a tab, or reopens a closed one, may bring its game along, but that game is only counted the first time that it's finished.
 
 An address such as `/?seed=7` always opens with the same tunes and cards, so you and a friend can try the same deal. That game is practice, and changes none of your results. "Play again" and "Change rivals" take the seed out of the address, and begin an ordinary game. A seed that isn't a whole number is ignored.
 
@@ -29,7 +29,7 @@ From the brief:
 - Rivals estimate danger from their own cards and everyone's stopping habits alone.
 
 From the owner:
-- Reloading or opening the rules, at any moment and however often, never changes how a game goes. No move is undone or repeated, no trigger moves, and no rival plays differently.
+- Reloading, opening the rules, or leaving a game and coming back to it, at any moment and however often, never stalls it or changes how it goes. No move is undone or repeated, no trigger moves, and no rival plays differently.
 - A finished game is counted in your results exactly once, and a practice game never.
 - It's enough that the triggers are hidden from honest players.
 - Straight after a gasp, before their first note, the next player may call it, unless their own trigger is in the next four notes. The caller plays those four, at the usual pay, before they can stop or gasp, and may crank on. A calm stop can't be called, and a call can't be taken back.
@@ -120,12 +120,13 @@ Below, a rival's *plan* is what they decide at the start of their turn: whether 
 - That a rival scoffs just when they ignore a gasp without calling it, and isn't then scared out of anything.
 - The chance of getting through a call, that each toy calls from exactly their own figure up, and how far a caller then goes. The first two are compared with exact fractions, since a chance within 10⁻¹³ of the figure counts as reaching it.
 - Writing the moves to the tab's storage and reading them back, which address a game belongs to, that a game from before calls opens the lobby and one from before switches opens as it stood, that the rivals wait for the rules, and that every finished game but a practice one is added to your results. One whole game is interrupted after every move.
+- That Back to a page that the browser kept in memory goes on just as a reload would, at moments drawn from random games. The tests stand in for the browser there, by sending the page its event.
 - That a switch makes its sound, leaves Crank in place with the focus, doesn't delay a rival, and isn't made by a double click or a hurried press.
 - The rivals' characters, that the deal is even and new at each visit, that tunes are well formed and differ between games, and that a few mindless strategies don't win most games.
 - All that the page shows and does: the buttons, keys and winding, the recap's sums, hurried presses, saving from two tabs or with no room, and the layout at 13 widths, on six phone screens, and in windows from 601 by 600 up, both the tightest ones and others drawn at random. Whole games are played on the page, to see that each round plays its own tune and the rivals act out exactly their plans.
 - That the tune's pitches reach the speaker in order, and that Web Audio accepts them. No test judges how it sounds.
 
-Two things were only checked by hand, in Chromium: Back to a page that the browser had kept in memory, and that notes don't pile up while a reloaded page isn't yet allowed to make sound.
+Two things were only checked by hand, in Chromium: a real Back to a page that the browser had kept in memory, and that notes don't pile up while a reloaded page isn't yet allowed to make sound.
 
 ## The code
 | In site/src | What it has |

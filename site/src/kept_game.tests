@@ -132,6 +132,7 @@ test "whenever a page was left, and however far its game has gone since, Back is
   seed: Int,
   choices: u32,
 ) {
+  set_time_limit(120s)
   var rng = random.new(choices)
   game = random_game(seed, edit rng)
   tab = open_kept_game(first_moves(game, rng.between(0, game.moves.size)))

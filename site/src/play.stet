@@ -153,6 +153,9 @@ task resume {
     @shows_recap = @outcome is not none
     @shows_finale = false
     await Window.wait_for(["pageshow"])
+
+    // A turn that was being acted out may be long over.
+    take_rivals_turns.restart()
   }
 }
 

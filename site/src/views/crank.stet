@@ -13,6 +13,14 @@ task let_go_after_turn {
   @grip = none
 }
 
+// Back can show a page that was left with the crank in hand, and never heard it being let go.
+task let_go_on_return {
+  loop {
+    await Window.wait_for(["pageshow"])
+    @grip = none
+  }
+}
+
 // The drawing is 200 units across, with the hub in the middle.
 fn from_hub(event: PointerEvent) -> (F64, F64) {
   (event.x * 200.0 / event.width - 100.0, event.y * 200.0 / event.height - 100.0)

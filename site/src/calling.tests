@@ -4,8 +4,8 @@ import test_tabs { BrowserTab, becomes_true, css, open_tab, wait }
 import ./music/cues { Cue }
 import ./music/synthesizer { Speaker }
 import ./page_helpers {
-  Earplugs, crank, notes_played, open_at_his_gasp, open_deal_41, pots, scores, wait_for_note,
-  wait_for_recap, wait_for_your_turn,
+  Earplugs, crank, notes_played, open_at_his_gasp, open_deal_41, open_game, pots, press_all, scores,
+  wait_for_note, wait_for_recap, wait_for_your_turn,
 }
 
 with test_tabs, Speaker = Earplugs {}
@@ -100,6 +100,23 @@ test "calling a true gasp pops the box on you, and earns the gasper 30" {
   wait_for_recap(tab)
   expect notes_played(tab) == 16 and scores(tab) == "35 73 0"
   expect tab.texts(css(".recap .seat-right span")) == ["Banked 28 + 15 bonus + 30 for being called"]
+}
+
+test "an offer calls its figure a hunch, which can be far out" {
+  tab = open_game(seed: 204)
+  while not (tab.is_visible("Round 3 of 6") and tab.is_visible(css(".call"))) {
+    if tab.is_visible("Next round") { tab.click("Next round") }
+    if tab.is_visible(css(".cards")) { tab.press("3") }
+    if tab.is_enabled("Crank") { press_all(tab, "c s") }
+    wait(1s)
+  }
+
+  terms = "Take 13 coins · hunch: 82%"
+  expect notes_played(tab) == 2 and tab.texts(css(".call small")) == [terms]
+  expect tab.attribute("Call the bluff", "aria-description") == terms
+  press_all(tab, "b c c c c")
+  wait_for_recap(tab)
+  expect tab.has_text(css(".headline"), "Pop! You played note 6,")
 }
 
 test "you're told if your own trigger rules out a call, and B then does nothing" {

@@ -1,12 +1,17 @@
 // Calling a bluff, on the page. Coins are in the page's order: left, right and then yours.
+import random
 import sim { always }
 import test_tabs { BrowserTab, becomes_true, css, open_tab, wait }
 import ./music/cues { Cue }
 import ./music/synthesizer { Speaker }
 import ./page_helpers {
-  Earplugs, crank, notes_played, open_at_his_gasp, open_deal_41, open_game, pots, press_all, scores,
-  wait_for_note, wait_for_recap, wait_for_your_turn,
+  Earplugs, crank, notes_played, open_at_his_gasp, open_deal_41, open_game, open_kept_game, pots,
+  press_all, scores, wait_for_note, wait_for_recap, wait_for_your_turn,
 }
+import ./rules/helpers { first_moves, random_game }
+import ./rules/roll { percent }
+import ./rules/scene { scene_of }
+import ./rules/sitting
 
 with test_tabs, Speaker = Earplugs {}
 
@@ -117,6 +122,23 @@ test "an offer calls its figure a hunch, which can be far out" {
   press_all(tab, "b c c c c")
   wait_for_recap(tab)
   expect tab.has_text(css(".headline"), "Pop! You played note 6,")
+}
+
+test "any offer gives your estimate as a hunch, to a screen reader too, and never as a chance" (
+  seed: Int,
+  choices: u32,
+) {
+  var rng = random.new(choices)
+  game = random_game(seed, edit rng)
+  offered = first_moves(game, game.moves.find_last_where(move => move == :call(:you)) else return)
+  scene = scene_of(sitting.restore(offered)?.game else panic("the game was played by the rules"))
+  some(:call(prize, estimate)) = scene.offer else panic("the call was accepted")
+  terms = "Take {prize} coins · hunch: {percent(estimate)}%"
+
+  tab = open_kept_game(offered)
+  expect tab.texts(css(".call small")) == [terms]
+  expect tab.attribute("Call the bluff", "aria-description") == terms
+  expect not tab.screen().contains("chance")
 }
 
 test "you're told if your own trigger rules out a call, and B then does nothing" {

@@ -13,6 +13,8 @@ A bluffing game on a jack-in-the-box, for you and two toy rivals. The box compos
 ## How to play
 Arm one of your three cards (keys 1, 2, 3). Until the round's first note is played, you can **switch** to either of the other two, by its button or the same key. On your turn, press **Crank** (C) for each note, or wind the handle clockwise. Then **Stop** (S), or stop with a **Gasp** (G) to make the others think that your trigger is close. If the rival before you gasped, you may **Call the bluff** (B) before your first note. Bank the most coins in six rounds. `?` shows the rules, and M mutes. The rivals wait while the rules are open, and M is the only shortcut that works there.
 
+The offer of a call reads like "Take 13 coins · hunch: 82%". That figure is your hunch of getting through the four notes. It knows the gasper's record but not their character, so it can be far out either way.
+
 The browser remembers your results and the mute switch, and the page says so if it can't save them.
 
 From "Start the game" on, a reload brings back the game as it stood, or the round's recap if the box has popped. So do Back and Forward, even if you've played on in a later visit. Each tab has its own game. **Closing the tab, or going to another deal's address in it, abandons the game uncounted.** If what was kept can't be read, or isn't a game that the rules could have produced, the page opens at the lobby with a new game, and your results stay. If the game can't be saved, play goes on, and the page says so once in that game. A reload then opens the lobby, and never an earlier move. A browser that duplicates a tab, or reopens a closed one, may bring its game along, but that game is only counted the first time that it's finished.
@@ -118,7 +120,7 @@ Below, a rival's *plan* is what they decide at the start of their turn: whether 
 ## What's only tested
 - The danger estimate's figures and the "scared out of" count, each against a plain model, and that a trigger never shows a risk of 0%.
 - That a rival scoffs just when they ignore a gasp without calling it, and isn't then scared out of anything.
-- The chance of getting through a call, that each toy calls from exactly their own figure up, and how far a caller then goes. The first two are compared with exact fractions, since a chance within 10⁻¹³ of the figure counts as reaching it.
+- The hunch of getting through a call, that each toy calls from exactly their own figure up, and how far a caller then goes. The first two are compared with exact fractions, since an estimate within 10⁻¹³ of the figure counts as reaching it.
 - Writing the moves to the tab's storage and reading them back, which address a game belongs to, that a game from before calls opens the lobby and one from before switches opens as it stood, that the rivals wait for the rules, and that every finished game but a practice one is added to your results. One whole game is interrupted after every move.
 - That Back to a page that the browser kept in memory goes on just as a reload would, at moments drawn from random games. The tests stand in for the browser there, by sending the page its event.
 - That a switch makes its sound, leaves Crank in place with the focus, doesn't delay a rival, and isn't made by a double click or a hurried press.

@@ -73,7 +73,7 @@ test "you call Baron Fox, play the four notes and take his coins, with or withou
   reloads = each(false, true)
   tab = open_at_his_gasp(7, 24)
   expect pots(tab) == "15 21 6" and tab.is_visible("Stakes ×2")
-  expect tab.texts(css(".call small")) == ["Take 31 coins · 16% chance"]
+  expect tab.texts(css(".call small")) == ["Take 31 coins · hunch: 16%"]
   tab.click("Call the bluff")
   if reloads { tab.reload() }
   expect notes_played(tab) == 14 and prompt(tab) == "You called Baron Fox’s bluff! 4 notes to go."
@@ -99,7 +99,7 @@ test "you call Baron Fox, play the four notes and take his coins, with or withou
 
 test "calling a true gasp pops the box on you, and earns the gasper 30" {
   tab = open_at_his_gasp(1, 24)
-  expect pots(tab) == "10 28 6" and tab.texts(css(".call small")) == ["Take 38 coins · 22% chance"]
+  expect pots(tab) == "10 28 6" and tab.texts(css(".call small")) == ["Take 38 coins · hunch: 22%"]
   tab.press("b")
   crank(tab, 2)
   wait_for_recap(tab)

@@ -144,7 +144,8 @@ test "in half of a laptop's screen, or a low window, each move of a round is in 
   crank(tab, 3)
   tab.click("Stop")
   wait_for_your_turn(tab)
-  expect_whole(tab, ".call", width, height)
+  expect_whole(tab, ".call, .call small", width, height)
+  expect tab.texts(css(".call small")) == ["Take 31 coins · hunch: 16%"]
   tab.click("Call the bluff")
   crank(tab, 4)
   expect pots(tab) == "15 0 57"

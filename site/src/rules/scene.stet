@@ -12,7 +12,7 @@ import ./round { Outcome }
 import ./seats { PerSeat, Seat, per_seat }
 
 // What you can do about the gasp that has just been made.
-pub type Offer = call(prize: Int, chance: F64) | ruled_out
+pub type Offer = call(prize: Int, hunch: F64) | ruled_out
 
 pub data Scene {
   rivals: Rivals,
@@ -97,6 +97,6 @@ fn offer_to(yours: Sight?) -> Offer? {
   sight = try yours
   gasp = try sight.board.open_gasp()
   if sight.board.turn != sight.seat { return none }
-  chance = chance_of_call(sight) else return Offer.ruled_out
-  Offer.call(sight.board.prize_for(gasp), chance)
+  hunch = chance_of_call(sight) else return Offer.ruled_out
+  Offer.call(sight.board.prize_for(gasp), hunch)
 }

@@ -36,8 +36,8 @@ view SideButton() {
     <button class="brass" autofocus on.click={play.next_round()}>"Next round"</button>
   } else if not play.scene.switches.is_empty() {
     <Switches/>
-  } else if play.scene.offer is some(:call(prize, chance)) {
-    <CallButton prize={prize} chance={chance}/>
+  } else if play.scene.offer is some(:call(prize, hunch)) {
+    <CallButton prize={prize} hunch={hunch}/>
   } else if play.scene.offer is some(:ruled_out) {
     <p class="no-call" role="status">"Your own trigger rules out a call."</p>
   }
@@ -80,8 +80,8 @@ view SwitchButton(stretch: Stretch) {
 }
 
 // A call can't be taken back, so this keeps well away from Crank, and never takes the focus.
-view CallButton(prize: Int, chance: F64) {
-  live terms = "Take {prize} coins · {percent(chance)}% chance"
+view CallButton(prize: Int, hunch: F64) {
+  live terms = "Take {prize} coins · hunch: {percent(hunch)}%"
 
   <button
     class="felt call"

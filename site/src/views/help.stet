@@ -55,7 +55,9 @@ pub view Help() {
         "Straight after a gasp, before their first note, the next player may call it, unless their own "
         "trigger is in the next four notes. The caller must play all four, at the usual pay, before "
         "they can stop or gasp. If the box stays shut, they take all of the gasper’s coins for this "
-        "round, and {bounty} more, which a later pop can still cost them. If it pops, they take nothing."
+        "round, and {bounty} more, which a later pop can still cost them. If it pops, they take nothing. "
+        "The figure on “Call the bluff” is your hunch of getting through the four notes. It knows the "
+        "gasper’s record but not their character, so it can be far out either way."
       </p>
       <h3>"Every gasp is a wager"</h3>
       <p>

@@ -55,6 +55,9 @@ test "the rules explain calling, with its coins and its key" {
     "bank 30 more if a true gasp",
     "15 for each false one",
     "Call the bluff",
+    "your hunch of getting through the four notes",
+    "the gasper’s record but not their character",
+    "far out either way",
   ] {
     expect tab.has_text(role(:dialog, "How to play"), words)
   }

@@ -1,0 +1,49 @@
+// Opening a deal by its address.
+import test_tabs { BrowserTab, css, open_tab }
+import ./music/synthesizer { Speaker }
+import ./page_helpers { Earplugs, notes_played, play_to_the_last_pop, press_all }
+
+with test_tabs, Speaker = Earplugs {}
+
+fn open_deal(seed: Str) -> BrowserTab {
+  tab = open_tab("/?seed={seed}")
+  tab.click("Start the game")
+  tab
+}
+
+fn deal(tab: BrowserTab) -> List<Text> { tab.texts(css(".roll h2, .trigger-card b")) }
+
+test "a seed of any length always opens the same deal, outlasts a reload, and is practice" {
+  set_time_limit(120s)
+  seed =
+    each("12345678901234567890", "9223372036854775808", "-12345678901234567890", "9".repeat(100))
+  (one, other) = (open_deal(seed), open_deal(seed))
+  expect deal(one) == deal(other)
+  press_all(one, "1 c")
+  before = one.screen()
+  one.reload()
+  expect one.screen() == before and notes_played(one) == 1
+
+  play_to_the_last_pop(other)
+  other.click("See who won")
+  expect other.is_visible("Practice deal: not counted in your results.")
+  expect other.stored(:local, "crank.career") is none
+}
+
+test "the next long seed is another deal" {
+  expect deal(open_deal("12345678901234567890")) != deal(open_deal("12345678901234567891"))
+}
+
+test "the seeds that friends have already shared keep their deals" {
+  (seed, cards) = each(("9223372036854775807", "6 15 30"), ("-5", "10 15 31"), ("007", "12 23 24"))
+  expect deal(open_deal(seed))[1..].join(" ") == cards
+}
+
+test "a seed that isn't a whole number opens an ordinary game" {
+  tab = open_deal(each("7.5", "abc", "", "-", "12345678901234567890.5", "12345678901234567890x"))
+  before = deal(tab)
+
+  // Only an ordinary game is kept for the plain address.
+  tab.visit("/")
+  expect deal(tab) == before and before.size == 4
+}

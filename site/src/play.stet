@@ -6,6 +6,7 @@ import ./kept_game
 import ./rules/board { Manner }
 import ./rules/cards { Note, Stretch }
 import ./rules/game { Rivals }
+import ./rules/practice
 import ./rules/scene { scene_of }
 import ./rules/seats { Seat }
 import ./rules/sitting { Move, Sitting }
@@ -44,8 +45,7 @@ pub live turn: Seat? = if @scene.has_started and @outcome is none { @in_view.tur
 live is_leading = @scene.leaders.has(:you)
 pub live is_your_turn = @turn == Seat.you
 
-// An address such as /?seed=7 always opens with the same tunes and cards, so its game is practice.
-fn practice_seed() -> Int? { router.query("seed")?.to_int() }
+fn practice_seed() -> Int? { practice.seed_for(try router.query("seed")) }
 
 fn first_game() -> Sitting {
   seed = practice_seed()

@@ -1,7 +1,9 @@
 // Opening a deal by its address.
 import test_tabs { BrowserTab, css, open_tab }
 import ./music/synthesizer { Speaker }
-import ./page_helpers { Earplugs, notes_played, play_to_the_last_pop, press_all }
+import ./page_helpers {
+  Earplugs, notes_played, open_ordinary_game, play_to_the_last_pop, press_all,
+}
 
 with test_tabs, Speaker = Earplugs {}
 
@@ -34,8 +36,13 @@ test "the next long seed is another deal" {
   expect deal(open_deal("12345678901234567890")) != deal(open_deal("12345678901234567891"))
 }
 
-test "the seeds that friends have already shared keep their deals" {
-  (seed, cards) = each(("9223372036854775807", "6 15 30"), ("-5", "10 15 31"), ("007", "12 23 24"))
+test "a seed that friends have shared keeps its deal" {
+  (seed, cards) = each(
+    ("9223372036854775807", "6 15 30"),
+    ("-5", "10 15 31"),
+    ("007", "12 23 24"),
+    ("12345678901234567890", "6 17 24"),
+  )
   expect deal(open_deal(seed))[1..].join(" ") == cards
 }
 
@@ -46,4 +53,11 @@ test "a seed that isn't a whole number opens an ordinary game" {
   // Only an ordinary game is kept for the plain address.
   tab.visit("/")
   expect deal(tab) == before and before.size == 4
+}
+
+test "a long seed's address abandons an ordinary game, as any other deal's does" {
+  tab = open_ordinary_game()
+  tab.visit("/?seed=12345678901234567890")
+  tab.click("Start the game")
+  expect deal(tab) == deal(open_deal("12345678901234567890"))
 }

@@ -44,11 +44,13 @@ From the owner:
 - After arming, you may switch to either of your other two cards, as often as you like and at no cost, until the tune starts. The round goes exactly as if you had armed your final card at once, with its bonus. The rivals keep their cards and learn nothing of it, and neither the records nor the recap mention it.
 - A reload never undoes or repeats a switch.
 - A switch sounds like arming, and leaves Crank where it is, with the focus. Neither a hurried press meant for Crank nor a double click on a card switches anything.
+- A double click or tap on a card arms it, plays no note, and leaves Crank with the focus, so that Enter and Space crank.
 
 Decided here, where the brief is silent:
 - A tune has 32 notes, and the first five are safe. Everyone gets an early, a middle and a late card, and no note is dealt twice.
 - The tune starts with its first note, whoever plays it. A rival who goes first takes no longer over it because you switched.
 - A double click on the offer switches once.
+- While the tune is being cranked, a click or tap only moves the focus to Crank or a button in the top bar, and selects no text outside the rules.
 - An ordinary game never opens at a whole-number seed's address. That goes for one that was dealt there at random, back when long seeds were ignored.
 - A tune is new if its run of notes differs from every earlier round's in that game. Another title, key or rhythm isn't enough.
 - A turn's notes pay 1, 2, 3 and so on, times the stakes, which rise by one after every three turns. That's the reason to leave some of the tune for later, and to scare the others off it.
@@ -126,6 +128,7 @@ Below, a rival's *plan* is what they decide at the start of their turn: whether 
 - Writing the moves to the tab's storage and reading them back, which address a game belongs to, that a game from before calls opens the lobby and one from before switches opens as it stood, that the rivals wait for the rules, and that every finished game but a practice one is added to your results. One whole game is interrupted after every move.
 - That Back to a page that the browser kept in memory goes on just as a reload would, at moments drawn from random games. The tests stand in for the browser there, by sending the page its event.
 - That a switch makes its sound, leaves Crank in place with the focus, doesn't delay a rival, and isn't made by a double click or a hurried press.
+- That Crank has the focus after a double click or tap on a card, a switch, a call or the rules' Close button, at points and sizes drawn at random.
 - The rivals' characters, that the deal is even and new at each visit, that tunes are well formed and differ between games, and that a few mindless strategies don't win most games.
 - All that the page shows and does: the buttons, keys and winding, the recap's sums, hurried presses, saving from two tabs or with no room, and the layout at 13 widths, on six phone screens, and in windows from 601 by 600 up, both the tightest ones and others drawn at random. Whole games are played on the page, to see that each round plays its own tune and the rivals act out exactly their plans.
 - That the tune's pitches reach the speaker in order, and that Web Audio accepts them. No test judges how it sounds.

@@ -29,7 +29,13 @@ claim never uses Sitting.new except [play.current, play.resume, sitting.restore]
 claim never uses Game.new except [Sitting.new, Sitting.start_over]
 
 view Page() {
-  <main class="theater dark" on.keydown={keys.press(event)}>
+  <main
+    class="theater dark"
+    on.keydown={keys.press(event)}
+    // The second half of a double click or tap can land anywhere, so while the tune is being cranked
+    // a press leaves the focus alone. A button that should take it stops the press from getting here.
+    on.mousedown={if play.turn is not none and not play.shows_rules { event.prevent_default() }}
+  >
     <TopBar/>
     <div class="stage" class.titled={play.is_in_lobby}>
       if play.is_in_lobby { <Marquee/> }

@@ -52,13 +52,7 @@ view Switches() {
     Window.focus("crank")
   }
 
-  <div
-    class="switches"
-    role="group"
-    aria-label="Switch your card"
-    // Even a press that's ignored would take the focus, and the next Enter would then switch.
-    on.mousedown={event.prevent_default()}
-  >
+  <div class="switches" role="group" aria-label="Switch your card">
     <span>"Switch card to"</span>
     for stretch in play.scene.switches { <SwitchButton stretch={stretch}/> }
   </div>
@@ -145,6 +139,7 @@ view Cranking() {
       key={@board.call is none}
       autofocus={play.is_your_turn}
       disabled={not play.is_your_turn}
+      on.mousedown={event.stop_propagation()}
       on.click={play.crank()}
     >
       "Crank"

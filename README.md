@@ -7,9 +7,6 @@ A bluffing game on a jack-in-the-box, for you and two toy rivals. The box compos
     stet test --scripts # runs the tests, which need Node 22.15 or later and Chromium
     stet release        # writes the site to site/dist
 
-## A question for the owner
-**Should a rival who goes first wait for you to settle on a card?** You asked to switch cards until your own first crank, but the brief says that triggers never move after the tune starts. The two clash in rounds 2, 3, 5 and 6, where a rival plays before you. The brief wins there: the offer ends at the rival's first note, about a second after you arm. A later switch could arm a note that had already been played, or one picked after watching the rivals, so the round wouldn't go as if you had armed it at once. A longer pause or a "Ready" button would give you more time and keep the rule, but would slow those rounds for everyone.
-
 ## How to play
 Arm one of your three cards (keys 1, 2, 3). Until the round's first note is played, you can **switch** to either of the other two, by its button or the same key. On your turn, press **Crank** (C) for each note, or wind the handle clockwise. Then **Stop** (S), or stop with a **Gasp** (G) to make the others think that your trigger is close. If the rival before you gasped, you may **Call the bluff** (B) before your first note. Bank the most coins in six rounds. `?` shows the rules, and M mutes. The rivals wait while the rules are open, and M is the only shortcut that works there.
 
@@ -42,13 +39,13 @@ From the owner:
 - Until the pop, no coin, offer or face tells you anything of a rival's cards beyond the moves made.
 - A game that was kept before there were calls opens the lobby, uncounted, and your results stay.
 - After arming, you may switch to either of your other two cards, as often as you like and at no cost, until the tune starts. The round goes exactly as if you had armed your final card at once, with its bonus. The rivals keep their cards and learn nothing of it, and neither the records nor the recap mention it.
+- The offer of a switch ends with the tune's first note, whoever plays it. There's no "Ready" button, and a rival who goes first takes no longer over it because you switched.
 - A reload never undoes or repeats a switch.
 - A switch sounds like arming, and leaves Crank where it is, with the focus. Neither a hurried press meant for Crank nor a double click on a card switches anything.
 - A double click or tap on a card arms it, plays no note, and leaves Crank with the focus, so that Enter and Space crank.
 
 Decided here, where the brief is silent:
 - A tune has 32 notes, and the first five are safe. Everyone gets an early, a middle and a late card, and no note is dealt twice.
-- The tune starts with its first note, whoever plays it. A rival who goes first takes no longer over it because you switched.
 - A double click on the offer switches once.
 - While the tune is being cranked, a click or tap only moves the focus to Crank or a button in the top bar, and selects no text outside the rules.
 - An ordinary game never opens at a whole-number seed's address. That goes for one that was dealt there at random, back when long seeds were ignored.

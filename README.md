@@ -14,7 +14,7 @@ The offer of a call reads like "Take 13 coins · hunch: 82%". That figure is you
 
 The browser remembers your results and the mute switch, and the page says so if it can't save them.
 
-From "Start the game" on, a reload brings back the game as it stood, or the round's recap if the box has popped. So do Back and Forward, even if you've played on in a later visit. Each tab has its own game. **Closing the tab, or going to another deal's address in it, abandons the game uncounted.** If what was kept can't be read, or isn't a game that the rules could have produced, the page opens at the lobby with a new game, and your results stay. If the game can't be saved, play goes on, and the page says so once in that game. A reload then opens the lobby, and never an earlier move. A browser that duplicates a tab, or reopens a closed one, may bring its game along, but that game is only counted the first time that it's finished.
+From "Start the game" on, a reload brings back the game as it stood, or the round's recap if the box has popped. So do Back and Forward, even if you've played on in a later visit. Each tab has its own game. **Closing the tab, or going to another deal's address in it, abandons the game uncounted.** If what was kept can't be read, or isn't a game that the rules could have produced, the page opens at the lobby with a new game, and your results stay. If the game can't be saved, play goes on, and the page says so once in that game. A reload or Back then opens the lobby, and never an earlier move. A browser that duplicates a tab, or reopens a closed one, may bring its game along, but that game is only counted the first time that it's finished.
 
 An address such as `/?seed=7` always opens with the same tunes and cards, so you and a friend can try the same deal. That game is practice, and changes none of your results. "Play again" and "Change rivals" take the seed out of the address, and begin an ordinary game. The seed can be any whole number, however long, and negative or not, though two seeds may happen to share a deal. One that isn't a whole number is ignored.
 
@@ -97,7 +97,7 @@ Below, a rival's *plan* is what they decide at the start of their turn: whether 
 - Whatever has been played, making the game's list of moves again brings back the very same game. A list of moves is refused exactly if one of them would have been refused in play.
 - Until a game is over, the rules never deal it afresh or drop a move from that list. Any method that's added to `Sitting` later has to keep this too.
 - The game after Play again or Change rivals is never practice.
-- The text of an address's seed names a deal exactly when it's a whole number, however long, and always the same deal. One that fits in 64 bits is used as it is. That longer ones get different deals is only tested, as is the page's making that game practice.
+- The seed in an address is accepted exactly when it's a whole number, however long, and one that fits in 64 bits is used as it is. It's only tested that longer ones get different deals, and that the page deals from the seed and makes that game practice.
 - A game that's added to your results counts as one, until the count reaches 4,294,967,295, and adding it again changes nothing. Games are told apart by their seeds, of which there are a billion. Your wins and best score are only tested.
 
 **The secrets**

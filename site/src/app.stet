@@ -32,8 +32,9 @@ view Page() {
   <main
     class="theater dark"
     on.keydown={keys.press(event)}
-    // The second half of a double click or tap can land anywhere, so while the tune is being cranked
-    // a press leaves the focus alone. A button that should take it stops the press from getting here.
+    // The second half of a double click or tap can land anywhere, so while the tune is being
+    // cranked a press leaves the focus alone. A button that should take it stops the press from
+    // getting here.
     on.mousedown={if play.turn is not none and not play.shows_rules { event.prevent_default() }}
   >
     <TopBar/>

@@ -59,6 +59,13 @@ Decided here, where the brief is silent:
 - A rival calls the moment that the gasp is made, so they never look scared first, and no face gives a call away before it's made.
 - Players with equal top scores share the win.
 
+## Known limits
+- A result that couldn't be saved is lost, even after a reload with room.
+- If you open the rules while holding the handle, winding still plays notes.
+- M and `?` do nothing in the score sheet, and the keys may fail on other keyboard layouts.
+- In the tab where a deal was finished, its address reopens the last recap.
+- When a rival goes first, you have about a second to switch cards.
+
 ## What's proved
 These hold for every deal and every order of moves. They're about the game's rules. What the page draws, plays and saves is only tested.
 

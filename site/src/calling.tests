@@ -5,8 +5,9 @@ import test_tabs { BrowserTab, becomes_true, css, open_tab, wait }
 import ./music/cues { Cue }
 import ./music/synthesizer { Speaker }
 import ./page_helpers {
-  Earplugs, crank, notes_played, open_at_his_gasp, open_deal_41, open_game, open_kept_game, pots,
-  press_all, scores, wait_for_note, wait_for_recap, wait_for_your_turn,
+  Earplugs, both_rivals, repeat_turn, crank, notes_played, open_at_his_gasp, open_deal_41,
+  open_game, open_kept_game, pots, press_all, scores, wait_for_note, wait_for_recap,
+  wait_for_your_turn,
 }
 import ./rules/helpers { first_moves, random_game }
 import ./rules/roll { percent }
@@ -39,6 +40,29 @@ test "Marzipan calls your bluff and takes your coins, even if she's interrupted 
   wait_for_your_turn(tab)
   expect tab.texts(css(".slot.stop .place")) == ["3", "9", "14"] and tab.count(css(".gasp")) == 1
   expect pots(tab) == "37 15 0" and tab.count(css(".call, .no-call")) == 0
+}
+
+test "Marzipan calls one bluff after another, and takes what you have each time" {
+  tab = open_game(seed: 0)
+  tab.click("Arm note 18")
+  for taking in ["13 coins: your 3", "16 coins: your 6"] {
+    wait_for_your_turn(tab)
+    press_all(tab, "c c g")
+    expect becomes_true(1m, () => prompt(tab) == "Marzipan took {taking}, and 10 more.")
+  }
+}
+
+test "one rival calls the other, and you're told what was taken" {
+  tab = open_game(seed: 42, swapping: both_rivals)
+  tab.click("Arm note 23")
+  press_all(tab, "c c s")
+  expect becomes_true(1m, () => tab.count(css(".called")) == 4)
+  expect notes_played(tab) == 11
+  expect prompt(tab) == "Dr. Hoot called Captain Tin’s bluff! 4 notes to go."
+  wait_for_note(tab, 15)
+  expect prompt(tab) == "Dr. Hoot took 55 coins: Captain Tin’s 45, and 10 more."
+  repeat_turn(tab, "c c s")
+  expect tab.has_text(css(".headline"), "Pop! You played note 22,") and scores(tab) == "27 107 0"
 }
 
 test "a bluff that isn't called earns 15 at the pop, and a true gasp that can't be earns nothing" {

@@ -2,7 +2,7 @@ import random
 import test_tabs { BoundingBox, BrowserTab, css, open_blank_tab, open_tab, wait }
 import ./music/synthesizer { Speaker }
 import ./page_helpers {
-  Earplugs, crank, open_at_his_gasp, open_game, open_kept_game, pots, wait_for_recap,
+  Earplugs, crank, open_at_his_gasp, open_game, open_kept_game, pots, repeat_turn, wait_for_recap,
   wait_for_your_turn,
 }
 import ./rules/helpers { first_moves, random_game }
@@ -353,4 +353,32 @@ test "on a small phone, the warning that a game can't be saved covers no button,
   toast = tab.bounding_box(css(".toast"))
   parts = tab.bounding_boxes(css("button:not(.toast *), .coins, .slot"))
   expect not parts.any(part => part.overlaps(toast))
+}
+
+// How many rows these stand in.
+fn rows_of(tab: BrowserTab, selector: Str) -> Int {
+  Set.of(tab.bounding_boxes(css(selector)).map(box => box.y.to_fixed(0))).size
+}
+
+test "each size of window gets its own layout of the roll, the recap and your credibility" {
+  set_time_limit(120s)
+  tab = open_game(seed: 7)
+  tab.set_frame_rate(4)
+  tab.click("Arm note 23")
+  repeat_turn(tab, "c c g")
+  for (width, height, note_rows, has_legend, recap_rows, has_sentence) in [
+    (1280, 800, 1, true, 1, true),
+    (1280, 600, 1, true, 3, true),
+    (900, 901, 2, true, 3, true),
+    (768, 720, 2, true, 3, false),
+    (683, 650, 1, true, 3, false),
+    (844, 390, 1, false, 3, false),
+    (360, 640, 2, false, 3, false),
+  ] {
+    tab.resize(width, height)
+    wait(1s)
+    expect rows_of(tab, ".slot") == note_rows and rows_of(tab, ".recap li") == recap_rows
+    expect tab.is_visible(css(".legend")) == has_legend
+    expect tab.is_visible(css(".credibility small")) == has_sentence
+  }
 }

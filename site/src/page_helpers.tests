@@ -14,11 +14,15 @@ pub Earplugs is Speaker {
 
 // In the first round of the usual game you go first, with the cards 12, 19 and 25. Marzipan has 11,
 // 18 and 30, and arms 30. Baron Fox has 7, 17 and 32, and arms 17.
-pub fn open_game(seed: Int = 3) -> BrowserTab {
+pub fn open_game(seed: Int = 3, swapping: [Str] = []) -> BrowserTab {
   tab = open_tab("/?seed={seed}")
+  for toy in swapping { tab.click("Swap {toy}") }
   tab.click("Start the game")
   tab
 }
+
+// Swapping these brings Captain Tin and Dr. Hoot.
+pub const both_rivals = ["Marzipan", "Baron Fox"]
 
 // The same deal as an ordinary game, which counts. It's put where a reload would find it.
 pub fn open_ordinary_game(seed: Int = 3) -> BrowserTab {
@@ -80,6 +84,14 @@ pub fn wait_for_your_turn(tab: BrowserTab) {
 
 pub fn wait_for_recap(tab: BrowserTab) {
   expect becomes_true(1m, () => tab.is_visible(css(".recap")))
+}
+
+// At each of your turns until the recap, you press these keys.
+pub fn repeat_turn(tab: BrowserTab, keys: Str) {
+  while not tab.is_visible(css(".recap")) {
+    if tab.is_enabled("Crank") { press_all(tab, keys) }
+    wait(2s)
+  }
 }
 
 // You arm the early card, and crank on until the box pops. If you're careful, you stop before

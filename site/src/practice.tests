@@ -61,3 +61,13 @@ test "a long seed's address abandons an ordinary game, as any other deal's does"
   tab.click("Start the game")
   expect deal(tab) == deal(open_deal("12345678901234567890"))
 }
+
+test "a seed may have a plus sign, but a bare + in an address is a space" {
+  (seed, is_practice) = each(("%2B7", true), ("+7", false))
+  tab = open_deal(seed)
+  expect (deal(tab)[1..] == ["12", "23", "24"]) == is_practice
+
+  // Only an ordinary game is kept for the plain address.
+  tab.visit("/")
+  expect tab.is_visible("Start the game") == is_practice
+}

@@ -143,6 +143,15 @@ test "two tabs that play side by side both count, and a shared top score is a wi
   expect open_tab("/").is_visible("You’ve won 1 of 2 games, and your best score is 165.")
 }
 
+test "the score sheet names both players who share the win" {
+  set_time_limit(120s)
+  tab = open_game(seed: 526)
+  for ending in endings_for(526) { play_your_part(tab, ending) }
+  tab.click("See who won")
+  expect tab.texts(css(".finale h2")) == ["You and Marzipan share the win"]
+  expect tab.texts(css(".finale tr")).last() == "Total 165 165 103"
+}
+
 test "the recap says when a rival played their own trigger" {
   tab = open_game(seed: 12)
   play_your_part(tab, endings_for(12)[0])

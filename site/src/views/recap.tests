@@ -1,6 +1,8 @@
 import test_tabs { css, wait }
 import ../music/synthesizer { Speaker }
-import ../page_helpers { Earplugs, crank, open_game, pots, wait_for_your_turn }
+import ../page_helpers {
+  Earplugs, both_rivals, crank, open_game, pots, repeat_turn, scores, wait_for_your_turn,
+}
 
 with test_tabs, Speaker = Earplugs {}
 
@@ -49,6 +51,35 @@ test "a false gasp scares the rivals out of coins, and the recap counts them" {
 
   // With no hint at all she'd have dared three, for 6 coins in place of 1.
   expect tab.texts(css(".frights")) == ["Your gasping scared Marzipan out of 5 coins."]
+}
+
+test "the recap adds up a rival's calls of your bluffs, which earn you nothing" {
+  tab = open_game(seed: 0)
+  tab.click("Arm note 18")
+  repeat_turn(tab, "c c g")
+  expect tab.has_text(css(".headline"), "Pop! Baron Fox played note 18,")
+  expect tab.texts(css(".recap .seat-left :is(span, .calls)"))
+    == ["Banked 59 + 25 bonus", "Called you twice, took 29"]
+  expect tab.texts(css(".recap .seat-you :is(span, small)")) == ["Banked 0 + 15 bonus", "2 bluffs"]
+}
+
+test "the recap counts three calls in figures" {
+  tab = open_game(seed: 116, swapping: both_rivals)
+  tab.click("Arm note 25")
+  repeat_turn(tab, "c g")
+  expect tab.has_text(css(".headline"), "Pop! Dr. Hoot played note 25,")
+  expect tab.texts(css(".recap .seat-left .calls")) == ["Called you 3 times, took 36"]
+  expect scores(tab) == "147 0 25"
+}
+
+test "the recap lists your bonus and both rewards for gasping" {
+  tab = open_game(seed: 7)
+  tab.click("Arm note 23")
+  repeat_turn(tab, "c c g")
+  expect tab.has_text(css(".headline"), "Pop! Marzipan played note 21,")
+  expect tab.texts(css(".recap .seat-you :is(span, small)"))
+    == ["Banked 15 + 15 bonus + 15 for bluffing + 30 for being called", "1 true gasp, 2 bluffs"]
+  expect scores(tab) == "0 60 75"
 }
 
 test "hurried presses neither skip the recap nor arm a card" {

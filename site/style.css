@@ -1,4 +1,5 @@
 @import "stet/look";
+@import "./src/layout.css";
 
 @palette { color: #c9446a }
 
@@ -51,7 +52,7 @@ button:is(.brass, .felt):active:enabled { translate: 0 3px; box-shadow: 0 1px 0 
 button:is(.brass, .felt):disabled { opacity: 0.38; }
 button:focus-visible { outline: 2px solid var(--cream); outline-offset: 3px; }
 
-@media (min-width: 1700px) and (min-height: 920px) {
+@variant huge {
   :root { font-size: 120%; }
 }
 

@@ -58,11 +58,11 @@
   margin-inline: auto;
 }
 
-@media (max-width: 1120px) {
+@variant narrow {
   .front { grid-template-columns: 12.5rem minmax(0, 1fr) 11.5rem; gap: 1rem; }
 }
 
-@media (max-width: 900px) {
+@variant stacked {
   .front {
     grid-template-columns: repeat(2, minmax(0, 15rem));
     place-content: start center;
@@ -73,14 +73,12 @@
   }
 }
 
-/* A wide window that's low. The other sheets use this query and the next two as well. */
-@media (width > 900px) and (max-height: 720px) {
+@variant low {
   .theater { grid-template-rows: auto minmax(15rem, 1fr) auto auto; }
   .front { min-height: 11rem; }
 }
 
-/* A phone, either way up, or half of a laptop's screen. */
-@media (max-width: 600px), (max-width: 1000px) and (max-height: 500px), (max-width: 900px) and (max-height: 900px) {
+@variant compact {
   .theater { grid-template-rows: auto minmax(11.75rem, 1fr) auto auto; }
   .players { inset: 0 0.3rem 0.9rem; gap: 0; }
   .front {
@@ -91,8 +89,7 @@
   }
 }
 
-/* A phone on its side has the controls beside the stage, and the roll along the bottom. */
-@media (601px <= width <= 1000px) and (max-height: 500px) {
+@variant sideways {
   .theater:has(.front) { grid-template: auto minmax(11.75rem, 1fr) auto / minmax(0, 1fr) max(22rem, 48%); }
   .front { grid-area: 1 / 2 / 3; width: calc(100% - 1.25rem); }
 }

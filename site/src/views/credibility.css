@@ -6,7 +6,7 @@ small { color: var(--haze); }
 .gauge { height: 0.55rem; border-radius: 1rem; background: #3d2250; }
 .gauge div { height: 100%; border-radius: inherit; background: var(--gold); transition: width 700ms; }
 
-@media (max-width: 600px), (max-width: 1000px) and (max-height: 500px), (max-width: 900px) and (max-height: 900px) {
+@variant compact {
   .credibility { gap: 0.2rem; font-size: 0.75rem; }
   b { font-size: 1rem; }
   small { display: none; }

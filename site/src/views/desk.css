@@ -47,7 +47,7 @@
 .switches button.felt { min-height: 2.6rem; padding: 0; color: var(--gold); font-size: 1.2rem; }
 .moves small, .call small { font: 500 0.82rem/1.3 var(--font-sans); color: inherit; }
 
-@media (hover: hover) and ((min-width: 1001px) or ((min-width: 601px) and (min-height: 501px))) {
+@variant key-hints {
   .moves button, .call { position: relative; }
   :is(.moves button, .call)::after {
     content: attr(aria-keyshortcuts);
@@ -65,19 +65,19 @@
 
 @keyframes deal { from { opacity: 0; translate: 0 1.5rem; } }
 
-@media (max-width: 900px) {
+@variant stacked {
   .desk { grid-area: 1 / 1 / auto / -1; align-content: center; gap: 0.5rem; min-height: 9rem; padding-block: 0.5rem; }
   .aside { gap: 0.45rem; }
 }
 
-@media (width > 900px) and (max-height: 720px) {
+@variant low {
   .desk { gap: 0.5rem; padding-block: 0.35rem; }
   .prompt { line-height: 1.3; }
   .trigger-card { padding-block: 0.5rem 0.6rem; }
   .trigger-card b { font-size: 2.1rem; }
 }
 
-@media (max-width: 600px), (max-width: 1000px) and (max-height: 500px), (max-width: 900px) and (max-height: 900px) {
+@variant compact {
   .desk { grid-area: 1 / 1 / auto / -1; align-content: center; gap: 0.5rem; padding-block: 0.35rem; }
   .aside { gap: 0.45rem; }
   .prompt { font-size: 0.92rem; line-height: 1.3; }

@@ -13,7 +13,7 @@ p { margin-block: 0.8rem; font-size: 0.9rem; color: var(--haze); }
 
 .again { display: flex; flex-wrap: wrap; justify-content: center; gap: 0.8rem; }
 
-@media (max-width: 600px) {
+@variant upright {
   .finale { padding: 1rem 0.75rem; }
   .finale :global(th) { font-size: 0.72rem; }
   .winners div { width: 3.5rem; font-size: 3rem; }

@@ -37,11 +37,11 @@ li p { margin-top: 0.25rem; font-size: 0.95rem; line-height: 1.45; }
 .lobby button { padding: 0.9rem 3rem; font-size: 1.4rem; }
 .career { margin-top: -0.4rem; font-size: 0.9rem; text-align: center; color: var(--haze); }
 
-@media (max-width: 1000px) {
+@variant narrow-lobby {
   ol { grid-template-columns: 1fr 1fr; }
 }
 
-@media (max-width: 600px) {
+@variant upright {
   .lobby { gap: 1rem; padding-bottom: 1.4rem; }
   ol { grid-template-columns: 1fr; gap: 0.55rem; padding: 0.8rem 1.4rem; }
   h2 { font-size: 1rem; }

@@ -23,11 +23,10 @@ svg { display: block; width: 100%; height: 100%; overflow: visible; pointer-even
 @keyframes glance { 10%, 35% { translate: -4px; } 55%, 85% { translate: 4px; } }
 @keyframes float { 12%, 50% { opacity: 1; } to { translate: 0 -130px; } }
 
-@media (max-width: 600px), (max-width: 1000px) and (max-height: 500px), (max-width: 900px) and (max-height: 900px) {
+@variant compact {
   .music-box { height: min(95cqh, 42cqw); }
 }
 
-/* On the narrowest stages, the plates get the empty space at the drawing's sides. */
-@container (max-width: 350px) {
+@variant narrow-stage {
   .music-box { height: min(95cqh, 44cqw); margin-inline: -3cqw; }
 }

@@ -98,17 +98,17 @@ ol { display: grid; grid-template-columns: repeat(32, minmax(0, 1fr)); padding: 
   to { box-shadow: 0 0 0 0.9rem transparent; }
 }
 
-@media (max-width: 900px) {
+@variant stacked {
   ol { grid-template-columns: repeat(16, minmax(0, 1fr)); }
   .staff { height: 2.8rem; }
   h2 { font-size: 0.9rem; }
 }
 
-@media (width > 900px) and (max-height: 720px) {
+@variant low {
   .staff { height: clamp(2rem, 100dvh - 37rem, 4rem); }
 }
 
-@media (max-width: 600px), (max-width: 1000px) and (max-height: 500px), (max-width: 900px) and (max-height: 900px) {
+@variant compact {
   .roll { padding: 0.3rem 0.6rem 0.15rem; }
   header { column-gap: 0.4rem; }
   h2 { font-size: 0.75rem; font-weight: 500; }
@@ -121,15 +121,14 @@ ol { display: grid; grid-template-columns: repeat(32, minmax(0, 1fr)); padding: 
   .spare { font-size: 0.95rem; }
 }
 
-@media (max-width: 600px), (max-width: 1000px) and (max-height: 500px) {
+@variant phone {
   .legend { display: none; }
 }
 
-@media (601px <= width <= 1000px) and (max-height: 500px) {
+@variant sideways {
   .roll { grid-column: 1 / -1; margin-bottom: 0.35rem; }
 }
 
-/* There's no room for a second row of notes. */
-@media (min-width: 601px) and (max-height: 680px) {
+@variant one-row-roll {
   ol { grid-template-columns: repeat(32, minmax(0, 1fr)); }
 }

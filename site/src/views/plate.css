@@ -39,7 +39,7 @@ dt { font-size: 0.75rem; color: var(--haze); white-space: nowrap; }
 
 @keyframes bump { 30% { scale: 1.35; } }
 
-@media (max-width: 600px), (max-width: 1000px) and (max-height: 500px), (max-width: 900px) and (max-height: 900px) {
+@variant compact {
   .plate { padding: 0.15rem 0.2rem; }
   h2 { font-size: 0.85rem; line-height: 1.2; }
   .coins { grid-template-columns: auto auto; justify-content: space-evenly; column-gap: 0.25rem; }
@@ -48,7 +48,7 @@ dt { font-size: 0.75rem; color: var(--haze); white-space: nowrap; }
   .habits { grid-template-columns: 1fr; margin-top: 0.1rem; padding-top: 0.1rem; font-size: 0.7rem; line-height: 1.2; }
 }
 
-@media (max-width: 600px), (max-width: 1000px) and (max-height: 500px) {
+@variant phone {
   .introduction p { min-height: 3.9em; font-size: 0.7rem; }
   .introduction button { padding-inline: 0.3rem; font-size: 0.75rem; }
 }

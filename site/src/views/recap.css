@@ -19,8 +19,7 @@ small.calls { color: var(--gold); }
 
 @keyframes rise { from { opacity: 0; translate: 0 0.6rem; } }
 
-/* Three boxes side by side would be too narrow or too tall, so each player gets a row. */
-@media (max-width: 600px), (max-width: 900px) and (max-height: 1000px), (max-width: 1120px) and (max-height: 800px), (max-height: 720px) {
+@variant recap-in-rows {
   .recap { gap: 0.25rem; margin-block: -0.2rem; }
   .headline { font-size: clamp(0.9rem, 1.45vw, 1.15rem); line-height: 1.1; }
   ul { grid-template-columns: 1fr; gap: 0.15rem; }
@@ -31,7 +30,7 @@ small.calls { color: var(--gold); }
   small { display: inline-block; font-size: inherit; }
 }
 
-@media (max-width: 600px), (max-width: 1000px) and (max-height: 500px) {
+@variant phone {
   .recap { gap: 0.15rem; }
   .headline { font-size: 0.85rem; }
   li { padding: 0.06rem 0.28rem; font-size: clamp(0.72rem, 1.5vw, 0.8rem); }

@@ -39,11 +39,11 @@
 
 @keyframes speak { from { opacity: 0; scale: 0.6; } }
 
-@media (max-width: 600px), (max-width: 1000px) and (max-height: 500px), (max-width: 900px) and (max-height: 900px) {
+@variant compact {
   .figure { width: clamp(3.2rem, (100cqh - 10rem) * 0.85, 24cqw); }
   .remark { max-width: 32cqw; padding: 0.2rem 0.4rem; border-radius: 0.7rem; font-size: 0.72rem; line-height: 1.15; }
 }
 
-@media (max-width: 600px), (max-width: 1000px) and (max-height: 500px) {
+@variant phone {
   .waiting .figure { width: clamp(3.2rem, (100cqh - 10rem) * 0.85, 24cqw); }
 }

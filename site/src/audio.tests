@@ -1,11 +1,10 @@
 import test_tabs { role, wait }
-import ./page_helpers { Earplugs, crank, open_game }
+import ./page_helpers { Earplugs, crank, effects_heard, heard, open_game }
 import ./rules/game { Game, Rivals }
 import ./rules/scene { scene_of }
+import ./rules/helpers { usual_rivals }
 
 with test_tabs, Speaker = Earplugs {}
-
-fn heard() -> List<Cue> { Speaker.play.calls.map(call => call.args.cue) }
 
 fn pitches_heard() -> List<Int> {
   heard().filter_map(cue => if cue is :pluck(pitch, _) { pitch } else { none })
@@ -17,9 +16,9 @@ test "the tune is heard in order, whoever cranks, up to the armed note and then 
   crank(tab, 11)
   tab.click("Gasp")
   wait(5s)
-  tune = scene_of(Game(3, Rivals { left: :rabbit, right: :fox })).tune
+  tune = scene_of(Game(3, usual_rivals)).tune
   expect pitches_heard() == tune.pins[..12].map(pin => tune.pitch(pin.step))
-  expect heard().filter(cue => cue is not :pluck(_, _)) == [Cue.latch, :gasp, :pop, :coins]
+  expect effects_heard() == [Cue.latch, :gasp, :pop, :coins]
   expect heard()[14] == :pop
 
   // It opens on F, over the B flat that's an octave below its keynote.

@@ -5,9 +5,9 @@ import test_tabs { BrowserTab, becomes_true, css, open_tab, wait }
 import ./music/cues { Cue }
 import ./music/synthesizer { Speaker }
 import ./page_helpers {
-  Earplugs, both_rivals, repeat_turn, crank, notes_played, open_at_his_gasp, open_deal_41,
-  open_game, open_kept_game, pots, press_all, scores, wait_for_note, wait_for_recap,
-  wait_for_your_turn,
+  Earplugs, both_rivals, crank, effects_heard, notes_played, notes_with, open_at_his_gasp,
+  open_deal_41_after_three_notes, open_game, open_kept_game, pots, press_all, repeat_turn, scores,
+  wait_for_note, wait_for_recap, wait_for_your_turn,
 }
 import ./rules/helpers { first_moves, random_game }
 import ./rules/roll { percent }
@@ -19,7 +19,7 @@ with test_tabs, Speaker = Earplugs {}
 fn prompt(tab: BrowserTab) -> Text { tab.texts(css(".prompt")).join("") }
 
 test "Marzipan calls your bluff and takes your coins, even if she's interrupted before her first note" {
-  tab = open_deal_41()
+  tab = open_deal_41_after_three_notes()
   tab.click("Gasp")
   wait(500ms)
   match each("nothing", "reload", "rules") {
@@ -38,7 +38,7 @@ test "Marzipan calls your bluff and takes your coins, even if she's interrupted 
   wait_for_note(tab, 7)
   expect pots(tab) == "26 0 0" and prompt(tab) == "Marzipan took 16 coins: your 6, and 10 more."
   wait_for_your_turn(tab)
-  expect tab.texts(css(".slot.stop .place")) == ["3", "9", "14"] and tab.count(css(".gasp")) == 1
+  expect notes_with(tab, ".slot.stop") == "3 9 14" and tab.count(css(".gasp")) == 1
   expect pots(tab) == "37 15 0" and tab.count(css(".call, .no-call")) == 0
 }
 
@@ -66,7 +66,7 @@ test "one rival calls the other, and you're told what was taken" {
 }
 
 test "a bluff that isn't called earns 15 at the pop, and a true gasp that can't be earns nothing" {
-  tab = open_deal_41()
+  tab = open_deal_41_after_three_notes()
   crank(tab, 10)
   tab.click("Gasp")
   while notes_played(tab) < 16 {
@@ -75,16 +75,14 @@ test "a bluff that isn't called earns 15 at the pop, and a true gasp that can't 
   }
 
   wait_for_recap(tab)
-  expect tab.texts(css(".slot:has(.gasp) .place")) == ["13", "15"] and scores(tab) == "18 0 131"
+  expect notes_with(tab, ".slot:has(.gasp)") == "13 15" and scores(tab) == "18 0 131"
   expect tab.texts(css(".recap .seat-you span")) == ["Banked 91 + 25 bonus + 15 for bluffing"]
 }
 
 test "at 23% Captain Tin calls a true gasp, which earns 30, and Marzipan doesn't" {
   (is_tin, banked, yours) =
     each((false, "18 0 36", "Banked 36"), (true, "0 15 66", "Banked 36 + 30 for being called"))
-  tab = open_tab("/?seed=41")
-  if is_tin { tab.click("Swap Marzipan") }
-  tab.click("Start the game")
+  tab = if is_tin { open_game(seed: 41, swapping: ["Marzipan"]) } else { open_game(seed: 41) }
   tab.click("Arm note 12")
   crank(tab, 8)
   tab.click("Gasp")
@@ -104,7 +102,7 @@ test "you call Baron Fox, play the four notes and take his coins, with or withou
   expect tab.is_focused("Crank") and tab.count(css(".call")) == 0
   crank(tab, 3)
   if reloads { tab.reload() }
-  for key in ["s", "g", "b"] { tab.press(key) }
+  press_all(tab, "s g b")
   expect pots(tab) == "15 21 18" and prompt(tab) == "You called Baron Fox’s bluff! 1 note to go."
   expect tab.is_disabled("Stop") and tab.is_disabled("Gasp")
   crank(tab, 1)
@@ -112,7 +110,7 @@ test "you call Baron Fox, play the four notes and take his coins, with or withou
   expect pots(tab) == "15 0 57" and prompt(tab) == "You took 31 coins: Baron Fox’s 21, and 10 more."
   tab.click("Stop")
   wait_for_recap(tab)
-  expect tab.texts(css(".played.seat-left .place")).join(" ") == "4 5 6 7 8 19 20"
+  expect notes_with(tab, ".played.seat-left") == "4 5 6 7 8 19 20"
   expect notes_played(tab) == 21 and scores(tab) == "46 0 82"
   expect tab.texts(css(".recap li")) == [
     "You armed 24 Banked 57 + 25 bonus No gasps Called Baron Fox, took 31",
@@ -194,9 +192,9 @@ test "hurried presses crank, and the offer goes with your first note" {
 
 test "B does nothing while the rules are open, and they don't undo a call" {
   tab = open_at_his_gasp(7, 24)
-  for key in ["?", "b", "escape"] { tab.press(key) }
+  press_all(tab, "? b escape")
   expect tab.is_enabled("Call the bluff")
-  for key in ["b", "?", "escape"] { tab.press(key) }
+  press_all(tab, "b ? escape")
   expect prompt(tab) == "You called Baron Fox’s bluff! 4 notes to go."
 }
 
@@ -208,27 +206,23 @@ test "a caller who's through the four notes is still warned of their own trigger
     == "You took 38 coins: Baron Fox’s 28, and 10 more. Your own trigger is next. Stop now!"
 }
 
-fn cues_heard() -> List<Cue> {
-  Speaker.play.calls.map(call => call.args.cue).filter(cue => cue is not :pluck(_, _))
-}
-
 test "your call has its own sound, marks its four notes, and leaves the bluffer caught" {
   tab = open_at_his_gasp(7, 24)
-  before = cues_heard()
+  before = effects_heard()
   expect tab.count(css(".called")) == 0
   tab.press("b")
-  expect tab.texts(css(".called .place")) == ["15", "16", "17", "18"]
+  expect notes_with(tab, ".called") == "15 16 17 18"
   crank(tab, 3)
   expect tab.name_of(css("#note-17")) == "Note 17, in your call, played by you"
-  expect cues_heard() == before + [Cue.call]
+  expect effects_heard() == before + [Cue.call]
     and tab.texts(css(".remark")) == ["My heart! No further!"]
   crank(tab, 1)
-  expect cues_heard() == before + [Cue.call, :coins]
+  expect effects_heard() == before + [Cue.call, :coins]
   expect tab.texts(css(".remark")) == ["Unmasked! And robbed!"]
 }
 
 test "a rival who calls doesn't look scared even for a moment" {
-  tab = open_deal_41()
+  tab = open_deal_41_after_three_notes()
   always(
     () => tab.count(css(".portrait.scared")) == 0,
     () => {
@@ -239,5 +233,5 @@ test "a rival who calls doesn't look scared even for a moment" {
   )
 
   expect tab.count(css(".seat-left .portrait.calling")) == 1
-  expect cues_heard() == [Cue.latch, :gasp, :call, :coins]
+  expect effects_heard() == [Cue.latch, :gasp, :call, :coins]
 }

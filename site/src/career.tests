@@ -1,6 +1,8 @@
 import test_tabs { css, open_tab, role }
 import ./music/synthesizer { Speaker }
-import ./page_helpers { Earplugs, open_game, open_ordinary_game, play_to_the_last_pop }
+import ./page_helpers {
+  Earplugs, open_game, open_game_at, open_ordinary_game, play_to_the_last_pop, practice_note,
+}
 
 with test_tabs, Speaker = Earplugs {}
 
@@ -21,8 +23,6 @@ test "a game still ends if the saved counts are as high as they go" {
   expect open_tab("/")
     .is_visible("You’ve won 4,294,967,295 of 4,294,967,295 games, and your best score is 111.")
 }
-
-const practice_note = "Practice deal: not counted in your results."
 
 test "a practice game isn't counted, and the game after it is counted once" {
   set_time_limit(120s)
@@ -57,8 +57,7 @@ test "practice leaves your best score alone, and Change rivals leads to a game t
 
 test "a game counts if its address has a seed that isn't a number" {
   set_time_limit(120s)
-  tab = open_tab("/?seed=jack")
-  tab.click("Start the game")
+  tab = open_game_at("/?seed=jack")
   play_to_the_last_pop(tab)
   expect open_tab("/").has_text(css(".career"), " of 1 game, and")
 }

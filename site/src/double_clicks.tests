@@ -3,11 +3,9 @@
 import random
 import test_tabs { BrowserTab, css, role, wait }
 import ./music/synthesizer { Speaker }
-import ./page_helpers { Earplugs, notes_played, open_game, press_all, wait_for_your_turn }
+import ./page_helpers { Earplugs, armed, notes_played, open_game, press_all, wait_for_your_turn }
 
 with test_tabs, Speaker = Earplugs {}
-
-fn armed(tab: BrowserTab) -> Text { tab.texts(css(".slot:has(.armed) .place")).join(" ") }
 
 test "after a double click on a card, Enter and Space crank" {
   set_time_limit(120s)

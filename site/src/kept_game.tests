@@ -2,24 +2,25 @@ import random
 import test_tabs { BrowserTab, css, open_tab, role, wait }
 import ./music/synthesizer { Speaker }
 import ./page_helpers {
-  Earplugs, crank, expect_deal_41_to_come_round, notes_played, open_deal_41, open_game,
-  open_kept_game, pots, press_all, scores, wait_for_note, wait_for_recap, wait_for_your_turn,
+  Earplugs, armed, crank, expect_deal_41_to_come_round, heard, notes_played, notes_with,
+  open_deal_41_after_three_notes, open_game, open_game_at, open_kept_game, pots, press_all, scores,
+  wait_for_note, wait_for_recap, wait_for_your_turn,
 }
 import ./rules/helpers { first_moves, random_game }
 
 with test_tabs, Speaker = Earplugs {}
 
 test "a reload in your turn brings it back as it stood" {
-  tab = open_deal_41()
+  tab = open_deal_41_after_three_notes()
   tab.reload()
-  expect pots(tab) == "0 0 6" and tab.texts(css(".slot:has(.armed) .place")) == ["30"]
+  expect pots(tab) == "0 0 6" and armed(tab) == "30"
   expect tab.has_text("Crank", "Note 4 pays 4 ·") and tab.is_focused("Crank")
   tab.click("Stop")
   expect_deal_41_to_come_round(tab)
 }
 
 test "a rival finishes a turn that a reload broke off" {
-  tab = open_deal_41()
+  tab = open_deal_41_after_three_notes()
   tab.click("Stop")
   for (note, stops) in [(7, 1), (12, 1), (13, 2)] {
     wait_for_note(tab, note)
@@ -31,13 +32,13 @@ test "a rival finishes a turn that a reload broke off" {
 }
 
 test "a reload after the pop brings the recap, and one before arming brings the same cards" {
-  tab = open_deal_41()
+  tab = open_deal_41_after_three_notes()
   crank(tab, 13)
   tab.reload()
   expect tab.texts(css(".headline")) == ["Pop! You played note 16, Baron Fox’s trigger."]
   expect tab.texts(css(".recap .seat-you")) == ["You armed 30 Lost 136 + 25 bonus No gasps"]
   wait(3s)
-  expect scores(tab) == "15 15 0" and Speaker.play.calls.last()?.args.cue is some(:pop)
+  expect scores(tab) == "15 15 0" and heard().last() is some(:pop)
   tab.click("Next round")
   before = tab.screen()
   tab.reload()
@@ -65,7 +66,7 @@ test "the largest and smallest seeds are kept exactly" {
 }
 
 test "each tab has its own game" {
-  (one, other) = (open_deal_41(), open_game(seed: 41))
+  (one, other) = (open_deal_41_after_three_notes(), open_game(seed: 41))
   other.click("Arm note 12")
   crank(other, 1)
   for tab in [one, other] { tab.reload() }
@@ -76,8 +77,7 @@ test "each tab has its own game" {
 
 test "going to another deal's address abandons the game" {
   (here, there) = each(("/?seed=41", "/?seed=42"), ("/?seed=41", "/"), ("/", "/?seed=41"))
-  tab = open_tab(here)
-  tab.click("Start the game")
+  tab = open_game_at(here)
   for address in [there, here] {
     tab.visit(address)
     expect tab.is_visible("Start the game")
@@ -87,7 +87,7 @@ test "going to another deal's address abandons the game" {
 }
 
 test "Back neither revives an abandoned game nor undoes a move" {
-  (abandoned, played_on) = (open_deal_41(), open_deal_41())
+  (abandoned, played_on) = (open_deal_41_after_three_notes(), open_deal_41_after_three_notes())
   abandoned.visit("/?seed=42")
   played_on.visit("/?seed=41&from=a-friend")
   crank(played_on, 1)
@@ -124,7 +124,7 @@ test "Back to a page that was left in Baron Fox's turn lets Marzipan start the n
   come_back(tab, later.stored(:session, key))
   expect tab.is_visible("Round 2 of 6") and notes_played(tab) == 0
   wait_for_recap(tab)
-  expect tab.texts(css(".played.seat-left .place")).join(" ") == "1 2 3 4 5 6 7 8 9 10"
+  expect notes_with(tab, ".played.seat-left") == "1 2 3 4 5 6 7 8 9 10"
   expect scores(tab) == "40 55 0" and not tab.is_visible(role(:alert))
 }
 
@@ -155,7 +155,7 @@ test "whenever a page was left, and however far its game has gone since, Back is
 }
 
 test "what isn't a game opens the lobby, and leaves your results alone" {
-  tab = open_deal_41()
+  tab = open_deal_41_after_three_notes()
   results = `{"games":2,"wins":1,"best_score":300}`
   tab.store(:local, "crank.career", results)
   kept = tab.stored(:session, key) else panic("a game was started")
@@ -199,7 +199,7 @@ test "a game that was kept before there were calls opens the lobby, and your res
 const warning = "This game can’t be saved, so a reload would end it."
 
 test "if the game can't be saved, play goes on, and you're told once" {
-  tab = open_deal_41()
+  tab = open_deal_41_after_three_notes()
   expect not tab.is_visible(warning)
   tab.set_storage_full(true)
   tab.click("Stop")
@@ -212,7 +212,7 @@ test "if the game can't be saved, play goes on, and you're told once" {
 }
 
 test "a move that couldn't be saved isn't undone by a reload" {
-  tab = open_deal_41()
+  tab = open_deal_41_after_three_notes()
   tab.set_storage_full(true)
   crank(tab, 13)
   tab.reload()
@@ -220,7 +220,7 @@ test "a move that couldn't be saved isn't undone by a reload" {
 }
 
 test "once there's room again, the whole game is kept" {
-  tab = open_deal_41()
+  tab = open_deal_41_after_three_notes()
   for is_full in [true, false] {
     tab.set_storage_full(is_full)
     crank(tab, 1)

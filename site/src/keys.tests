@@ -1,6 +1,6 @@
 import test_tabs { css, open_tab, role, wait }
 import ./music/synthesizer { Speaker }
-import ./page_helpers { Earplugs, open_game, pots, press_all }
+import ./page_helpers { Earplugs, armed, heard, open_game, pots, press_all }
 
 with test_tabs, Speaker = Earplugs {}
 
@@ -15,10 +15,10 @@ test "a turn can be played by keys alone" {
 test "keys can't move a trigger, pass without playing or crank out of turn" {
   tab = open_game()
   press_all(tab, "c s 3 s g")
-  expect tab.texts(css(".slot:has(.armed) .place")) == ["25"]
+  expect armed(tab) == "25"
   expect tab.is_visible("Your turn: play at least one note.")
   press_all(tab, "c 1 s 2 c c")
-  expect tab.texts(css(".slot:has(.armed) .place")) == ["25"]
+  expect armed(tab) == "25"
   expect pots(tab) == "0 0 1"
 
   // Nor can they cut a rival's turn short.
@@ -55,7 +55,7 @@ test "keys do nothing to the game while the rules are open" {
 test "M mutes the game, and unmutes it" {
   tab = open_game()
   press_all(tab, "m 3 c c")
-  expect Speaker.play.calls.is_empty()
+  expect heard().is_empty()
   press_all(tab, "m c")
-  expect Speaker.play.calls.size == 1
+  expect heard().size == 1
 }

@@ -3,8 +3,8 @@ import random
 import test_tabs { BoundingBox, BrowserTab, css, open_blank_tab, open_tab, wait }
 import ./music/synthesizer { Speaker }
 import ./page_helpers {
-  Earplugs, crank, open_at_his_gasp, open_game, open_kept_game, pots, repeat_turn, wait_for_recap,
-  wait_for_your_turn,
+  Earplugs, crank, open_at_his_gasp, open_game, open_kept_game, pots, press_all, repeat_turn,
+  wait_for_recap, wait_for_your_turn,
 }
 import ./rules/helpers { first_moves, random_game }
 
@@ -188,9 +188,7 @@ test "on any phone or in any window, the wordiest rounds fit from the deal to th
   while not tab.is_visible(css(".recap")) {
     if tab.is_enabled("Crank") {
       if tab.is_visible("Stakes ×2") { expect_fit_in_each(tab, tight_sizes) }
-      if calls and tab.is_visible(css(".call")) {
-        for key in ["b", "c", "c", "c"] { tab.press(key) }
-      }
+      if calls and tab.is_visible(css(".call")) { press_all(tab, "b c c c") }
 
       tab.press("c")
       tab.press("g")

@@ -2,16 +2,11 @@
 import test_tabs { BrowserTab, css, open_tab }
 import ./music/synthesizer { Speaker }
 import ./page_helpers {
-  Earplugs, notes_played, open_ordinary_game, play_to_the_last_pop, press_all,
+  Earplugs, notes_played, open_game_at, open_ordinary_game, play_to_the_last_pop, practice_note,
+  press_all,
 }
 
 with test_tabs, Speaker = Earplugs {}
-
-fn open_deal(seed: Str) -> BrowserTab {
-  tab = open_tab("/?seed={seed}")
-  tab.click("Start the game")
-  tab
-}
 
 fn deal(tab: BrowserTab) -> List<Text> { tab.texts(css(".roll h2, .trigger-card b")) }
 
@@ -19,7 +14,7 @@ test "a seed of any length always opens the same deal, outlasts a reload, and is
   set_time_limit(120s)
   seed =
     each("12345678901234567890", "9223372036854775808", "-12345678901234567890", "9".repeat(100))
-  (one, other) = (open_deal(seed), open_deal(seed))
+  (one, other) = (open_game_at("/?seed={seed}"), open_game_at("/?seed={seed}"))
   expect deal(one) == deal(other)
   press_all(one, "1 c")
   before = one.screen()
@@ -28,12 +23,13 @@ test "a seed of any length always opens the same deal, outlasts a reload, and is
 
   play_to_the_last_pop(other)
   other.click("See who won")
-  expect other.is_visible("Practice deal: not counted in your results.")
+  expect other.is_visible(practice_note)
   expect other.stored(:local, "crank.career") is none
 }
 
 test "the next long seed is another deal" {
-  expect deal(open_deal("12345678901234567890")) != deal(open_deal("12345678901234567891"))
+  expect deal(open_game_at("/?seed=12345678901234567890"))
+    != deal(open_game_at("/?seed=12345678901234567891"))
 }
 
 test "a seed that friends have shared keeps its deal" {
@@ -43,11 +39,12 @@ test "a seed that friends have shared keeps its deal" {
     ("007", "12 23 24"),
     ("12345678901234567890", "6 17 24"),
   )
-  expect deal(open_deal(seed))[1..].join(" ") == cards
+  expect deal(open_game_at("/?seed={seed}"))[1..].join(" ") == cards
 }
 
 test "a seed that isn't a whole number opens an ordinary game" {
-  tab = open_deal(each("7.5", "abc", "", "-", "12345678901234567890.5", "12345678901234567890x"))
+  seed = each("7.5", "abc", "", "-", "12345678901234567890.5", "12345678901234567890x")
+  tab = open_game_at("/?seed={seed}")
   before = deal(tab)
 
   // Only an ordinary game is kept for the plain address.
@@ -59,12 +56,12 @@ test "a long seed's address abandons an ordinary game, as any other deal's does"
   tab = open_ordinary_game()
   tab.visit("/?seed=12345678901234567890")
   tab.click("Start the game")
-  expect deal(tab) == deal(open_deal("12345678901234567890"))
+  expect deal(tab) == deal(open_game_at("/?seed=12345678901234567890"))
 }
 
 test "a seed may have a plus sign, but a bare + in an address is a space" {
   (seed, is_practice) = each(("%2B7", true), ("+7", false))
-  tab = open_deal(seed)
+  tab = open_game_at("/?seed={seed}")
   expect (deal(tab)[1..] == ["12", "23", "24"]) == is_practice
 
   // Only an ordinary game is kept for the plain address.

@@ -1,15 +1,15 @@
 import test_tabs { css, wait }
 import ./music/synthesizer { Speaker }
-import ./page_helpers { Earplugs, crank, open_game, pots }
+import ./page_helpers { Earplugs, crank, heard, notes_with, open_game, pots }
 
 with test_tabs, Speaker = Earplugs {}
 
 test "the preview plays all 32 notes, and earns nothing" {
   tab = open_game()
   tab.click("Hear the tune")
-  expect tab.texts(css(".ringing .place")) == ["1"]
+  expect notes_with(tab, ".ringing") == "1"
   wait(20s)
-  expect Speaker.play.calls.size == 32 and pots(tab) == "0 0 0"
+  expect heard().size == 32 and pots(tab) == "0 0 0"
   expect tab.is_visible("Hear the tune") and tab.count(css(".ringing")) == 0
 }
 
@@ -18,11 +18,11 @@ test "the preview ends when it's hushed or a card is armed, and doesn't come bac
   tab.click("Hear the tune")
   tab.click("Hush")
   wait(5s)
-  expect Speaker.play.calls.size == 1
+  expect heard().size == 1
   tab.click("Hear the tune")
   tab.click("Arm note 12")
   wait(5s)
-  expect Speaker.play.calls.size == 3
+  expect heard().size == 3
   crank(tab, 12)
   wait(3s)
   tab.click("Next round")

@@ -3,16 +3,14 @@ import test_tabs { BrowserTab, css, open_tab, wait }
 import ./music/cues { Cue }
 import ./music/synthesizer { Speaker }
 import ./page_helpers {
-  Earplugs, crank, notes_played, open_game, play_round, press_all, scores, wait_for_recap,
-  wait_for_your_turn,
+  Earplugs, armed, crank, heard, notes_played, notes_with, open_game, play_early_card, press_all,
+  scores, wait_for_recap, wait_for_your_turn,
 }
 
 with test_tabs, Speaker = Earplugs {}
 
-fn armed(tab: BrowserTab) -> Text { tab.texts(css(".slot:has(.armed) .place")).join(" ") }
-fn spares(tab: BrowserTab) -> Text { tab.texts(css(".slot:has(.spare) .place")).join(" ") }
+fn spares(tab: BrowserTab) -> Text { notes_with(tab, ".slot:has(.spare)") }
 fn offered(tab: BrowserTab) -> Text { tab.texts(css(".switches button")).join(" ") }
-fn heard() -> List<Cue> { Speaker.play.calls.map(call => call.args.cue) }
 
 test "a click switches your card, which is then armed, with its bonus" {
   tab = open_game(seed: 41)
@@ -90,7 +88,7 @@ test "a double click on a card switches nothing, and nor does a key while the ru
 test "you can switch in a later round" {
   tab = open_game()
   for _ in 0..3 {
-    play_round(tab, false)
+    play_early_card(tab, is_careful: false)
     tab.click("Next round")
   }
 
@@ -106,7 +104,7 @@ test "you can switch in a later round" {
 
 fn open_round_2() -> BrowserTab {
   tab = open_game()
-  play_round(tab, false)
+  play_early_card(tab, is_careful: false)
   tab.click("Next round")
   tab
 }

@@ -3,10 +3,11 @@ import test_tabs { BrowserTab, becomes_true, css, open_tab, wait }
 import ./music/cues { Cue }
 import ./music/synthesizer { Speaker }
 import ./page_helpers {
-  Earplugs, crank, notes_played, open_game, open_ordinary_game, scores, wait_for_your_turn,
+  Earplugs, crank, heard, notes_played, open_game, open_ordinary_game, scores, wait_for_recap,
+  wait_for_your_turn,
 }
 import ./rules/game { Game, Rivals }
-import ./rules/helpers { play_round }
+import ./rules/helpers { play_round, usual_rivals }
 import ./rules/round { Outcome }
 import ./rules/scene { Scene, scene_of }
 import ./rules/seats { Seat }
@@ -15,7 +16,7 @@ with test_tabs, Speaker = Earplugs {}
 
 // How each round ends if you arm your middle card, and gasp after every three notes.
 fn endings_for(seed: Int) -> List<Scene> {
-  var game = Game(seed, Rivals { left: :rabbit, right: :fox })
+  var game = Game(seed, usual_rivals)
   var endings = List<Scene>()
   for _ in 0..6 {
     game.next_round()
@@ -43,7 +44,7 @@ fn play_your_part(tab: BrowserTab, ending: Scene) {
     crank(tab, ending.board.run)
   }
 
-  expect becomes_true(1m, () => tab.is_visible(css(".recap")))
+  wait_for_recap(tab)
 }
 
 // All that should be heard in that round, which tells the tune and how each turn ended.
@@ -78,7 +79,7 @@ test "each round plays its own tune, and the rivals call, crank and stop exactly
   for ending in endings_for(seed) {
     play_your_part(tab, ending)
     sounds.append(sounds_of(ending))
-    expect Speaker.play.calls.map(call => call.args.cue) == sounds
+    expect heard() == sounds
     expect tab.texts(css(".roll h2")) == [ending.tune.title]
     expect scores(tab) == "{ending.scores.left} {ending.scores.right} {ending.scores.you}"
   }
@@ -121,7 +122,7 @@ test "a game that's interrupted after every move goes just as it would have, and
     wait(2s)
     interrupt(tab, 2)
     sounds.append(sounds_of(ending))
-    expect Speaker.play.calls.map(call => call.args.cue) == sounds
+    expect heard() == sounds
     expect scores(tab) == "{ending.scores.left} {ending.scores.right} {ending.scores.you}"
   }
 

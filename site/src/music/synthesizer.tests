@@ -1,5 +1,7 @@
 import test_tabs { css, wait }
-import ../page_helpers { crank, expect_deal_41_to_come_round, open_deal_41, open_game }
+import ../page_helpers {
+  crank, expect_deal_41_to_come_round, open_deal_41_after_three_notes, open_game,
+}
 
 // If Web Audio refused a call, the handler would panic and fail this test.
 test "the real synthesizer plays a round through" with test_tabs {
@@ -13,7 +15,7 @@ test "the real synthesizer plays a round through" with test_tabs {
 
 test "the real synthesizer lets a rival play on after a reload" with test_tabs {
   set_time_limit(120s)
-  tab = open_deal_41()
+  tab = open_deal_41_after_three_notes()
   tab.set_frame_rate(4)
   tab.click("Stop")
   tab.reload()

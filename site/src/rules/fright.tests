@@ -1,7 +1,7 @@
 import ./board { Manner }
 import ./danger { is_believed }
 import ./game { Rivals }
-import ./helpers { follow, play_round }
+import ./helpers { follow, play_round, usual_rivals }
 import ./seats { Seat }
 import ./tactics { Plan, Temperament }
 
@@ -27,7 +27,7 @@ test "only a gasp scares anyone, and never into earning more" (
 
 test "a rival whom your gasp saved from the pop wasn't scared out of anything" {
   // Note 17 is armed. Left to herself Marzipan would play it, but she stops after note 16.
-  var game = Game(3, Rivals { left: :rabbit, right: :fox })
+  var game = Game(3, usual_rivals)
   play_round(edit game, :late, 15, :gasp)
   outcome = game.outcome() else panic("the round was played out")
   expect outcome.victim == :right and (notes_if_unafraid(game, board_after_gasp(15)) else 0) > 1

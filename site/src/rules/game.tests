@@ -1,6 +1,4 @@
-import ./helpers { play_round }
-
-const usual_rivals = Rivals { left: :rabbit, right: :fox }
+import ./helpers { play_round, usual_rivals }
 
 fn play_game(seed: Int, rivals: Rivals, armed: Stretch, reach: Int) -> Game {
   var game = Game(seed, rivals)

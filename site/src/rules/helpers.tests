@@ -7,6 +7,9 @@ import ./seats { PerSeat, Seat }
 import ./sitting { Move, Sitting, Transcript }
 import ./tactics { Plan }
 
+// Marzipan and Baron Fox, whom the page starts with.
+pub const usual_rivals = Rivals { left: :rabbit, right: :fox }
+
 // Your cards are 8, 17 and 30. The left seat has 12, 15 and 24, and the right has 10, 20 and 32.
 pub fn round_with(you: Stretch, left: Stretch, right: Stretch) -> Round {
   hands = PerSeat {
@@ -67,7 +70,7 @@ pub fn all_moves() -> List<Move> {
 
 // A whole game, in which your moves and your rivals are chosen at random.
 pub fn random_game(seed: Int, edit rng: Rng) -> Transcript {
-  var sitting = Sitting(seed, false, Rivals { left: :rabbit, right: :fox })
+  var sitting = Sitting(seed, false, usual_rivals)
   for _ in 0..rng.below(6) { sitting.swap_rival(Seat.all[rng.below(3)]) }
   moves = all_moves()
   while not sitting.game.is_over() { _ = sitting.make(moves[rng.below(moves.size)]) }

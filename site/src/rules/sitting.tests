@@ -1,8 +1,6 @@
 import random
-import ./helpers { all_moves }
+import ./helpers { all_moves, usual_rivals }
 import ./scene { scene_of }
-
-const usual_rivals = Rivals { left: :rabbit, right: :fox }
 
 fn transcript_of(moves: List<Move>) -> Transcript {
   Transcript { seed: 41, is_practice: true, rivals: usual_rivals, moves }

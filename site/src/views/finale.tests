@@ -1,7 +1,7 @@
 import test_tabs { BrowserTab, css, open_tab, role, wait }
 import ../music/synthesizer { Speaker }
 import ../page_helpers {
-  Earplugs, open_game, open_ordinary_game, play_round, play_to_the_last_pop, scores,
+  Earplugs, heard, open_game, open_ordinary_game, play_early_card, play_to_the_last_pop, scores,
 }
 
 with test_tabs, Speaker = Earplugs {}
@@ -10,7 +10,7 @@ with test_tabs, Speaker = Earplugs {}
 fn play_game(tab: BrowserTab, is_careful: Bool = true) -> List<List<Int>> {
   var rounds = List<List<Int>>()
   for round in 1..=6 {
-    play_round(tab, is_careful)
+    play_early_card(tab, is_careful: is_careful)
     pots = tab.texts(css(".pot")).map(text => text.to_int() else panic("a pot is a number"))
     rounds.push([pots[2], pots[0], pots[1]])
     tab.click(if round < 6 { "Next round" } else { "See who won" })
@@ -32,7 +32,7 @@ test "the score sheet adds up the six rounds, and the result is remembered once"
   }
 
   expect you > max(left, right) and tab.is_visible(role(:heading, "You win!"))
-  expect Speaker.play.calls.last()?.args.cue is some(:fanfare)
+  expect heard().last() is some(:fanfare)
 
   tab.resize(360, 700)
   expect not tab.overflows_horizontally(css(".finale, .finale :has(> table)"))
@@ -54,7 +54,7 @@ test "a loss counts as a game, and leaves a better score standing" {
   tab = open_ordinary_game()
   tab.store(:local, "crank.career", `{"games":2,"wins":1,"best_score":300}`)
   _ = play_game(tab, is_careful: false)
-  expect Speaker.play.calls.last()?.args.cue is some(:lament)
+  expect heard().last() is some(:lament)
   tab.click("Change rivals")
   expect tab.is_visible("You’ve won 1 of 3 games, and your best score is 300.")
   expect tab.is_visible("Swap Marzipan")
@@ -77,7 +77,7 @@ test "on every screen of a game, a burst of presses moves on by just one" {
   for round in 1..=6 {
     press_in_a_burst(tab, key, gap)
     expect tab.is_visible("Round {round} of 6") and tab.count(css(".trigger-card")) == 3
-    play_round(tab, true)
+    play_early_card(tab)
   }
 
   press_in_a_burst(tab, key, gap)

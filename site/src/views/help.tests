@@ -1,8 +1,8 @@
 import test_tabs { css, role, wait }
 import ../music/synthesizer { Speaker }
 import ../page_helpers {
-  Earplugs, expect_deal_41_to_come_round, notes_played, open_deal_41, open_game, pots,
-  wait_for_note,
+  Earplugs, expect_deal_41_to_come_round, notes_played, open_deal_41_after_three_notes, open_game,
+  pots, press_all, wait_for_note,
 }
 
 with test_tabs, Speaker = Earplugs {}
@@ -10,7 +10,7 @@ with test_tabs, Speaker = Earplugs {}
 test "the rivals wait while the rules are open, and then finish the same turn" {
   // That's before Marzipan's first note, partway, after her last, and in Baron Fox's turn.
   note = each(3, 7, 12, 13)
-  tab = open_deal_41()
+  tab = open_deal_41_after_three_notes()
   tab.click("Stop")
   wait_for_note(tab, note)
   tab.click("How to play")
@@ -38,10 +38,8 @@ test "M mutes and unmutes while the rules are open, and holding it counts once" 
 }
 
 test "no key arms, cranks, stops or gasps while the rules are open" {
-  (arming, cranking) = (open_game(), open_deal_41())
-  for tab in [arming, cranking] {
-    for key in ["?", "1", "2", "3", "c", "s", "g", "escape"] { tab.press(key) }
-  }
+  (arming, cranking) = (open_game(), open_deal_41_after_three_notes())
+  for tab in [arming, cranking] { press_all(tab, "? 1 2 3 c s g escape") }
 
   expect arming.count(css(".trigger-card")) == 3
   expect pots(cranking) == "0 0 6" and cranking.is_enabled("Stop")

@@ -1,4 +1,5 @@
 import test_tabs { css, open_tab }
+import ../page_helpers { open_game_at }
 
 with test_tabs
 
@@ -15,8 +16,7 @@ test "a rival can be swapped for any toy that isn't already at the table" {
 }
 
 test "a seed that makes no sense is ignored, and any whole number will do" {
-  tab = open_tab("/?seed={each("", "jack", "-9223372036854775808", "99999999999999999999")}")
-  tab.click("Start the game")
+  tab = open_game_at("/?seed={each("", "jack", "-9223372036854775808", "99999999999999999999")}")
   expect tab.count(css(".trigger-card")) == 3
 }
 
@@ -32,8 +32,7 @@ test "without a seed that makes sense, each visit has its own deal" {
   address = each("/", "/?seed=jack")
   var deals = Set<List<Text>>()
   for _ in 0..4 {
-    tab = open_tab(address)
-    tab.click("Start the game")
+    tab = open_game_at(address)
     deals.add(tab.texts(css(".trigger-card b, .roll h2")))
   }
 

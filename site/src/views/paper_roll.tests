@@ -1,12 +1,8 @@
 import test_tabs { BrowserTab, css, wait }
 import ../music/synthesizer { Speaker }
-import ../page_helpers { Earplugs, crank, open_game, wait_for_your_turn }
+import ../page_helpers { Earplugs, armed, crank, notes_with, open_game, wait_for_your_turn }
 
 with test_tabs, Speaker = Earplugs {}
-
-fn notes_with(tab: BrowserTab, selector: Str) -> Text {
-  tab.texts(css("{selector} .place")).join(" ")
-}
 
 test "the roll marks your cards, and keeps the rivals' triggers secret until the pop" {
   tab = open_game()
@@ -14,10 +10,10 @@ test "the roll marks your cards, and keeps the rivals' triggers secret until the
   tab.click("Arm note 25")
   crank(tab, 16)
   expect notes_with(tab, ".slot:has(.spare)") == "12 19"
-  expect notes_with(tab, ".slot:has(.armed)") == "25"
+  expect armed(tab) == "25"
   crank(tab, 1)
   wait(3s)
-  expect notes_with(tab, ".slot:has(.armed)") == "17 25 30" and notes_with(tab, ".popped") == "17"
+  expect armed(tab) == "17 25 30" and notes_with(tab, ".popped") == "17"
   expect tab.name_of(css("#note-17")) == "Note 17, armed by Baron Fox, played by you"
   expect tab.name_of(css("#note-30")) == "Note 30, armed by Marzipan"
 }

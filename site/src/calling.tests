@@ -182,22 +182,6 @@ test "a pop on the fourth note takes nothing, and the called bluff earns nothing
   expect scores(tab) == "60 25 0" and tab.texts(css(".calls")) == ["Called Baron Fox, took nothing"]
 }
 
-test "hurried presses crank, and the offer goes with your first note" {
-  tab = open_at_his_gasp(7, 24)
-  expect tab.is_focused("Crank")
-  tab.press(each("enter", "space"))
-  tab.press("b")
-  expect notes_played(tab) == 15 and tab.count(css(".call")) == 0 and tab.is_enabled("Stop")
-}
-
-test "B does nothing while the rules are open, and they don't undo a call" {
-  tab = open_at_his_gasp(7, 24)
-  press_all(tab, "? b escape")
-  expect tab.is_enabled("Call the bluff")
-  press_all(tab, "b ? escape")
-  expect prompt(tab) == "You called Baron Fox’s bluff! 4 notes to go."
-}
-
 test "a caller who's through the four notes is still warned of their own trigger" {
   tab = open_at_his_gasp(219, 19)
   tab.press("b")

@@ -2,7 +2,7 @@ import random
 import test_tabs { BrowserTab, css, open_tab, role, wait }
 import ./music/synthesizer { Speaker }
 import ./page_helpers {
-  Earplugs, armed, crank, expect_deal_41_to_come_round, heard, notes_played, notes_with,
+  Earplugs, armed, crank, expect_deal_41_to_come_round, heard, notes_played, notes_with, offered,
   open_deal_41_after_three_notes, open_game, open_game_at, open_kept_game, pots, press_all, scores,
   wait_for_note, wait_for_recap, wait_for_your_turn,
 }
@@ -56,13 +56,6 @@ test "an ordinary game is kept from Start the game on, with the rivals that you 
   tab.reload()
   expect tab.screen() == before
     and tab.texts(css(".plate h2")) == ["Marzipan", "Captain Tin", "You"]
-}
-
-test "the largest and smallest seeds are kept exactly" {
-  tab = open_game(seed: each(Int.max_value(), Int.min_value()))
-  before = tab.screen()
-  tab.reload()
-  expect tab.screen() == before and tab.count(css(".trigger-card")) == 3
 }
 
 test "each tab has its own game" {
@@ -194,6 +187,16 @@ test "a game that was kept before there were calls opens the lobby, and your res
   tab.store(:session, key, before)
   tab.reload()
   expect pots(tab) == "0 0 1"
+}
+
+test "a game that was kept before there were switches opens as it stood" {
+  (notes, played, offer) = each(("", 0, "12 21"), (`,{"crank":"you"}`, 1, ""))
+  tab = open_tab("/?seed=41")
+  opening =
+    `{"seed":41,"is_practice":true,"rivals":{"left":"rabbit","right":"fox"},"moves":[{"arm":"late"}`
+  tab.store(:session, key, opening + notes + "]}")
+  tab.reload()
+  expect armed(tab) == "30" and notes_played(tab) == played and offered(tab) == offer
 }
 
 const warning = "This game can’t be saved, so a reload would end it."

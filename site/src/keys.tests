@@ -44,14 +44,6 @@ test "nothing is armed from the title screen" {
   expect tab.count(css(".trigger-card")) == 3
 }
 
-test "keys do nothing to the game while the rules are open" {
-  tab = open_game()
-  press_all(tab, "3 ? c c")
-  expect tab.is_visible(role(:dialog, "How to play"))
-  press_all(tab, "escape c")
-  expect pots(tab) == "0 0 1"
-}
-
 test "M mutes the game, and unmutes it" {
   tab = open_game()
   press_all(tab, "m 3 c c")

@@ -62,6 +62,9 @@ pub fn notes_with(tab: BrowserTab, selector: Str) -> Text {
 pub fn armed(tab: BrowserTab) -> Text { notes_with(tab, ".slot:has(.armed)") }
 pub fn notes_played(tab: BrowserTab) -> Int { tab.count(css(".played")) }
 
+// The cards that you're offered a switch to.
+pub fn offered(tab: BrowserTab) -> Text { tab.texts(css(".switches button")).join(" ") }
+
 pub fn wait_for_note(tab: BrowserTab, note: Int) {
   expect becomes_true(1m, () => notes_played(tab) == note)
 }

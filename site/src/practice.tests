@@ -1,14 +1,26 @@
-// Opening a deal by its address.
+// Seeds: which deal an address opens, and whether that game is practice.
 import test_tabs { BrowserTab, css, open_tab }
 import ./music/synthesizer { Speaker }
 import ./page_helpers {
-  Earplugs, notes_played, open_game_at, open_ordinary_game, play_to_the_last_pop, practice_note,
-  press_all,
+  Earplugs, notes_played, open_game, open_game_at, open_ordinary_game, play_to_the_last_pop,
+  practice_note, press_all,
 }
 
 with test_tabs, Speaker = Earplugs {}
 
 fn deal(tab: BrowserTab) -> List<Text> { tab.texts(css(".roll h2, .trigger-card b")) }
+
+test "any whole number will do as a seed" {
+  tab = open_game_at("/?seed={each("-9223372036854775808", "99999999999999999999")}")
+  expect tab.count(css(".trigger-card")) == 3
+}
+
+test "the largest and smallest seeds are kept exactly" {
+  tab = open_game(seed: each(Int.max_value(), Int.min_value()))
+  before = tab.screen()
+  tab.reload()
+  expect tab.screen() == before and tab.count(css(".trigger-card")) == 3
+}
 
 test "a seed of any length always opens the same deal, outlasts a reload, and is practice" {
   set_time_limit(120s)
@@ -42,14 +54,27 @@ test "a seed that friends have shared keeps its deal" {
   expect deal(open_game_at("/?seed={seed}"))[1..].join(" ") == cards
 }
 
+test "swapping a rival keeps the seed's cards and tune" {
+  (usual, swapped) = (open_game(), open_game(swapping: ["Marzipan"]))
+  expect swapped.texts(css(".trigger-card b")) == ["12", "19", "25"]
+  expect swapped.texts(css(".roll h2")) == usual.texts(css(".roll h2"))
+}
+
 test "a seed that isn't a whole number opens an ordinary game" {
-  seed = each("7.5", "abc", "", "-", "12345678901234567890.5", "12345678901234567890x")
+  seed = each("7.5", "jack", "", "-", "12345678901234567890.5", "12345678901234567890x")
   tab = open_game_at("/?seed={seed}")
   before = deal(tab)
 
   // Only an ordinary game is kept for the plain address.
   tab.visit("/")
   expect deal(tab) == before and before.size == 4
+}
+
+test "without a seed that makes sense, each visit has its own deal" {
+  address = each("/", "/?seed=jack")
+  var deals = Set<List<Text>>()
+  for _ in 0..4 { deals.add(deal(open_game_at(address))) }
+  expect deals.size == 4
 }
 
 test "a long seed's address abandons an ordinary game, as any other deal's does" {

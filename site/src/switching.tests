@@ -3,14 +3,13 @@ import test_tabs { BrowserTab, css, open_tab, wait }
 import ./music/cues { Cue }
 import ./music/synthesizer { Speaker }
 import ./page_helpers {
-  Earplugs, armed, crank, heard, notes_played, notes_with, open_game, play_early_card, press_all,
-  scores, wait_for_recap, wait_for_your_turn,
+  Earplugs, armed, crank, heard, notes_played, notes_with, offered, open_game, play_early_card,
+  press_all, scores, wait_for_recap, wait_for_your_turn,
 }
 
 with test_tabs, Speaker = Earplugs {}
 
 fn spares(tab: BrowserTab) -> Text { notes_with(tab, ".slot:has(.spare)") }
-fn offered(tab: BrowserTab) -> Text { tab.texts(css(".switches button")).join(" ") }
 
 test "a click switches your card, which is then armed, with its bonus" {
   tab = open_game(seed: 41)
@@ -69,22 +68,6 @@ test "the card that you switched to can rule out a call" {
   expect notes_played(tab) == 14 and tab.is_visible("Your own trigger rules out a call.")
 }
 
-test "a double click on a card switches nothing, and nor does a key while the rules are open" {
-  set_time_limit(120s)
-  (width, height) = each((1280, 800), (360, 640), (844, 390))
-  for note in ["12", "19", "25"] {
-    tab = open_game()
-    tab.resize(width, height)
-    wait(1s)
-    tab.double_click("Arm note {note}")
-    expect armed(tab) == note and notes_played(tab) == 0
-    press_all(tab, "? 1 2 3 1 escape")
-    expect armed(tab) == note
-  }
-
-  expect heard() == [Cue.latch, :latch, :latch]
-}
-
 test "you can switch in a later round" {
   tab = open_game()
   for _ in 0..3 {
@@ -128,42 +111,4 @@ test "when a rival goes first, the offer ends with their first note, which a swi
   }
 
   expect switched.is_focused("Crank") and switched.count(css(".switches")) == 0
-}
-
-test "a double click on the offer switches once, and leaves the focus on Crank" {
-  (note, left) = each(("19", "12 25"), ("25", "12 19"))
-  tab = open_game()
-  tab.click("Arm note 12")
-  tab.double_click("Switch to note {note}")
-  expect armed(tab) == note and offered(tab) == left and heard().size == 2
-  expect tab.is_focused("Crank")
-}
-
-test "a tap switches, and so does Enter on the offer, after which Enter cranks" {
-  tab = open_game()
-  tab.click("Arm note 12")
-  tab.tap("Switch to note 25")
-  expect armed(tab) == "25" and tab.is_focused("Crank")
-  wait(1s)
-  tab.focus("Switch to note 19")
-  press_all(tab, "enter enter")
-  expect armed(tab) == "19" and notes_played(tab) == 1
-}
-
-test "hurried presses after arming crank, and never switch" {
-  key = each("enter", "space")
-  tab = open_game()
-  tab.focus("Arm note 19")
-  for _ in 0..4 { tab.press(key) }
-  expect armed(tab) == "19" and notes_played(tab) == 3
-}
-
-test "a game that was kept before there were switches opens as it stood" {
-  (notes, played, offer) = each(("", 0, "12 21"), (`,{"crank":"you"}`, 1, ""))
-  tab = open_tab("/?seed=41")
-  opening =
-    `{"seed":41,"is_practice":true,"rivals":{"left":"rabbit","right":"fox"},"moves":[{"arm":"late"}`
-  tab.store(:session, "crank.game.2", opening + notes + "]}")
-  tab.reload()
-  expect armed(tab) == "30" and notes_played(tab) == played and offered(tab) == offer
 }

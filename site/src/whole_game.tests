@@ -152,9 +152,3 @@ test "the score sheet names both players who share the win" {
   expect tab.texts(css(".finale h2")) == ["You and Marzipan share the win"]
   expect tab.texts(css(".finale tr")).last() == "Total 165 165 103"
 }
-
-test "the recap says when a rival played their own trigger" {
-  tab = open_game(seed: 12)
-  play_your_part(tab, endings_for(12)[0])
-  expect tab.texts(css(".headline")) == ["Pop! Baron Fox played note 16, their own trigger."]
-}

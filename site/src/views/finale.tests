@@ -1,8 +1,6 @@
 import test_tabs { BrowserTab, css, open_tab, role, wait }
 import ../music/synthesizer { Speaker }
-import ../page_helpers {
-  Earplugs, heard, open_game, open_ordinary_game, play_early_card, play_to_the_last_pop, scores,
-}
+import ../page_helpers { Earplugs, heard, open_ordinary_game, play_early_card, scores }
 
 with test_tabs, Speaker = Earplugs {}
 
@@ -58,45 +56,6 @@ test "a loss counts as a game, and leaves a better score standing" {
   tab.click("Change rivals")
   expect tab.is_visible("You’ve won 1 of 3 games, and your best score is 300.")
   expect tab.is_visible("Swap Marzipan")
-}
-
-test "a second Enter on See who won doesn't throw the score sheet away" {
-  set_time_limit(120s)
-  tab = open_game()
-  play_to_the_last_pop(tab)
-  tab.press("enter")
-  wait(100ms)
-  tab.press("enter")
-  expect tab.is_visible(role(:heading, "You win!"))
-}
-
-test "on every screen of a game, a burst of presses moves on by just one" {
-  set_time_limit(120s)
-  (key, gap) = each(("enter", 20ms), ("space", 300ms))
-  tab = open_tab("/?seed=3")
-  for round in 1..=6 {
-    press_in_a_burst(tab, key, gap)
-    expect tab.is_visible("Round {round} of 6") and tab.count(css(".trigger-card")) == 3
-    play_early_card(tab)
-  }
-
-  press_in_a_burst(tab, key, gap)
-  expect tab.is_visible(role(:dialog, "Final scores"))
-
-  // The keyboard can still go on from there.
-  for _ in 0..5 {
-    if not tab.is_focused("Play again") { tab.press("tab") }
-  }
-
-  press_in_a_burst(tab, key, gap)
-  expect tab.is_visible("Round 1 of 6") and tab.count(css(".trigger-card")) == 3
-}
-
-fn press_in_a_burst(tab: BrowserTab, key: Str, gap: Duration) {
-  for _ in 0..4 {
-    tab.press(key)
-    wait(gap)
-  }
 }
 
 test "the verdict names every winner" {

@@ -1,8 +1,9 @@
 import test_tabs { css, role, wait }
+import ../music/cues { Cue }
 import ../music/synthesizer { Speaker }
 import ../page_helpers {
-  Earplugs, expect_deal_41_to_come_round, notes_played, open_deal_41_after_three_notes, open_game,
-  pots, press_all, wait_for_note,
+  Earplugs, armed, expect_deal_41_to_come_round, heard, notes_played, open_at_his_gasp,
+  open_deal_41_after_three_notes, open_game, pots, press_all, wait_for_note,
 }
 
 with test_tabs, Speaker = Earplugs {}
@@ -37,12 +38,36 @@ test "M mutes and unmutes while the rules are open, and holding it counts once" 
   expect tab.is_visible(role(:dialog, "How to play"))
 }
 
+test "? opens the rules, and the keys work again once Escape has closed them" {
+  tab = open_game()
+  press_all(tab, "3 ? c c")
+  expect tab.is_visible(role(:dialog, "How to play"))
+  press_all(tab, "escape c")
+  expect pots(tab) == "0 0 1"
+}
+
 test "no key arms, cranks, stops or gasps while the rules are open" {
   (arming, cranking) = (open_game(), open_deal_41_after_three_notes())
   for tab in [arming, cranking] { press_all(tab, "? 1 2 3 c s g escape") }
 
   expect arming.count(css(".trigger-card")) == 3
   expect pots(cranking) == "0 0 6" and cranking.is_enabled("Stop")
+}
+
+test "no key switches your card while the rules are open" {
+  note = each("12", "19", "25")
+  tab = open_game()
+  tab.click("Arm note {note}")
+  press_all(tab, "? 1 2 3 1 escape")
+  expect armed(tab) == note and heard() == [Cue.latch]
+}
+
+test "B does nothing while the rules are open, and they don't undo a call" {
+  tab = open_at_his_gasp(7, 24)
+  press_all(tab, "? b escape")
+  expect tab.is_enabled("Call the bluff")
+  press_all(tab, "b ? escape")
+  expect tab.is_visible("You called Baron Fox’s bluff! 4 notes to go.")
 }
 
 test "the rules explain calling, with its coins and its key" {

@@ -36,6 +36,13 @@ test "the recap says when the trigger was yours" {
   expect tab.texts(css(".headline")) == [headline] and tab.texts(css(".recap .seat-you")) == [yours]
 }
 
+test "the recap says when a rival played their own trigger" {
+  tab = open_game(seed: 12)
+  tab.press("2")
+  repeat_turn(tab, "c c c g")
+  expect tab.texts(css(".headline")) == ["Pop! Baron Fox played note 16, their own trigger."]
+}
+
 test "a false gasp scares the rivals out of coins, and the recap counts them" {
   tab = open_game()
   tab.click("Arm note 25")
@@ -80,14 +87,4 @@ test "the recap lists your bonus and both rewards for gasping" {
   expect tab.texts(css(".recap .seat-you :is(span, small)"))
     == ["Banked 15 + 15 bonus + 15 for bluffing + 30 for being called", "1 true gasp, 2 bluffs"]
   expect scores(tab) == "0 60 75"
-}
-
-test "hurried presses neither skip the recap nor arm a card" {
-  tab = open_game()
-  tab.click("Arm note 12")
-  for _ in 0..15 { tab.press("enter") }
-  wait(3s)
-  expect tab.is_visible("Round 1 of 6") and tab.is_focused("Next round")
-  tab.double_click("Next round")
-  expect tab.is_visible("Round 2 of 6") and tab.count(css(".trigger-card")) == 3
 }

@@ -115,6 +115,33 @@ test "a click still gives the focus to Mute, to How to play and to Crank" {
   expect tab.is_focused("Crank")
 }
 
+test "a switch or a call brings the focus back to Crank, and a note leaves it where it is" {
+  tab = open_game(seed: 7)
+  tab.press("1")
+  tab.press_in("Mute", "3")
+  expect tab.is_focused("Crank")
+  tab.press_in("Mute", "c")
+  expect notes_played(tab) == 1 and tab.is_focused("Mute")
+  press_all(tab, "c c s")
+  wait_for_your_turn(tab)
+  expect tab.is_focused("Crank")
+
+  (target, key) = each(("Mute", "b"), ("Call the bluff", "enter"))
+  tab.press_in(target, key)
+  expect tab.count(css(".called")) == 4 and tab.is_focused("Crank")
+  tab.focus("Mute")
+  press_all(tab, "c c c c")
+  expect notes_played(tab) == 18 and tab.is_focused("Mute")
+}
+
+test "the focus comes back to Crank after a rival's call" {
+  tab = open_game(seed: 41)
+  press_all(tab, "3 c c c g")
+  expect tab.count(css(".called")) == 4
+  wait_for_your_turn(tab)
+  expect tab.is_focused("Crank")
+}
+
 test "a tap switches, and so does Enter on the offer, after which Enter cranks" {
   tab = open_game()
   tab.click("Arm note 12")

@@ -1,6 +1,7 @@
 // Crank If You Dare: a bluffing game on a jack-in-the-box.
 import widgets/toasts
 import widgets/tooltips
+import ./focus
 import ./keys
 import ./music/synthesizer { Speaker, Synthesizer }
 import ./play
@@ -29,14 +30,7 @@ claim never uses Sitting.new except [play.current, play.resume, sitting.restore]
 claim never uses Game.new except [Sitting.new, Sitting.start_over]
 
 view Page() {
-  <main
-    class="theater dark"
-    on.keydown={keys.press(event)}
-    // The second half of a double click or tap can land anywhere, so while the tune is being
-    // cranked a press leaves the focus alone. A button that should take it stops the press from
-    // getting here.
-    on.mousedown={if play.turn is not none and not play.shows_rules { event.prevent_default() }}
-  >
+  <focus.Guard class="theater dark" on.keydown={keys.press(event)}>
     <TopBar/>
     <div class="stage" class.titled={play.is_in_lobby}>
       if play.is_in_lobby { <Marquee/> }
@@ -59,5 +53,5 @@ view Page() {
     <Help/>
     <toasts.ToastList/>
     <tooltips.Tooltips/>
-  </main>
+  </focus.Guard>
 }

@@ -4,9 +4,6 @@
 /* A button that couldn't wrap its words would spill out of its column. */
 .moves button, .aside button { white-space: normal; }
 
-/* A disabled button would take the focus off Crank, and let no handler hear the press. */
-.moves button:disabled { pointer-events: none; }
-
 .prompt { font-size: 1.05rem; text-align: center; }
 .prompt strong { color: var(--gold); }
 .prompt.dire { font-weight: 700; color: #ff8d8d; }

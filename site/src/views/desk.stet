@@ -1,5 +1,6 @@
 // Your controls, which change as a round goes on.
 import icons { Icon }
+import ../focus
 import ../play
 import ../preview
 import ../rules/board { Call, bounty }
@@ -45,13 +46,6 @@ view SideButton() {
 
 // This keeps well away from Crank and the cards, so that no press meant for them lands here.
 view Switches() {
-  // Someone who tabbed to a button here has just seen it go.
-  task return_focus {
-    restart on play.scene.switches
-
-    Window.focus("crank")
-  }
-
   <div class="switches" role="group" aria-label="Switch your card">
     <span>"Switch card to"</span>
     for stretch in play.scene.switches { <SwitchButton stretch={stretch}/> }
@@ -73,7 +67,7 @@ view SwitchButton(stretch: Stretch) {
   </button>
 }
 
-// A call can't be taken back, so this keeps well away from Crank, and never takes the focus.
+// A call can't be taken back, so this keeps well away from Crank.
 view CallButton(prize: Int, hunch: F64) {
   live terms = "Take {prize} coins · hunch: {percent(hunch)}%"
 
@@ -130,16 +124,13 @@ view Cranking() {
   <p class="prompt" class.dire={is_own_trigger_next()} role="status">{prompt()}</p>
   <div class="moves">
     <button
-      id="crank"
+      id={focus.crank_id}
       class="brass"
       class.dire={is_own_trigger_next()}
       aria-label="Crank"
       aria-keyshortcuts="c"
-      // This brings the focus back after a call.
-      key={@board.call is none}
-      autofocus={play.is_your_turn}
       disabled={not play.is_your_turn}
-      on.mousedown={event.stop_propagation()}
+      on.mousedown={focus.allow(event)}
       on.click={play.crank()}
     >
       "Crank"

@@ -1,5 +1,6 @@
 import icons { Icon }
 import ../audio
+import ../focus
 import ../play
 import ../rules/game { round_count }
 
@@ -14,7 +15,7 @@ pub view TopBar() {
       aria-label="Mute"
       aria-pressed={audio.is_muted}
       data-tip="Mute"
-      on.mousedown={event.stop_propagation()}
+      on.mousedown={focus.allow(event)}
       on.click={audio.toggle()}
     >
       <Icon name={if audio.is_muted { icons.volume_x } else { icons.volume_2 }}/>
@@ -23,7 +24,7 @@ pub view TopBar() {
       class="ghost icon"
       aria-label="How to play"
       data-tip="How to play"
-      on.mousedown={event.stop_propagation()}
+      on.mousedown={focus.allow(event)}
       on.click={play.open_rules()}
     >
       <Icon name={icons.circle_help}/>

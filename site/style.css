@@ -52,6 +52,26 @@ button:is(.brass, .felt):active:enabled { translate: 0 3px; box-shadow: 0 1px 0 
 button:is(.brass, .felt):disabled { opacity: 0.38; }
 button:focus-visible { outline: 2px solid var(--cream); outline-offset: 3px; }
 
+/* Crank, Stop, Gasp and Call the bluff have small print, and show their keys. */
+.move { display: grid; justify-items: center; }
+.move small { font: 500 0.82rem/1.3 var(--font-sans); color: inherit; }
+
+@variant key-hints {
+  .move { position: relative; }
+  .move::after {
+    content: attr(aria-keyshortcuts);
+    position: absolute;
+    top: 0.4rem;
+    right: 0.4rem;
+    width: 1rem;
+    border: 1px solid;
+    border-radius: 4px;
+    font: 600 0.65rem/1rem var(--font-sans);
+    text-transform: uppercase;
+    opacity: 0.55;
+  }
+}
+
 @variant huge {
   :root { font-size: 120%; }
 }

@@ -44,6 +44,7 @@ pub live turn: Seat? = if @scene.has_started and @outcome is none { @in_view.tur
 
 live is_leading = @scene.leaders.has(:you)
 pub live is_your_turn = @turn == Seat.you
+pub live is_own_trigger_next = @is_your_turn and @slots[@in_view.played].mark == :armed(:you)
 
 fn practice_seed() -> Int? { practice.seed_for(try router.query("seed")) }
 

@@ -34,17 +34,12 @@ pub live scene = scene_of(@current.game)
 
 pub live is_practice = @current.transcript.is_practice
 
-pub live melody = @scene.tune
-pub live in_view = @scene.board
-pub live slots = @scene.slots
-pub live known_habits = @scene.habits
-pub live outcome = @scene.outcome
 pub live is_arming = not @is_in_lobby and not @scene.has_started
-pub live turn: Seat? = if @scene.has_started and @outcome is none { @in_view.turn } else { none }
+pub live turn: Seat? = if @scene.has_started and @scene.outcome is none { @scene.board.turn } else { none }
 
 live is_leading = @scene.leaders.has(:you)
 pub live is_your_turn = @turn == Seat.you
-pub live is_own_trigger_next = @is_your_turn and @slots[@in_view.played].mark == :armed(:you)
+pub live is_own_trigger_next = @is_your_turn and @scene.slots[@scene.board.played].mark == :armed(:you)
 
 fn practice_seed() -> Int? { practice.seed_for(try router.query("seed")) }
 
@@ -55,7 +50,7 @@ fn first_game() -> Sitting {
 
 fn fresh_seed() -> Int { Random.below(1_000_000_000) }
 
-pub fn time_for(note: Note) -> Duration { eighth * @melody.pin(note).eighths }
+pub fn time_for(note: Note) -> Duration { eighth * @scene.tune.pin(note).eighths }
 
 pub fn name_of(seat: Seat) -> Text { @scene.rivals.at(seat)?.title else "You" }
 
@@ -101,9 +96,9 @@ fn call_as(seat: Seat) {
 
 fn crank_as(seat: Seat) {
   if not make(:crank(seat)) { return }
-  audio.pluck(@melody, @in_view.played)
-  if @outcome is not none { audio.play(:pop) }
-  if @in_view.has_just_won_call() { audio.play(:coins) }
+  audio.pluck(@scene.tune, @scene.board.played)
+  if @scene.outcome is not none { audio.play(:pop) }
+  if @scene.board.has_just_won_call() { audio.play(:coins) }
   if @scene.is_over and not @is_practice {
     career.add_game(@current.transcript.seed, @scene.scores.you, @is_leading)
   }
@@ -151,7 +146,7 @@ task resume {
       @is_in_lobby = true
     }
 
-    @shows_recap = @outcome is not none
+    @shows_recap = @scene.outcome is not none
     @shows_finale = false
     await Window.wait_for(["pageshow"])
 
@@ -161,17 +156,17 @@ task resume {
 }
 
 task recap_after_pop {
-  run while @outcome is not none and not @shows_recap
+  run while @scene.outcome is not none and not @shows_recap
 
   await sleep(jacks_moment)
   @shows_recap = true
-  if @outcome?.victim != Seat.you { audio.play(:coins) }
+  if @scene.outcome?.victim != Seat.you { audio.play(:coins) }
 }
 
 task take_rivals_turns {
   run while @turn is some(seat) and seat != :you and not @shows_rules
 
-  while @current.game.rival_plan() is some(plan) { await act_out(@in_view.turn, plan) }
+  while @current.game.rival_plan() is some(plan) { await act_out(@scene.board.turn, plan) }
 }
 
 // The turn may have been broken off, so this plays what's left of it.
@@ -180,11 +175,11 @@ fn act_out(seat: Seat, plan: Plan) {
   // allow(stops-itself): a call leaves the crank where it is.
   if plan.calls { call_as(seat) }
   await sleep(thinking_time)
-  if @in_view.call is not none and @in_view.run == 0 { await sleep(flourish) }
-  for _ in @in_view.run..plan.notes {
+  if @scene.board.call is not none and @scene.board.run == 0 { await sleep(flourish) }
+  for _ in @scene.board.run..plan.notes {
     crank_as(seat)
-    await sleep(time_for(@in_view.played))
-    if @in_view.has_just_won_call() { await sleep(flourish) }
+    await sleep(time_for(@scene.board.played))
+    if @scene.board.has_just_won_call() { await sleep(flourish) }
   }
 
   await sleep(hesitation)

@@ -13,7 +13,7 @@ task play_through {
 
   for next in 1..=tune_length {
     @note = next
-    audio.pluck(play.melody, next)
+    audio.pluck(play.scene.tune, next)
     await sleep(play.time_for(next))
   }
 

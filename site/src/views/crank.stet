@@ -44,7 +44,7 @@ fn let_go(event: PointerEvent) {
 }
 
 pub view Crank() {
-  live angle = F64(play.in_view.played) * degrees_per_note + (@grip?.winding.degrees else 0.0)
+  live angle = F64(play.scene.board.played) * degrees_per_note + (@grip?.winding.degrees else 0.0)
 
   <svg
     class="handle"
@@ -64,7 +64,7 @@ pub view Crank() {
       <path class="nudge" d="M53 32A62 62 0 0 1 6 62m11 -11l-11 11l12 9"/>
       <circle r="17" fill="var(--gold)" stroke="#7a4f0a" stroke-width="2.5"/>
       <path d="M-8 0H8" stroke="#7a4f0a" stroke-width="3.5" stroke-linecap="round"/>
-      <circle class="knob seat-{play.in_view.turn.name}" cx="62" r="18"/>
+      <circle class="knob seat-{play.scene.board.turn.name}" cx="62" r="18"/>
       <circle cx="62" r="7" fill="#fff7"/>
     </g>
   </svg>

@@ -4,7 +4,7 @@ import ../rules/danger { honesty, is_believed }
 import ../rules/roll { percent }
 
 pub view Credibility() {
-  live habit = play.known_habits.you
+  live habit = play.scene.habits.you
   live belief = percent(honesty(@habit, :gasp))
 
   <section class="credibility" aria-label="Your credibility">

@@ -14,7 +14,7 @@ type Phase = arming | cranking | recap(Outcome)
 
 fn current_phase() -> Phase {
   if play.is_arming { return :arming }
-  if play.shows_recap and play.outcome is some(outcome) { :recap(outcome) } else { :cranking }
+  if play.shows_recap and play.scene.outcome is some(outcome) { :recap(outcome) } else { :cranking }
 }
 
 pub view Desk() {

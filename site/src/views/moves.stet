@@ -4,7 +4,7 @@ import ../play
 import ../rules/roll { percent }
 
 pub view Moves() {
-  live may_stop = play.is_your_turn and play.in_view.can_stop()
+  live may_stop = play.is_your_turn and play.scene.board.can_stop()
 
   <div class="moves">
     <button
@@ -46,7 +46,7 @@ pub view Moves() {
 }
 
 fn next_note_terms() -> Text {
-  next = play.slots[play.in_view.played]
+  next = play.scene.slots[play.scene.board.played]
   risk = next.risk else panic("the next note always has a risk")
-  "Note {next.note} pays {play.in_view.pay(1)} · {percent(risk)}% risk"
+  "Note {next.note} pays {play.scene.board.pay(1)} · {percent(risk)}% risk"
 }

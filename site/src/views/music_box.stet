@@ -5,8 +5,8 @@ import ./crank { Crank }
 import ./jack { Confetti, Jack }
 
 pub view MusicBox() {
-  live played = play.in_view.played
-  live is_open = play.outcome is not none
+  live played = play.scene.board.played
+  live is_open = play.scene.outcome is not none
 
   // The lid creeps up as the tune goes on.
   live lift = if @played < safe_notes { 0 } else { min(@played + 4, 24) }

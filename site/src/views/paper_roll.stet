@@ -8,30 +8,30 @@ import ../rules/roll { Slot, percent }
 pub view PaperRoll() {
   <section class="roll" aria-label="The tune">
     <header>
-      <h2>{play.melody.title}</h2>
+      <h2>{play.scene.tune.title}</h2>
       <p class="legend">
         <span><Icon name={icons.zap}/>"Armed"</span>
         <span><Icon name={icons.shield_check}/>"Safe spare"</span>
         <span><i></i>"Your hunch"</span>
       </p>
-      <p class="stakes" key={play.in_view.stakes()}>"Stakes ×{play.in_view.stakes()}"</p>
+      <p class="stakes" key={play.scene.board.stakes()}>"Stakes ×{play.scene.board.stakes()}"</p>
     </header>
     <ol>
-      for slot in play.slots { <NoteSlot slot={slot}/> }
+      for slot in play.scene.slots { <NoteSlot slot={slot}/> }
     </ol>
   </section>
 }
 
 view NoteSlot(slot: Slot) {
-  live pin = play.melody.pin(slot.note)
-  live is_latest = slot.note == play.in_view.played
+  live pin = play.scene.tune.pin(slot.note)
+  live is_latest = slot.note == play.scene.board.played
 
   <li
     id="note-{slot.note}"
     class={if slot.player is some(seat) { "slot played seat-{seat.name}" } else { "slot" }}
-    class.next={play.turn is not none and slot.note == play.in_view.played + 1}
+    class.next={play.turn is not none and slot.note == play.scene.board.played + 1}
     class.ringing={@is_latest or preview.note == slot.note}
-    class.popped={@is_latest and play.outcome is not none}
+    class.popped={@is_latest and play.scene.outcome is not none}
     class.stop={slot.stop is not none}
     class.called={slot.caller is not none}
     aria-label={describe(slot)}

@@ -6,8 +6,8 @@ import ../rules/habits { Tally }
 import ../rules/seats { Seat }
 
 pub view Plate(seat: Seat) {
-  live has_lost = play.outcome?.victim == seat
-  live pot = play.outcome?.winnings.at(seat) else play.in_view.pots.at(seat)
+  live has_lost = play.scene.outcome?.victim == seat
+  live pot = play.scene.outcome?.winnings.at(seat) else play.scene.board.pots.at(seat)
 
   <section
     class="plate seat-{seat.name}"
@@ -30,8 +30,8 @@ pub view Plate(seat: Seat) {
       aria-label="True warnings"
       data-tip="A gasp or a stop is true if the player’s own trigger was in the next four notes."
     >
-      <Record label="Gasps" tally={play.known_habits.at(seat).gasp}/>
-      <Record label="Stops" tally={play.known_habits.at(seat).calm}/>
+      <Record label="Gasps" tally={play.scene.habits.at(seat).gasp}/>
+      <Record label="Stops" tally={play.scene.habits.at(seat).calm}/>
     </ul>
   </section>
 }

@@ -3,7 +3,7 @@ import ../play
 import ../rules/board { Call, bounty }
 
 pub view ArmingPrompt() {
-  live first = play.in_view.turn
+  live first = play.scene.board.turn
   live order = if @first == :you { "You go first." } else { "{play.name_of(@first)} goes first." }
 
   <p class="prompt" role="status">
@@ -17,8 +17,8 @@ pub view CrankingPrompt() {
 }
 
 fn wording() -> Text {
-  board = play.in_view
-  if play.outcome is not none { return "Pop!" }
+  board = play.scene.board
+  if play.scene.outcome is not none { return "Pop!" }
   if board.call is some(call) { return call_so_far(call) }
   if not play.is_your_turn { return "{play.name_of(board.turn)} has the crank." }
   match (play.is_own_trigger_next, board.can_stop()) {
@@ -34,7 +34,7 @@ fn wording() -> Text {
 fn call_so_far(call: Call) -> Text {
   (caller, whose) = (play.name_of(call.caller()), play.possessive(call.gasp.seat))
   if not call.is_won() {
-    left = play.in_view.notes_owed().with_noun("note", "notes")
+    left = play.scene.board.notes_owed().with_noun("note", "notes")
     return "{caller} called {whose} bluff! {left} to go."
   }
 
@@ -43,7 +43,7 @@ fn call_so_far(call: Call) -> Text {
 }
 
 fn last_turn() -> Text {
-  stop = play.in_view.stops.last() else return ""
+  stop = play.scene.board.stops.last() else return ""
   ending = if stop.manner == :gasp { "gasped" } else { "stopped" }
   "{play.name_of(stop.seat)} {ending} after {stop.notes.with_noun("note", "notes")}. "
 }

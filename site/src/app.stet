@@ -1,6 +1,7 @@
 // Crank If You Dare: a bluffing game on a jack-in-the-box.
 import widgets/toasts
 import widgets/tooltips
+import ./dialogs
 import ./focus
 import ./keys
 import ./music/synthesizer { Speaker, Synthesizer }
@@ -49,7 +50,7 @@ view Page() {
         <Desk/>
       </div>
     }
-    if play.shows_finale { <Finale on.close={play.close_finale()}/> }
+    if dialogs.shows_finale { <Finale on.close={dialogs.close_finale()}/> }
     <Help/>
     <toasts.ToastList/>
     <tooltips.Tooltips/>

@@ -5,13 +5,14 @@
 // A new button usually needs nothing from here. If a click should give it the focus, as with Mute,
 // add `on.mousedown={focus.allow(event)}`. If it goes when it's pressed in your turn, add what it
 // changes to `return_to_crank`.
+import ./dialogs
 import ./play
 
 pub const crank_id = "crank"
 
 // This goes round the whole page, and stops a press from moving the focus.
 pub view Guard(children: view(), ...main) {
-  live is_guarding = play.turn is not none and not play.shows_rules
+  live is_guarding = play.turn is not none and not dialogs.shows_rules
 
   <main ... on.mousedown={if @is_guarding { event.prevent_default() }}>
     children()

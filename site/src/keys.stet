@@ -1,6 +1,7 @@
 // The keyboard's shortcuts. A move that isn't allowed just now is refused by the rules.
 import widgets/shortcuts { Command }
 import ./audio
+import ./dialogs
 import ./play
 import ./rules/cards { Stretch }
 
@@ -29,7 +30,7 @@ pub fn press(event: KeyEvent) {
   }
 
   chosen = @listener.press(event, commands) else return
-  if play.shows_rules and chosen != :mute { return }
+  if dialogs.shows_rules and chosen != :mute { return }
   match chosen {
     :arm(card) if play.is_arming => play.arm(card)
     :arm(card) => play.switch_card(card)
@@ -38,6 +39,6 @@ pub fn press(event: KeyEvent) {
     :gasp => play.stop(:gasp)
     :call => play.call()
     :mute => audio.toggle()
-    :help => play.open_rules()
+    :help => dialogs.open_rules()
   }
 }

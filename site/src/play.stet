@@ -1,7 +1,8 @@
-// The game that's on the table, and the moves that the page can make in it.
+// The game that's on the table: your moves in it, and the pace at which the rivals make theirs.
 import router
 import ./audio
 import ./career
+import ./dialogs
 import ./kept_game
 import ./rules/board { Manner }
 import ./rules/cards { Note, Stretch }
@@ -25,8 +26,6 @@ const jacks_moment = 1500ms
 
 pub var is_in_lobby = true
 pub var shows_recap = false
-pub var shows_finale = false
-pub var shows_rules = false
 
 // This holds the rivals' triggers, so it stays in this file. The views get the scene.
 var current = first_game()
@@ -35,11 +34,18 @@ pub live scene = scene_of(@current.game)
 pub live is_practice = @current.transcript.is_practice
 
 pub live is_arming = not @is_in_lobby and not @scene.has_started
-pub live turn: Seat? = if @scene.has_started and @scene.outcome is none { @scene.board.turn } else { none }
 
-live is_leading = @scene.leaders.has(:you)
+pub live turn: Seat? = if @scene.has_started and @scene.outcome is none {
+  @scene.board.turn
+} else {
+  none
+}
+
+pub live is_leading = @scene.leaders.has(:you)
 pub live is_your_turn = @turn == Seat.you
-pub live is_own_trigger_next = @is_your_turn and @scene.slots[@scene.board.played].mark == :armed(:you)
+
+pub live is_own_trigger_next =
+  @is_your_turn and @scene.slots[@scene.board.played].mark == :armed(:you)
 
 fn practice_seed() -> Int? { practice.seed_for(try router.query("seed")) }
 
@@ -51,17 +57,6 @@ fn first_game() -> Sitting {
 fn fresh_seed() -> Int { Random.below(1_000_000_000) }
 
 pub fn time_for(note: Note) -> Duration { eighth * @scene.tune.pin(note).eighths }
-
-pub fn name_of(seat: Seat) -> Text { @scene.rivals.at(seat)?.title else "You" }
-
-// The same, for the middle of a sentence.
-pub fn object_name(seat: Seat) -> Text {
-  if seat == :you { "you" } else { name_of(seat) }
-}
-
-pub fn possessive(seat: Seat) -> Text {
-  if seat == :you { "your" } else { "{name_of(seat)}’s" }
-}
 
 pub fn swap_rival(seat: Seat) { @current.swap_rival(seat) }
 
@@ -114,23 +109,13 @@ pub fn next_round() {
   if make(:next_round) { @shows_recap = false }
 }
 
-pub fn open_finale() {
-  @shows_finale = true
-  audio.play(if @is_leading { :fanfare } else { :lament })
-}
-
-pub fn close_finale() { @shows_finale = false }
-
-pub fn open_rules() { @shows_rules = true }
-pub fn close_rules() { @shows_rules = false }
-
 pub fn start_over(in_lobby: Bool) {
   if not @current.start_over(fresh_seed()) { return }
   if router.query("seed") is not none { router.replace("/") }
   if in_lobby { kept_game.forget() } else { kept_game.save(@current.transcript) }
   @is_in_lobby = in_lobby
   @shows_recap = false
-  @shows_finale = false
+  dialogs.close_finale()
 }
 
 // Back can show this page again just as it was left, though its game has since been abandoned or
@@ -147,7 +132,7 @@ task resume {
     }
 
     @shows_recap = @scene.outcome is not none
-    @shows_finale = false
+    dialogs.close_finale()
     await Window.wait_for(["pageshow"])
 
     // A turn that was being acted out may be long over.
@@ -164,7 +149,7 @@ task recap_after_pop {
 }
 
 task take_rivals_turns {
-  run while @turn is some(seat) and seat != :you and not @shows_rules
+  run while @turn is some(seat) and seat != :you and not dialogs.shows_rules
 
   while @current.game.rival_plan() is some(plan) { await act_out(@scene.board.turn, plan) }
 }

@@ -1,5 +1,6 @@
 // Where your controls go, and which of them you get as a round goes on.
 import icons { Icon }
+import ../dialogs
 import ../play
 import ../preview
 import ../rules/round { Outcome }
@@ -56,7 +57,9 @@ view PreviewButton() {
 
 view OnwardButton() {
   if play.scene.is_over {
-    <button class="brass" autofocus on.click={play.open_finale()}>"See who won"</button>
+    <button class="brass" autofocus on.click={dialogs.open_finale(play.is_leading)}>
+      "See who won"
+    </button>
   } else {
     <button class="brass" autofocus on.click={play.next_round()}>"Next round"</button>
   }

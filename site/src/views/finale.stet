@@ -7,6 +7,7 @@ import ../career
 import ../play
 import ../rules/scene { Scene }
 import ../rules/seats { Seat, per_seat }
+import ./names { name_of }
 import ./portrait { Portrait }
 
 data Line { round: Text, you: Text, left: Text, right: Text }
@@ -28,7 +29,7 @@ pub view Finale(on.close) {
       }
     </div>
     // If Play again had the focus, one press too many would throw the score sheet away unseen.
-    <h2 tabindex="-1" autofocus>{verdict(@leaders.map(seat => play.name_of(seat)))}</h2>
+    <h2 tabindex="-1" autofocus>{verdict(@leaders.map(seat => name_of(seat)))}</h2>
     <ScoreSheet/>
     if play.is_practice { <p>"Practice deal: not counted in your results."</p> }
     <p>{career.summary else ""}</p>
@@ -50,13 +51,7 @@ fn verdict(names: [Text]) -> Text {
 
 view ScoreSheet() {
   live columns = [data_table.column("round", "Round", sortable: false, width: 48)] + Seat.all.map(
-    seat => data_table.column(
-      seat.name,
-      play.name_of(seat),
-      sortable: false,
-      width: 64,
-      numeric: true,
-    )
+    seat => data_table.column(seat.name, name_of(seat), sortable: false, width: 64, numeric: true)
   )
   live sheet = data_table.table(lines(play.scene), line => line.round, @columns, is_paged: false)
 

@@ -1,6 +1,7 @@
 // The rules in full.
 import widgets/dialog
 import widgets/shortcuts
+import ../dialogs
 import ../keys
 import ../play
 import ../rules/board { bounty }
@@ -9,17 +10,17 @@ import ../rules/game { round_count }
 import ../rules/round { called_truth_reward, uncalled_bluff_reward }
 
 pub view Help() {
-  if play.shows_rules {
+  if dialogs.shows_rules {
     // A key that's pressed in a dialog doesn't reach the page's own handler.
     <dialog.Dialog
       class="help"
       aria-label="How to play"
-      on.close={play.close_rules()}
+      on.close={dialogs.close_rules()}
       on.keydown={keys.press(event)}
     >
       <header>
         <h2>"How to play"</h2>
-        <button class="felt" on.click={play.close_rules()}>"Close"</button>
+        <button class="felt" on.click={dialogs.close_rules()}>"Close"</button>
       </header>
       <p>"Bank the most coins in {round_count} rounds. The box composes a new tune for each."</p>
       <h3>"Arm a note"</h3>

@@ -4,6 +4,7 @@ import ../music/tune { top_step }
 import ../play
 import ../preview
 import ../rules/roll { Slot, percent }
+import ./names { object_name, possessive }
 
 pub view PaperRoll() {
   <section class="roll" aria-label="The tune">
@@ -64,11 +65,11 @@ fn describe(slot: Slot) -> Text {
     :blank => {}
     :choice => parts.push("your card")
     :spare => parts.push("your spare card")
-    :armed(seat) => parts.push("armed by {play.object_name(seat)}")
+    :armed(seat) => parts.push("armed by {object_name(seat)}")
   }
 
-  if slot.caller is some(seat) { parts.push("in {play.possessive(seat)} call") }
-  if slot.player is some(seat) { parts.push("played by {play.object_name(seat)}") }
+  if slot.caller is some(seat) { parts.push("in {possessive(seat)} call") }
+  if slot.player is some(seat) { parts.push("played by {object_name(seat)}") }
   if slot.stop is some(manner) {
     parts.push(if manner == :gasp { "gasp" } else { "stop" })
   }

@@ -4,6 +4,7 @@ import ../play
 import ../rules/cast { Toy }
 import ../rules/habits { Tally }
 import ../rules/seats { Seat }
+import ./names { name_of }
 
 pub view Plate(seat: Seat) {
   live has_lost = play.scene.outcome?.victim == seat
@@ -12,9 +13,9 @@ pub view Plate(seat: Seat) {
   <section
     class="plate seat-{seat.name}"
     class.has-crank={play.turn == seat}
-    aria-label={play.name_of(seat)}
+    aria-label={name_of(seat)}
   >
-    <h2>{play.name_of(seat)}</h2>
+    <h2>{name_of(seat)}</h2>
     <dl class="coins">
       <div>
         <dt>"This round"</dt>

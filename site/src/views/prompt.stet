@@ -1,10 +1,11 @@
 // The line above your controls, which says what has just happened and what to do.
 import ../play
 import ../rules/board { Call, bounty }
+import ./names { name_of, possessive }
 
 pub view ArmingPrompt() {
   live first = play.scene.board.turn
-  live order = if @first == :you { "You go first." } else { "{play.name_of(@first)} goes first." }
+  live order = if @first == :you { "You go first." } else { "{name_of(@first)} goes first." }
 
   <p class="prompt" role="status">
     <strong>"Secretly arm one note."</strong>
@@ -20,7 +21,7 @@ fn wording() -> Text {
   board = play.scene.board
   if play.scene.outcome is not none { return "Pop!" }
   if board.call is some(call) { return call_so_far(call) }
-  if not play.is_your_turn { return "{play.name_of(board.turn)} has the crank." }
+  if not play.is_your_turn { return "{name_of(board.turn)} has the crank." }
   match (play.is_own_trigger_next, board.can_stop()) {
     (true, true) => "Your own trigger is next. Stop now!"
     (true, false) => "Your own trigger is next, and you have to play it."
@@ -32,7 +33,7 @@ fn wording() -> Text {
 }
 
 fn call_so_far(call: Call) -> Text {
-  (caller, whose) = (play.name_of(call.caller()), play.possessive(call.gasp.seat))
+  (caller, whose) = (name_of(call.caller()), possessive(call.gasp.seat))
   if not call.is_won() {
     left = play.scene.board.notes_owed().with_noun("note", "notes")
     return "{caller} called {whose} bluff! {left} to go."
@@ -45,5 +46,5 @@ fn call_so_far(call: Call) -> Text {
 fn last_turn() -> Text {
   stop = play.scene.board.stops.last() else return ""
   ending = if stop.manner == :gasp { "gasped" } else { "stopped" }
-  "{play.name_of(stop.seat)} {ending} after {stop.notes.with_noun("note", "notes")}. "
+  "{name_of(stop.seat)} {ending} after {stop.notes.with_noun("note", "notes")}. "
 }

@@ -3,6 +3,7 @@ import ../play
 import ../rules/habits { was_true_warning }
 import ../rules/round { Outcome, reward }
 import ../rules/seats { Seat }
+import ./names { name_of, object_name, possessive }
 
 pub view Recap(outcome: Outcome) {
   <div class="recap">
@@ -10,7 +11,7 @@ pub view Recap(outcome: Outcome) {
     <ul>
       for seat in Seat.all {
         <li class="seat-{seat.name}">
-          <b>"{play.name_of(seat)} armed {outcome.hands.at(seat).trigger()}"</b>
+          <b>"{name_of(seat)} armed {outcome.hands.at(seat).trigger()}"</b>
           <span>" {takings(seat, outcome)} "</span>
           <small>{gasps(seat, outcome)}</small>
           if calls(seat, outcome) is some(summary) { " " <small class="calls">{summary}</small> }
@@ -22,17 +23,9 @@ pub view Recap(outcome: Outcome) {
 }
 
 fn headline(outcome: Outcome) -> Text {
-  whose = if outcome.trapper == :you {
-    if outcome.victim == :you { "your own" } else { "your" }
-  } else {
-    if outcome.trapper == outcome.victim {
-      "their own"
-    } else {
-      "{play.name_of(outcome.trapper)}’s"
-    }
-  }
-
-  "Pop! {play.name_of(outcome.victim)} played note {outcome.board.played}, {whose} trigger."
+  own = if outcome.victim == :you { "your own" } else { "their own" }
+  whose = if outcome.trapper == outcome.victim { own } else { possessive(outcome.trapper) }
+  "Pop! {name_of(outcome.victim)} played note {outcome.board.played}, {whose} trigger."
 }
 
 fn takings(seat: Seat, outcome: Outcome) -> Text {
@@ -62,7 +55,7 @@ fn gasps(seat: Seat, outcome: Outcome) -> Text {
 // A player can only call whoever goes before them, so one line tells all of their calls.
 fn calls(seat: Seat, outcome: Outcome) -> Text? {
   made = outcome.board.calls().filter(call => call.caller() == seat)
-  gasper = play.object_name((try made.first()).gasp.seat)
+  gasper = object_name((try made.first()).gasp.seat)
   times = match made.size {
     1 => ""
     2 => " twice"
@@ -76,7 +69,7 @@ fn calls(seat: Seat, outcome: Outcome) -> Text? {
 fn frights() -> Text? {
   coins = play.scene.scared_off
   scared = Seat.all.filter(seat => coins.at(seat) > 0).map(seat => {
-    "{play.name_of(seat)} out of {coins.at(seat).with_noun("coin", "coins")}"
+    "{name_of(seat)} out of {coins.at(seat).with_noun("coin", "coins")}"
   })
 
   if scared.is_empty() { none } else { "Your gasping scared {scared.join(", and ")}." }

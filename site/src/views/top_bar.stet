@@ -1,5 +1,6 @@
 import icons { Icon }
 import ../audio
+import ../dialogs
 import ../focus
 import ../play
 import ../rules/game { round_count }
@@ -25,7 +26,7 @@ pub view TopBar() {
       aria-label="How to play"
       data-tip="How to play"
       on.mousedown={focus.allow(event)}
-      on.click={play.open_rules()}
+      on.click={dialogs.open_rules()}
     >
       <Icon name={icons.circle_help}/>
     </button>

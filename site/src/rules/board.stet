@@ -9,6 +9,10 @@ pub type Manner = calm | gasp
 // A turn that ended safely. It played `notes` notes, of which the last was number `after`.
 pub data Stop { seat: Seat, notes: Int, after: Int, manner: Manner }
 
+// A call puts a gasp to the test, so it has just the notes that the gasp warned of. Getting through
+// them is then proof of a bluff.
+pub const call_length = warning_reach
+
 // What a caller who gets through takes on top of the gasper's coins.
 pub const bounty = 10
 
@@ -17,6 +21,10 @@ pub data Call { gasp: Stop, taken: Int = 0 }
 
 pub fn Call.caller(self) -> Seat { @gasp.seat.next() }
 pub fn Call.is_won(self) -> Bool { @taken > 0 }
+pub fn Call.covers(self, note: Int) -> Bool { 1 <= note - @gasp.after <= call_length }
+
+// Whether a player may call. It's ruled out if it would force them on to their own trigger.
+pub type CallRight = nothing_to_call | ruled_out | allowed(gasp: Stop)
 
 pub type Board {
   pub readonly turn: Seat,
@@ -131,11 +139,11 @@ pub fn Board.stops_by(self, seat: Seat) -> List<Stop> { @stops.filter(stop => st
 
 // How many notes a caller has yet to play.
 pub fn Board.notes_owed(self) -> Int {
-  if @call is none { 0 } else { max(0, warning_reach - @run) }
+  if @call is none { 0 } else { max(0, call_length - @run) }
 }
 
 pub fn Board.has_just_won_call(self) -> Bool {
-  @call is some(call) and call.is_won() and @run == warning_reach
+  @call is some(call) and call.is_won() and @run == call_length
 }
 
 pub fn Board.can_stop(self) -> Bool {
@@ -148,6 +156,13 @@ pub fn Board.can_stop(self) -> Bool {
 pub fn Board.open_gasp(self) -> Stop? {
   last = try @stops.last()
   if last.manner == :gasp and @run == 0 and @call is none { last } else { none }
+}
+
+// Who may call. The moves, the rivals' plans and your offer all go by this.
+pub fn Board.right_to_call(self, seat: Seat, own_trigger: Int) -> CallRight {
+  gasp = @open_gasp() else return :nothing_to_call
+  if seat != @turn { return :nothing_to_call }
+  if own_trigger <= gasp.after + call_length { :ruled_out } else { :allowed(gasp) }
 }
 
 // What a caller takes for getting through this gasp's notes.

@@ -1,11 +1,13 @@
 // How dangerous each note looks to one player. The rivals decide by this, and it's also your hunch.
-import ./board { Board, Manner }
+import ./board { Board, CallRight, Manner, Stop, call_length }
 import ./cards { Hand, Stretch, tune_length }
-import ./habits { Habit, Habits, warning_reach, warns_of }
+import ./habits { Habit, Habits, warns_of }
 import ./seats { Seat }
 
 // All that a player knows. Nobody else's cards are in it, so an estimate has nothing to peek at.
 pub data Sight { seat: Seat, hand: Hand, board: Board, habits: Habits }
+
+pub fn Sight.right_to_call(self) -> CallRight { @board.right_to_call(@seat, @hand.trigger()) }
 
 // About this share of stops would land near a trigger by luck alone.
 const lucky_share = 0.15
@@ -86,12 +88,13 @@ pub fn chance_of_call(sight: Sight) -> F64? {
       and sight.seat == sight.board.turn
       and sight.hand.trigger() > sight.board.played + 4)
 
-  gasp = try sight.board.open_gasp()
-  if sight.seat != sight.board.turn or sight.hand.trigger() <= gasp.after + warning_reach {
-    return none
-  }
+  :allowed(gasp) = sight.right_to_call() else return none
+  chance_through(sight, gasp)
+}
 
+// The chance that none of the notes of a call of this gasp pops the box.
+pub fn chance_through(sight: Sight, gasp: Stop) -> F64 {
   var survival = 1.0
-  for ahead in 1..=warning_reach { survival *= 1.0 - risk(sight, gasp.after + ahead) }
+  for ahead in 1..=call_length { survival *= 1.0 - risk(sight, gasp.after + ahead) }
   survival
 }

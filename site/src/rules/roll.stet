@@ -2,7 +2,6 @@
 import ./board { Board, Manner }
 import ./cards { Cards, Hand, Note, tune_length }
 import ./danger { Sight }
-import ./habits { warns_of }
 import ./round { Outcome }
 import ./seats { Seat }
 
@@ -44,7 +43,7 @@ internal fn slots(board: Board, yours: Cards, sight: Sight?, ending: Outcome?) -
       mark: mark_on(note, yours, sight, ending),
       player: player_of(board, note),
       stop: board.stops.first_where(stop => stop.after == note)?.manner,
-      caller: board.calls().first_where(call => warns_of(call.gasp, note))?.caller(),
+      caller: board.calls().first_where(call => call.covers(note))?.caller(),
       risk: if ending is none
           and sight is some(seen)
           and board.played < note <= seen.hand.trigger() {

@@ -88,8 +88,7 @@ internal fn Round.call(edit self, seat: Seat) -> Bool {
   claim result == old @allows_call(seat)
   claim if result { @board.is_one_call_after(old @board) } else { identical(self, old self) }
 
-  gasp = @board.open_gasp() else return false
-  if seat != @board.turn or warns_of(gasp, @hands.at(seat).trigger()) { return false }
+  if @board.right_to_call(seat, @hands.at(seat).trigger()) is not :allowed(_) { return false }
   @board.call_gasp()
   true
 }

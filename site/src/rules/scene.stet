@@ -3,7 +3,7 @@
 import ../music/tune { Tune }
 import ./board { Board }
 import ./cards { Cards, Stretch }
-import ./danger { Sight, chance_of_call }
+import ./danger { Sight, chance_through }
 import ./fright { coins_scared_off }
 import ./game { Game, Rivals }
 import ./habits { Habits }
@@ -95,8 +95,9 @@ pub fn scene_of(game: Game) -> Scene {
 
 fn offer_to(yours: Sight?) -> Offer? {
   sight = try yours
-  gasp = try sight.board.open_gasp()
-  if sight.board.turn != sight.seat { return none }
-  hunch = chance_of_call(sight) else return Offer.ruled_out
-  Offer.call(sight.board.prize_for(gasp), hunch)
+  match sight.right_to_call() {
+    :nothing_to_call => none
+    :ruled_out => Offer.ruled_out
+    :allowed(gasp) => Offer.call(sight.board.prize_for(gasp), chance_through(sight, gasp))
+  }
 }

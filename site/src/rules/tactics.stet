@@ -1,6 +1,6 @@
 // How a rival chooses what to arm, whether to call, how far to crank and whether to gasp.
 import random { Rng }
-import ./board { Manner }
+import ./board { Manner, call_length }
 import ./cards { Stretch }
 import ./danger { Sight, chance_of_call, risk }
 import ./habits { warning_reach }
@@ -56,7 +56,7 @@ pub fn plan_turn(sight: Sight, temperament: Temperament, whim: Whim) -> Plan {
 
   calls = chance_of_call(sight) is some(chance) and chance >= temperament.calls_from - float_error
   dared = notes_unforced(sight, temperament, whim)
-  notes = if calls { max(warning_reach, dared) } else { dared }
+  notes = if calls { max(call_length, dared) } else { dared }
   is_close = sight.hand.trigger() - sight.board.played - notes <= warning_reach
   urge = if is_close { temperament.candor } else { temperament.bluffing }
   Plan { calls, notes, manner: if whim.drama < urge { :gasp } else { :calm } }

@@ -10,7 +10,7 @@ import ./page_helpers {
   wait_for_note, wait_for_recap, wait_for_your_turn,
 }
 import ./rules/helpers { first_moves, random_game }
-import ./rules/roll { percent }
+import ./rules/percent { percent }
 import ./rules/scene { scene_of }
 import ./rules/sitting
 

@@ -2,7 +2,7 @@ import ./cards { Cards }
 import ./game { Game, Rivals }
 import ./habits { Tally, observe }
 import ./helpers { play_round, round_with, take_turn }
-import ./roll { percent }
+import ./percent { percent }
 import ./round { Round }
 import ./seats { PerSeat, per_seat }
 

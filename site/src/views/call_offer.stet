@@ -1,6 +1,6 @@
 // What you can do about the gasp that has just been made.
 import ../play
-import ../rules/roll { percent }
+import ../rules/percent { percent }
 import ../rules/scene { Offer }
 
 pub view CallOffer(offer: Offer) {

@@ -1,7 +1,7 @@
 // How far the rivals would trust your next gasp.
 import ../play
 import ../rules/danger { honesty, is_believed }
-import ../rules/roll { percent }
+import ../rules/percent { percent }
 
 pub view Credibility() {
   live habit = play.scene.habits.you

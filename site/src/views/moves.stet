@@ -1,7 +1,7 @@
 // The three moves of your turn: Crank, Stop and Gasp.
 import ../focus
 import ../play
-import ../rules/roll { percent }
+import ../rules/percent { percent }
 
 pub view Moves() {
   live may_stop = play.is_your_turn and play.scene.board.can_stop()

@@ -3,7 +3,8 @@ import icons { Icon }
 import ../music/tune { top_step }
 import ../play
 import ../preview
-import ../rules/roll { Slot, percent }
+import ../rules/percent { percent }
+import ../rules/roll { Slot }
 import ./names { object_name, possessive }
 
 pub view PaperRoll() {

@@ -44,7 +44,7 @@ fn takings(seat: Seat, outcome: Outcome) -> Text {
 }
 
 fn gasps(seat: Seat, outcome: Outcome) -> Text {
-  all = outcome.board.stops.filter(stop => stop.seat == seat and stop.manner == :gasp)
+  all = outcome.board.stops_by(seat).filter(stop => stop.manner == :gasp)
   honest = all.count(stop => was_true_warning(stop, outcome))
   var parts = List<Text>()
   if honest > 0 { parts.push(honest.with_noun("true gasp", "true gasps")) }

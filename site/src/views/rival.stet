@@ -8,7 +8,7 @@ import ./portrait { Portrait }
 
 pub view Rival(seat: Seat, toy: Toy) {
   live mood = banter.mood_of(seat, play.scene)
-  live turns_taken = play.scene.board.stops.count(stop => stop.seat == seat)
+  live turns_taken = play.scene.board.stops_by(seat).size
 
   <div class="rival seat-{seat.name}" class.waiting={play.is_in_lobby}>
     <div class="figure">

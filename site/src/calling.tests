@@ -91,10 +91,13 @@ test "at 23% Captain Tin calls a true gasp, which earns 30, and Marzipan doesn't
   expect tab.texts(css(".recap .seat-you span")) == [yours]
 }
 
+// This is the example in README.md.
 test "you call Baron Fox, play the four notes and take his coins, with or without reloads" {
   reloads = each(false, true)
   tab = open_at_his_gasp(7, 24)
   expect pots(tab) == "15 21 6" and tab.is_visible("Stakes ×2")
+  expect notes_with(tab, ".slot:has(.spare)") == "12 23"
+    and notes_with(tab, ".slot.stop") == "3 8 14"
   expect tab.texts(css(".call small")) == ["Take 31 coins · hunch: 16%"]
   tab.click("Call the bluff")
   if reloads { tab.reload() }
@@ -112,6 +115,7 @@ test "you call Baron Fox, play the four notes and take his coins, with or withou
   wait_for_recap(tab)
   expect notes_with(tab, ".played.seat-left") == "4 5 6 7 8 19 20"
   expect notes_played(tab) == 21 and scores(tab) == "46 0 82"
+  expect tab.texts(css(".headline")) == ["Pop! Baron Fox played note 21, their own trigger."]
   expect tab.texts(css(".recap li")) == [
     "You armed 24 Banked 57 + 25 bonus No gasps Called Baron Fox, took 31",
     "Marzipan armed 25 Banked 21 + 25 bonus No gasps",
